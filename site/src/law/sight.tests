@@ -1,0 +1,43 @@
+const eastward = Beam { lamp: Point { x: 0, y: 0 }, aim: Point { x: 1, y: 0 } }
+const van = Blocker { left: 1000, top: -100, right: 1500, bottom: 100 }
+
+fn is_lit(x: Int, y: Int, blockers: [Blocker] = []) -> Bool {
+  eastward.lights(Point { x, y }, blockers)
+}
+
+test "the beam reaches 38 meters" {
+  expect is_lit(3800, 0) and not is_lit(3801, 0)
+  expect is_lit(3400, 1690) and not is_lit(3500, 1690)
+}
+
+test "the beam is a wedge that opens forward" {
+  expect is_lit(2000, 1000) and is_lit(2000, -1000)
+  expect not is_lit(2000, 1001) and not is_lit(2000, -1001)
+  expect not is_lit(-2000, 0) and not is_lit(0, 0)
+}
+
+test "a van shades only what's behind it" {
+  expect not is_lit(2000, 0, blockers: [van]) and not is_lit(2000, 200, blockers: [van])
+  expect is_lit(900, 0, blockers: [van]) and is_lit(2000, 201, blockers: [van])
+}
+
+type Small = Int where -4 <= it <= 4
+
+// No line here spans more than 8, so it can meet an edge only at some 840th of its length.
+test "a blocker is in between just when a walk along the line meets it" (
+  ends: (Small, Small, Small, Small),
+  edges: (Small, Small, Small, Small),
+) {
+  (from, to) = (Point { x: ends.0, y: ends.1 }, Point { x: ends.2, y: ends.3 })
+  (left, right) = (min(edges.0, edges.1), max(edges.0, edges.1))
+  (top, bottom) = (min(edges.2, edges.3), max(edges.2, edges.3))
+
+  var is_met = false
+  for step in 0..=840 {
+    x = from.x * 840 + (to.x - from.x) * step
+    y = from.y * 840 + (to.y - from.y) * step
+    if left * 840 <= x <= right * 840 and top * 840 <= y <= bottom * 840 { is_met = true }
+  }
+
+  expect Blocker { left, top, right, bottom }.is_between(from, to) == is_met
+}
