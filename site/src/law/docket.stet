@@ -1,0 +1,89 @@
+// The court's record of one drive: the signs that were read, in order, and the fines under each.
+import ./signs { Deed, Sign, Subject, governs, penalty }
+
+pub data Fine { deed: Deed, tick: Int, dollars: Int }
+
+// A fine is kept inside the reading that it cites, so it can't name two signs, or none.
+pub data Reading { sign: Sign, tick: Int, fines: List<Fine> = [] }
+
+pub type Docket {
+  pub readonly now: Int = 0,
+  pub readonly readings: List<Reading> = [],
+  pub readonly total: Int = 0,
+}
+  // The fines add up exactly.
+  claim @total == @readings.sum(reading => reading.fines.sum(fine => fine.dollars))
+  // Each fine cites the sign that was in force at the time, and is what that sign asks.
+  claim every cited, reading in @readings {
+    every fine in reading.fines {
+      was_in_force(@readings, cited, fine.deed.subject(), fine.tick)
+        and penalty(reading.sign.kind, fine.deed) == fine.dollars
+        and fine.tick <= @now
+    }
+  }
+  // The readings are in the order that they happened.
+  claim every later, reading in @readings {
+    reading.tick <= @now and every earlier in 0..later { @readings[earlier].tick <= reading.tick }
+  }
+
+// Whether this is the last reading about the subject that came before the tick.
+spec fn was_in_force(readings: [Reading], index: Int, subject: Subject, tick: Int) -> Bool {
+  0 <= index < readings.size
+    and readings[index].tick < tick
+    and governs(readings[index].sign.kind, subject)
+    and every later in index + 1..readings.size {
+      readings[later].tick >= tick or not governs(readings[later].sign.kind, subject)
+    }
+}
+
+pub fn Docket.new() -> Docket { Docket {} }
+
+// The position of the reading that's now in force for the subject.
+pub fn Docket.in_force(self, subject: Subject) -> Int? {
+  claim if result is some(index) { governs(@readings[index].sign.kind, subject) }
+  claim every later in (result else -1) + 1..@readings.size {
+    not governs(@readings[later].sign.kind, subject)
+  }
+
+  @readings.find_last_where(reading => governs(reading.sign.kind, subject))
+}
+
+// What the deed would cost now, or none if it's allowed.
+pub fn Docket.price_of(self, deed: Deed) -> Int? {
+  index = try @in_force(deed.subject())
+  penalty(@readings[index].sign.kind, deed)
+}
+
+pub fn Docket.begin_tick(edit self) { @now += 1 }
+
+// Fines the deed, if the sign that's in force forbids it.
+pub fn Docket.judge(edit self, deed: Deed) {
+  // A tick's deeds are judged before its signs are read, so no sign reaches back in time.
+  proved require every reading in @readings { reading.tick < @now }
+  claim @total == old @total + ((old self).price_of(deed) else 0)
+
+  // Ignorance is a complete defense.
+  claim if every reading in old @readings { reading.sign.kind.color != :red } {
+    identical(self, old self)
+  }
+
+  cited = @in_force(deed.subject()) else return
+  dollars = penalty(@readings[cited].sign.kind, deed) else return
+  @readings[cited].fines.push(Fine { deed, tick: @now, dollars })
+  @total += dollars
+}
+
+pub fn Docket.read(edit self, sign: Sign) {
+  claim @readings == old @readings + [Reading { sign, tick: @now }]
+
+  // The sign that's read later wins, and it changes nothing that it isn't about.
+  claim every subject: Subject {
+    if governs(sign.kind, subject) {
+      @in_force(subject) == old @readings.size
+    } else {
+      @in_force(subject) == (old self).in_force(subject)
+    }
+  }
+
+  @readings.push(Reading { sign, tick: @now })
+}

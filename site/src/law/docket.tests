@@ -1,0 +1,43 @@
+import ./sight { Point }
+import ./signs { Kind }
+
+fn read_next(edit docket: Docket, kind: Kind) {
+  docket.read(Sign { kind, at: Point { x: 0, y: 0 } })
+  docket.begin_tick()
+}
+
+fn after_reading(kinds: [Kind]) -> Docket {
+  var docket = Docket()
+  for kind in kinds { read_next(edit docket, kind) }
+  docket
+}
+
+test "nothing is forbidden until it's been read" {
+  expect Docket().price_of(:drove(80)) is none
+  expect after_reading([:no_right]).price_of(:turned_left) is none
+}
+
+test "the later of two signs wins, whether it's stricter or not" {
+  expect after_reading([:limit_20, :limit_50]).price_of(:drove(45)) is none
+  expect after_reading([:limit_50, :limit_20]).price_of(:drove(45)) == 35
+  expect after_reading([:no_left, :left_allowed]).price_of(:turned_left) is none
+  expect after_reading([:left_allowed, :no_left]).price_of(:turned_left) == 120
+}
+
+test "a ban that follows the end of all restrictions brings back only itself" {
+  docket = after_reading([:limit_20, :no_left, :end_of_all, :no_left])
+  expect docket.price_of(:turned_left) == 120 and docket.price_of(:drove(80)) is none
+}
+
+test "a fine stays with its sign after that's been overruled" {
+  var docket = after_reading([:limit_30, :no_left])
+  docket.judge(:drove(80))
+  docket.judge(:turned_left)
+  docket.judge(:drove(33))
+  read_next(edit docket, :limit_50)
+  docket.judge(:drove(33))
+  docket.judge(:drove(51))
+  expect docket.readings.map(reading => reading.fines.map(fine => fine.dollars))
+    == [[60, 13], [120], [11]]
+  expect docket.total == 204
+}
