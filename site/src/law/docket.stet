@@ -54,10 +54,40 @@ pub fn Docket.price_of(self, deed: Deed) -> Int? {
   penalty(@readings[index].sign.kind, deed)
 }
 
-pub fn Docket.begin_tick(edit self) { @now += 1 }
+// Takes down the next tick: what was done in it, and which signs were read.
+pub fn Docket.record(edit self, deeds: [Deed], read: [Sign]) {
+  claim @now == old @now + 1 and @readings.size == old @readings.size + read.size
+  claim begins_with(@readings, old @readings)
+  claim every at, sign in read {
+    @readings[old @readings.size + at] == Reading { sign, tick: @now }
+  }
+
+  @now += 1
+  for deed in deeds {
+    invariant @now == old @now + 1 and @readings.size == old @readings.size
+    invariant begins_with(@readings, old @readings)
+
+    @judge(deed)
+  }
+
+  spec judged = @readings
+  for at, sign in read {
+    invariant @now == old @now + 1
+    invariant @readings == judged + read[..at].map(done => Reading { sign: done, tick: @now })
+
+    @read(sign)
+  }
+}
+
+// Whether the earlier readings are all still there, though they may have more fines.
+pub spec fn begins_with(readings: [Reading], earlier: [Reading]) -> Bool {
+  earlier.size <= readings.size and every at, reading in earlier {
+    readings[at].sign == reading.sign and readings[at].tick == reading.tick
+  }
+}
 
 // Fines the deed, if the sign that's in force forbids it.
-pub fn Docket.judge(edit self, deed: Deed) {
+fn Docket.judge(edit self, deed: Deed) {
   // A tick's deeds are judged before its signs are read, so no sign reaches back in time.
   proved require every reading in @readings { reading.tick < @now }
   claim @total == old @total + ((old self).price_of(deed) else 0)
@@ -73,7 +103,7 @@ pub fn Docket.judge(edit self, deed: Deed) {
   @total += dollars
 }
 
-pub fn Docket.read(edit self, sign: Sign) {
+fn Docket.read(edit self, sign: Sign) {
   claim @readings == old @readings + [Reading { sign, tick: @now }]
 
   // The sign that's read later wins, and it changes nothing that it isn't about.

@@ -2,8 +2,7 @@ import ./sight { Point }
 import ./signs { Kind }
 
 fn read_next(edit docket: Docket, kind: Kind) {
-  docket.read(Sign { kind, at: Point { x: 0, y: 0 } })
-  docket.begin_tick()
+  docket.record([], [Sign { kind, at: Point { x: 0, y: 0 } }])
 }
 
 fn after_reading(kinds: [Kind]) -> Docket {
@@ -31,12 +30,12 @@ test "a ban that follows the end of all restrictions brings back only itself" {
 
 test "a fine stays with its sign after that's been overruled" {
   var docket = after_reading([:limit_30, :no_left])
-  docket.judge(:drove(80))
-  docket.judge(:turned_left)
-  docket.judge(:drove(33))
+  docket.record([:drove(80)], [])
+  docket.record([:turned_left], [])
+  docket.record([:drove(33)], [])
   read_next(edit docket, :limit_50)
-  docket.judge(:drove(33))
-  docket.judge(:drove(51))
+  docket.record([:drove(33)], [])
+  docket.record([:drove(51)], [])
   expect docket.readings.map(reading => reading.fines.map(fine => fine.dollars))
     == [[60, 13], [120], [11]]
   expect docket.total == 204

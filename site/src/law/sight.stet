@@ -5,10 +5,14 @@ pub const reach = 3800
 // The beam is a wedge, each of whose edges moves out by one for every `taper` that it goes forward.
 pub const taper = 2
 
-pub data Point { x: Int, y: Int }
+// A town fits in 100 km each way, and within that no product here can overflow.
+pub const farthest = 10_000_000
+pub type Coordinate = Int where -farthest <= it <= farthest
 
-// Something that stops light, such as a house or a van. Its edges are part of it.
-pub data Blocker { left: Int, top: Int, right: Int, bottom: Int }
+pub data Point { x: Coordinate, y: Coordinate }
+
+// Something that stops light, such as a house or a bus. Its edges are part of it.
+pub data Blocker { left: Coordinate, top: Coordinate, right: Coordinate, bottom: Coordinate }
 
 // `aim` is a direction, and its length doesn't matter.
 pub data Beam { lamp: Point, aim: Point }
@@ -36,7 +40,7 @@ fn Blocker.is_between(self, from: Point, to: Point) -> Bool {
 }
 
 // This is positive on one side of the line, negative on the other, and zero on it.
-fn side(from: Point, to: Point, x: Int, y: Int) -> Int {
+fn side(from: Point, to: Point, x: Coordinate, y: Coordinate) -> Int {
   (to.x - from.x) * (y - from.y) - (to.y - from.y) * (x - from.x)
 }
 

@@ -1,5 +1,5 @@
 const eastward = Beam { lamp: Point { x: 0, y: 0 }, aim: Point { x: 1, y: 0 } }
-const van = Blocker { left: 1000, top: -100, right: 1500, bottom: 100 }
+const bus = Blocker { left: 1000, top: -100, right: 1500, bottom: 100 }
 
 fn is_lit(x: Int, y: Int, blockers: [Blocker] = []) -> Bool {
   eastward.lights(Point { x, y }, blockers)
@@ -16,9 +16,9 @@ test "the beam is a wedge that opens forward" {
   expect not is_lit(-2000, 0) and not is_lit(0, 0)
 }
 
-test "a van shades only what's behind it" {
-  expect not is_lit(2000, 0, blockers: [van]) and not is_lit(2000, 200, blockers: [van])
-  expect is_lit(900, 0, blockers: [van]) and is_lit(2000, 201, blockers: [van])
+test "a bus shades only what's behind it" {
+  expect not is_lit(2000, 0, blockers: [bus]) and not is_lit(2000, 200, blockers: [bus])
+  expect is_lit(900, 0, blockers: [bus]) and is_lit(2000, 201, blockers: [bus])
 }
 
 type Small = Int where -4 <= it <= 4

@@ -1,0 +1,59 @@
+// Hears a drive one tick at a time. This is the only way for a sign to get onto a drive's docket.
+import ./docket { Docket, Reading }
+import ./gaze { Gaze, is_whole_rest, was_lit }
+import ./sight { Beam, Blocker }
+import ./signs { Deed, Sign }
+
+pub const ticks_per_second = 50
+
+// A sign is read once the beam has rested on it for 0.3 seconds.
+pub const reading_ticks = 15
+
+// Nobody can know what "Do not read this sign" says without reading it, so the first reading is
+// innocent. The offense is to keep the beam on it for this long, or to come back and read it again.
+const staring_ticks = 2 * reading_ticks
+
+pub type Court { pub readonly gaze: Gaze, pub readonly docket: Docket = Docket() }
+  // A sign applies only after the beam has rested on it with nothing in between.
+  claim every reading in @docket.readings {
+    was_lit(@gaze.beams, @gaze.blockers, reading.sign.at, reading_ticks, reading.tick)
+  }
+  claim @docket.now == @gaze.beams.size
+
+pub fn Court.new(signs: [Sign], blockers: [Blocker]) -> Court {
+  Court { gaze: Gaze(signs, blockers) }
+}
+
+// Takes down one tick: where the beam was, and what the car did.
+pub fn Court.hear(edit self, beam: Beam, deeds: [Deed]) {
+  claim @gaze.beams == old @gaze.beams + [beam]
+
+  // Once the beam has rested on a sign, there's no pleading ignorance of it.
+  claim every sign in @gaze.signs {
+    if is_whole_rest(@gaze.beams, @gaze.blockers, sign.at, reading_ticks) {
+      @docket.readings.has(Reading { sign, tick: @docket.now })
+    }
+  }
+
+  @gaze.shine(beam)
+  read = @gaze.lit_for(reading_ticks)
+  @docket.record(deeds + deeds_of_reading(read, @gaze.lit_for(staring_ticks)), read)
+}
+
+fn deeds_of_reading(read: [Sign], stared_at: [Sign]) -> List<Deed> {
+  var deeds = List<Deed>()
+  for sign in read {
+    if sign.kind.color == :blue { deeds.push(:read_blue(sign.kind)) }
+  }
+
+  if (read + stared_at).any(sign => sign.kind == :do_not_read) { deeds.push(:read_it_anyway) }
+  deeds
+}
+
+// The beam at the moment that one of the docket's signs was read.
+pub fn Court.evidence(self, index: Int) -> Beam {
+  require 0 <= index < @docket.readings.size
+  claim result.lights(@docket.readings[index].sign.at, @gaze.blockers)
+
+  @gaze.beams[@docket.readings[index].tick - 1]
+}

@@ -1,0 +1,91 @@
+import ./sight { Point }
+import ./signs { Kind }
+
+const east = Point { x: 2000, y: 0 }
+const west = Point { x: -2000, y: 0 }
+const north = Point { x: 0, y: -2000 }
+
+// Stands at the origin, and points the beam at one place for a while.
+fn Court.look(edit self, aim: Point, ticks: Int, deeds: [Deed] = []) {
+  for _ in 0..ticks { @hear(Beam { lamp: Point { x: 0, y: 0 }, aim }, deeds) }
+}
+
+fn court_of(signs: [(Kind, Point)], blockers: [Blocker] = []) -> Court {
+  Court(signs.map(((kind, at)) => Sign { kind, at }), blockers)
+}
+
+fn Court.reading_times(self) -> List<Int> { @docket.readings.map(reading => reading.tick) }
+
+test "a sign is read once, when the beam has rested on it for 15 ticks" {
+  var court = court_of([(:limit_30, east), (:no_left, west)])
+  court.look(east, 100)
+  expect court.reading_times() == [15]
+  expect court.evidence(0).aim == east
+}
+
+test "glances don't add up to a reading" {
+  var court = court_of([(:limit_30, east)])
+  for _ in 0..5 {
+    court.look(east, 14)
+    court.look(north, 1)
+  }
+
+  expect court.docket.readings.is_empty()
+}
+
+test "a sign behind a bus is never read" {
+  var court = court_of([(:limit_30, east)], blockers: [
+    Blocker { left: 900, top: -100, right: 1400, bottom: 100 },
+  ])
+  court.look(east, 100, deeds: [:drove(80)])
+  expect court.docket.readings.is_empty() and court.docket.total == 0
+}
+
+test "a sign binds from the tick after it's read" {
+  var court = court_of([(:no_left, east)])
+  court.look(east, 15, deeds: [:turned_left])
+  expect court.docket.total == 0
+  court.look(north, 1, deeds: [:turned_left])
+  expect court.docket.total == 120
+}
+
+test "a sign that was overruled wins again if it's read again" {
+  var court = court_of([(:limit_30, east), (:end_of_limit, west)])
+  court.look(east, 15)
+  court.look(west, 15)
+  expect court.docket.price_of(:drove(80)) is none
+  court.look(east, 15)
+  expect court.docket.price_of(:drove(80)) == 60
+}
+
+test "of two signs that are read in one tick, the one that's listed later wins" {
+  var court = court_of([(:limit_30, east), (:limit_50, east)])
+  court.look(east, 15)
+  expect court.docket.price_of(:drove(80)) == 40
+}
+
+test "a forbidden blue sign costs a fine, and applies all the same" {
+  var court = court_of([(:no_blue, east), (:library, west), (:parking, north)])
+  court.look(east, 15)
+  court.look(west, 100)
+  expect court.docket.total == 35
+  court.look(north, 15)
+  expect court.docket.readings.size == 3 and court.docket.total == 35
+}
+
+test "a blue sign that's read along with the ban on it is no offense" {
+  var court = court_of([(:no_blue, east), (:parking, east)])
+  court.look(east, 100)
+  expect court.reading_times() == [15, 15] and court.docket.total == 0
+}
+
+test "the sign that mustn't be read may be read once, but not stared at or read again" {
+  var court = court_of([(:do_not_read, east)])
+  court.look(east, 29)
+  expect court.reading_times() == [15] and court.docket.total == 0
+  court.look(east, 100)
+  expect court.docket.total == 99
+  court.look(north, 1)
+  court.look(east, 15)
+  expect court.docket.total == 198
+}
