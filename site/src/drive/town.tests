@@ -1,0 +1,30 @@
+import ../law/sight { Beam, Point }
+
+const map = """
+  Sa.b
+  ~#.,
+  cdFe
+  """
+
+test "signs and buses stand at the side of the tile that's marked" {
+  town = Town(map, [:sign('a', :north, :no_left), :sign('e', :east, :parking), :bus('b', :south)])
+  expect town.signs.map(sign => sign.at) == [Point { x: 2400, y: 100 }, Point { x: 6300, y: 4000 }]
+  expect town.buses.map(bus => bus.center().to_point()) == [Point { x: 5600, y: 1260 }]
+  expect town.start() == Tile { column: 0, row: 0 } and town.finish() == Tile { column: 2, row: 2 }
+}
+
+test "a junction is where three streets or more meet" {
+  town = Town(map, [])
+  expect town.tiles(:street).filter(tile => town.is_junction(tile))
+    == [Tile { column: 2, row: 0 }, Tile { column: 2, row: 2 }]
+}
+
+test "light crosses a canal, a street and a park, but not a house" {
+  blockers = Town(map, []).shades().map(shade => shade.to_blocker())
+  is_lit = List.filled_by(4, column => {
+    beam = Beam { lamp: Tile { column, row: 0 }.center().to_point(), aim: Point { x: 0, y: 1 } }
+    beam.lights(Tile { column, row: 2 }.center().to_point(), blockers)
+  })
+
+  expect is_lit == [true, false, true, true]
+}
