@@ -1,0 +1,55 @@
+fn car_at(kmh: F64) -> Car {
+  Car { pose: Pose { position: Vector {}, heading: 0.0 }, velocity: Vector { x: kmh / 3.6 } }
+}
+
+fn Car.hold(edit self, controls: Controls, ticks: Int) {
+  for _ in 0..ticks { @drive(controls) }
+}
+
+test "the car reaches 80 km/h in two seconds, and goes no faster" {
+  var car = car_at(0.0)
+  car.hold(Controls { gas: true }, 100)
+  expect car.kmh() == 80
+  car.hold(Controls { gas: true }, 100)
+  expect car.kmh() == 80
+}
+
+test "the brake stops the car within a second, and then backs it up" {
+  var car = car_at(80.0)
+  car.hold(Controls { brake: true }, 43)
+  expect car.kmh() == 0
+  car.hold(Controls { brake: true }, 100)
+  expect -7.5 < car.velocity.x < -6.5
+}
+
+test "with grip, the car follows its nose" {
+  var car = car_at(80.0)
+  car.hold(Controls { gas: true, steering: 1 }, 25)
+  car.hold(Controls { gas: true }, 40)
+  expect car.pose.heading.is_near(0.9, 0.01) and car.velocity.angle().is_near(0.9, 0.01)
+}
+
+test "in a slide, the nose swings round while the car goes straight on" {
+  var car = car_at(80.0)
+  car.hold(Controls { slide: true, steering: -1 }, 27)
+  expect car.pose.heading.to_degrees().is_near(-90.0, 1.0)
+  expect car.pose.position.y == 0.0 and car.kmh() == 77 and car.is_sideways()
+}
+
+test "a car that hits a bus head on stays outside it, and loses most of its speed" {
+  var car = car_at(80.0)
+  for _ in 0..30 {
+    car.drive(Controls { gas: true })
+    car.bounce_off(Rectangle { left: 12.0, top: -5.0, right: 14.6, bottom: 5.0 })
+    expect car.pose.position.x <= 10.0001
+  }
+
+  expect car.kmh() < 20
+}
+
+test "a pose can be found again from its beam" (degrees: u16) {
+  pose = Pose { position: Vector { x: 40.0, y: -7.5 }, heading: F64(degrees).to_radians() }
+  found = Pose.behind(pose.beam())
+  expect (found.position - pose.position).length() < 0.01
+  expect (found.forward() - pose.forward()).length() < 0.001
+}
