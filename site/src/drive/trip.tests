@@ -1,0 +1,94 @@
+import ../law/signs { Deed, Kind }
+
+const gas = Controls { gas: true }
+
+fn drive(town: Town, plan: [(Controls, Int)]) -> Trip {
+  var trip = Trip(town)
+  for (controls, ticks) in plan {
+    for _ in 0..ticks { trip.step(town, controls) }
+  }
+
+  trip
+}
+
+// Each fine's deed, and how many ticks after the reading it came.
+fn Trip.offenses(self) -> List<(Deed, Int)> {
+  @court.docket.readings.flat_map(
+    reading => reading.fines.map(fine => (fine.deed, fine.tick - reading.tick))
+  )
+}
+
+fn avenue(kind: Kind) -> Town { Town("S.a.......F", [:sign('a', :overhead, kind)]) }
+
+test "speeding is fined every second and a half, until the finish" {
+  trip = drive(Town("S....a...F", [:sign('a', :overhead, :limit_30)]), [(gas, 1000)])
+  expect trip.is_finished
+  expect trip.offenses() == [(:drove(80), 75), (:drove(80), 150)]
+}
+
+test "a driver who slows down in time isn't fined, and the count starts over" {
+  trip = drive(avenue(:limit_50), [(gas, 100), (Controls { brake: true }, 20), (gas, 70)])
+  expect trip.car.kmh() == 80 and trip.offenses().is_empty()
+}
+
+test "a new limit comes with its own time to slow down" {
+  town = Town("S....ab..F", [:sign('a', :overhead, :limit_50), :sign('b', :overhead, :limit_30)])
+  trip = drive(town, [(gas, 1000)])
+  expect trip.court.docket.readings[0].fines.is_empty()
+  expect trip.offenses()[0] == (:drove(80), 75)
+}
+
+test "sliding is an offense only while the car is sideways" {
+  slide = Controls { slide: true }
+  expect drive(avenue(:no_sliding), [(gas, 100), (slide, 100)]).offenses().is_empty()
+  trip =
+    drive(avenue(:no_sliding), [(gas, 100), (Controls { ..slide, steering: 1 }, 20), (slide, 45)])
+  expect trip.offenses().map(offense => offense.0) == [:slid, :slid]
+}
+
+const crossing = """
+  ##.F
+  S...
+  ##.#
+  """
+
+fn turns_along(path: [(Int, Int)]) -> List<Deed> {
+  town = Town(crossing, [])
+  var patrol = Patrol(town.start())
+  path.filter_map(((column, row)) => patrol.check_turn(Tile { column, row }, town))
+}
+
+test "a turn goes by the streets that the car takes through a junction" {
+  expect turns_along([(1, 1), (2, 1), (2, 1), (2, 0)]) == [:turned_left]
+  expect turns_along([(1, 1), (2, 1), (2, 2)]) == [:turned_right]
+  expect turns_along([(1, 1), (2, 1), (3, 1), (2, 1), (2, 0)]) == [:turned_right]
+}
+
+test "going straight on, turning back and following a bend aren't turns" {
+  expect turns_along([(1, 1), (2, 1), (1, 1), (2, 1), (3, 1), (3, 0)]).is_empty()
+}
+
+test "a banned turn is fined" {
+  town = Town("####F#\n####.#\nS.a...", [:sign('a', :overhead, :no_left)])
+  trip = drive(town, [(gas, 150), (Controls { ..gas, steering: -1 }, 44), (gas, 100)])
+  expect trip.is_finished and trip.offenses().map(offense => offense.0) == [:turned_left]
+}
+
+type Steering = Int where -1 <= it <= 1
+
+test "however it's driven, the car stays on the street and out of the buses" (
+  plan: List<(Steering, Bool, Bool, u8)>,
+) {
+  town = Town("S.a.b\n~#.#.\n,#..c\n#####\nF####", [
+    :bus('a', :north), :bus('b', :east), :bus('c', :south),
+  ])
+  var trip = Trip(town)
+  for (steering, brake, slide, ticks) in plan {
+    for _ in 0..ticks % 64 {
+      trip.step(town, Controls { steering, gas: true, brake, slide })
+      lamp = trip.car.pose.lamp()
+      expect town.ground(Tile.under(lamp)) == :street
+      expect town.buses.all(bus => bus.nearest_to(lamp) != lamp)
+    }
+  }
+}
