@@ -42,7 +42,7 @@ pub table Side | x: F64 | y: F64 {
   east         | 1.0    | 0.0
   south        | 0.0    | 1.0
   west         | -1.0   | 0.0
-  overhead     | 0.0    | 0.0
+  middle       | 0.0    | 0.0
 }
 
 fn Side.direction(self) -> Vector { Vector { x: @x, y: @y } }

@@ -18,10 +18,10 @@ fn Trip.offenses(self) -> List<(Deed, Int)> {
   )
 }
 
-fn avenue(kind: Kind) -> Town { Town("S.a.......F", [:sign('a', :overhead, kind)]) }
+fn avenue(kind: Kind) -> Town { Town("S.a.......F", [:sign('a', :middle, kind)]) }
 
 test "speeding is fined every second and a half, until the finish" {
-  trip = drive(Town("S....a...F", [:sign('a', :overhead, :limit_30)]), [(gas, 1000)])
+  trip = drive(Town("S....a...F", [:sign('a', :middle, :limit_30)]), [(gas, 1000)])
   expect trip.is_finished
   expect trip.offenses() == [(:drove(80), 75), (:drove(80), 150)]
 }
@@ -32,7 +32,7 @@ test "a driver who slows down in time isn't fined, and the count starts over" {
 }
 
 test "a new limit comes with its own time to slow down" {
-  town = Town("S....ab..F", [:sign('a', :overhead, :limit_50), :sign('b', :overhead, :limit_30)])
+  town = Town("S....ab..F", [:sign('a', :middle, :limit_50), :sign('b', :middle, :limit_30)])
   trip = drive(town, [(gas, 1000)])
   expect trip.court.docket.readings[0].fines.is_empty()
   expect trip.offenses()[0] == (:drove(80), 75)
@@ -69,7 +69,7 @@ test "going straight on, turning back and following a bend aren't turns" {
 }
 
 test "a banned turn is fined" {
-  town = Town("####F#\n####.#\nS.a...", [:sign('a', :overhead, :no_left)])
+  town = Town("####F#\n####.#\nS.a...", [:sign('a', :middle, :no_left)])
   trip = drive(town, [(gas, 150), (Controls { ..gas, steering: -1 }, 44), (gas, 100)])
   expect trip.is_finished and trip.offenses().map(offense => offense.0) == [:turned_left]
 }
