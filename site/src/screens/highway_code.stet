@@ -1,0 +1,49 @@
+// A table of every sign. Reading about them here is safe.
+import fields
+import extra/data_table
+import widgets/dialog
+import ../law/signs { Kind }
+import ../picture/sign_face { SignIcon }
+import ./wording { meaning, price_tag }
+
+pub data Entry { kind: Kind, meaning: Text, fine: Text }
+pub Entry is fields.Fields
+
+const entries: List<Entry> =
+  Kind.all.map(kind => Entry { kind, meaning: meaning(kind), fine: price_tag(kind) })
+
+pub view HighwayCode(on.close) {
+  live columns = [
+    data_table.column("kind", "Sign", sortable: false),
+    data_table.column("meaning", "Meaning", sortable: false),
+    data_table.column("fine", "Fine", sortable: false),
+  ]
+  live table = data_table.table(entries, entry => entry.kind.name, @columns)
+
+  <dialog.Dialog class="highway-code" aria-label="The highway code" on.close={on.close()}>
+    <header>
+      <h2>"The highway code"</h2>
+      <button on.click={on.close()}>"Close"</button>
+    </header>
+    <ol>
+      <li>
+        "A sign binds you once your beam has rested on it for 0.3 seconds, with no house or bus in between."
+      </li>
+      <li>
+        "It binds you until the finish, unless you read one that conflicts. The later one wins."
+      </li>
+      <li>"Every $10 of fines adds a second to your time."</li>
+    </ol>
+    <data_table.Table table={@table} label="Signs">
+      view cell(entry, field) {
+        if field == "kind" {
+          <span class="named">
+            <span aria-hidden="true"><SignIcon kind={entry.kind}/></span>{entry.kind.title}
+          </span>
+        } else {
+          "{@table.cell_text(entry, field)}"
+        }
+      }
+    </data_table.Table>
+  </dialog.Dialog>
+}
