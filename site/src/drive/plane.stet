@@ -42,3 +42,13 @@ pub fn Rectangle.to_blocker(self) -> Blocker {
     bottom: centimeters(@bottom),
   }
 }
+
+// The corners go clockwise from the top left.
+pub fn Rectangle.corners(self) -> [Vector; 4] {
+  [
+    Vector { x: @left, y: @top },
+    Vector { x: @right, y: @top },
+    Vector { x: @right, y: @bottom },
+    Vector { x: @left, y: @bottom },
+  ]
+}
