@@ -2,6 +2,8 @@
 import ../drive/car { Pose }
 import ../drive/routes { Route }
 import ./houses { Houses, RoofPattern }
+import ./signpost { GlareGradient }
+import ./vehicle { BeamGradient, Headlights, Vehicle }
 import ./streets { GroundPatterns, Streets }
 
 // The patterns and gradients that every scene on the page shares.
@@ -10,11 +12,17 @@ pub view Paints() {
     <defs>
       <GroundPatterns/>
       <RoofPattern/>
+      <BeamGradient/>
+      <GlareGradient/>
     </defs>
   </svg>
 }
 
-pub view Scene(route: Route, pose: Pose) {
+// The caller draws the signs on top. `children` is whatever lies on the road, under the car.
+pub view Scene(route: Route, pose: Pose, has_lights_on: Bool = true, children: view()) {
   <Streets route={route}/>
-  <Houses route={route} eye={pose.lamp()}/>
+  children()
+  if has_lights_on { <Headlights route={route} pose={pose}/> }
+  <Vehicle pose={pose}/>
+  <Houses route={route} eye={pose.position}/>
 }
