@@ -1,18 +1,24 @@
-import ./drive/routes { Route }
-import ./drive/trip { Trip }
-import ./picture/scene { Paints, Scene }
+import ./game
+import ./input { control_for }
+import ./picture/scene { Paints }
 import ./screens/highway_code { HighwayCode }
+import ./screens/stage { Stage }
+
+fn press(event: KeyEvent) {
+  if event.ctrl or event.alt or event.meta { return }
+  control = control_for(event.code) else return
+  event.prevent_default()
+  input.hold(:key(event.code), control)
+  game.go()
+}
 
 view Page() {
   var shows_code = false
 
-  <main class="dark">
-    <h1>"Do Not Read This Sign"</h1>
-    <button on.click={@shows_code = true}>"Highway code"</button>
+  <main class="dark" on.keydown={press(event)} on.keyup={input.release(:key(event.code))}>
     <Paints/>
-    <svg viewBox="-30 50 180 100" role="img" aria-label="The town">
-      <Scene route={:shortcuts} pose={Trip(Route.shortcuts.town()).car.pose}/>
-    </svg>
+    <div class="windshield"><Stage/></div>
+    <button on.click={@shows_code = true}>"Highway code"</button>
     if @shows_code { <HighwayCode on.close={@shows_code = false}/> }
   </main>
 }

@@ -1,4 +1,4 @@
-import test_tabs { css, open_tab }
+import test_tabs { css, open_tab, wait }
 
 with test_tabs
 
@@ -11,4 +11,14 @@ test "the highway code lists every sign with its fine" {
     == ["$10 + $1 per km/h over, every 1.5 s", "$120", "$120", "$45 every 0.5 s", "$35", "$99"]
   tab.press("escape")
   expect tab.count(css("tbody tr")) == 0
+}
+
+test "the headlights come on with the gas, and read the sign ahead" {
+  tab = open_tab("/")
+  expect tab.count(css(".beam")) == 0
+  tab.key_down("up")
+  wait(2s)
+  expect tab.count(css(".beam")) == 1 and tab.count(css(".signpost .tag")) == 0
+  wait(2s)
+  expect tab.texts(css(".signpost:has(.tag) .face")) == ["30"]
 }

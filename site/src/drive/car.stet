@@ -26,6 +26,13 @@ pub fn Pose.beam(self) -> Beam {
   Beam { lamp: @lamp().to_point(), aim: (@forward() * 100.0).to_point() }
 }
 
+pub fn Pose.toward(self, next: Pose, fraction: F64) -> Pose {
+  Pose {
+    position: @position + (next.position - @position) * fraction,
+    heading: @heading + (next.heading - @heading) * fraction,
+  }
+}
+
 // Where the car stood when it cast this beam.
 pub fn Pose.behind(beam: Beam) -> Pose {
   heading = Vector.from_point(beam.aim).angle()

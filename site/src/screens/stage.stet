@@ -1,0 +1,27 @@
+// The live view of the town, which follows the car.
+import ../game
+import ../law/court { reading_ticks }
+import ../picture/paths { view_box }
+import ../picture/scene { Scene }
+import ../picture/signpost { Signpost }
+
+pub view Stage() {
+  live read_signs = game.trip.court.docket.readings.map(reading => reading.sign)
+
+  <svg
+    class="stage"
+    viewBox={view_box(game.camera, 88.0, 96.0)}
+    role="img"
+    aria-label="The town at night"
+  >
+    <Scene route={game.route} pose={game.pose} has_lights_on={game.phase != :ready}/>
+    for index, sign in game.route.town().signs key index {
+      <Signpost
+        sign={sign}
+        rest={min(game.trip.court.gaze.rests[index], reading_ticks)}
+        is_read={@read_signs.has(sign)}
+      />
+    }
+  </svg>
+  <div class="darkness"></div>
+}
