@@ -25,7 +25,7 @@ pub fn find_line(town: Town, width: Int) -> Text {
   waypoints = waypoints_of(town)
   var attempts: List<Attempt> = [Attempt { trip: Trip(town) }]
   while not attempts[0].trip.is_finished {
-    var longer = attempts.flat_map(attempt => moves.map(move => attempt.after(move, town)))
+    longer = attempts.flat_map(attempt => moves.map(move => attempt.after(move, town)))
     costs = longer.map(attempt => attempt.cost(waypoints))
     var seen = Set<List<Int>>()
     attempts.clear()
@@ -57,11 +57,10 @@ fn Attempt.cost(self, waypoints: Map<Tile, Waypoint>) -> F64 {
     .filter_map(subject => docket.in_force(subject))
     .count(index => docket.readings[index].sign.kind.color == :red)
 
-  waypoint.remaining
-    + toward.length()
-    - 0.6 * progress
-    + F64(docket.total * 2 + bans * 60)
-    + 0.3 * F64(@words.size)
+  // A line with few key presses and no needless slides is easier to learn from.
+  sliding_ticks = @words.filter(word => word.0.has('S')).sum(word => word.1)
+  fuss = F64(@words.size) * 0.3 + F64(sliding_ticks) * 0.015
+  waypoint.remaining + toward.length() - 0.6 * progress + F64(docket.total * 2 + bans * 60) + fuss
 }
 
 // Only one attempt is kept from each situation, so that they don't all make the same mistake.

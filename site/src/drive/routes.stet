@@ -1,13 +1,13 @@
 // The six routes. town.stet says how to read their maps.
 import ./town { Town }
 
-pub table Route | title: Str {
-  avenue        | "Ignorance Avenue"
-  shortcuts     | "The Shortcuts"
-  fine_print    | "The Fine Print"
-  blue_laws     | "Blue Laws"
-  canal         | "Hearsay Canal"
-  courthouse    | "Contempt of Court"
+pub table Route | title: Str          | par_seconds: Int {
+  avenue        | "Ignorance Avenue"  | 27
+  shortcuts     | "The Shortcuts"     | 27
+  fine_print    | "The Fine Print"    | 40
+  blue_laws     | "Blue Laws"         | 38
+  canal         | "Hearsay Canal"     | 49
+  courthouse    | "Contempt of Court" | 57
 }
 
 pub fn Route.next(self) -> Route? { Route.all.get(Int(self) + 1) }
