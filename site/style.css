@@ -12,6 +12,7 @@
   --alarm: #ff7a80;
   --sign-red: #e5282f;
   --sign-blue: #1667e0;
+  --typewriter: ui-monospace, "DejaVu Sans Mono", Menlo, Consolas, monospace;
 }
 
 body { background: var(--night) }

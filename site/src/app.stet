@@ -1,6 +1,7 @@
 import ./game
 import ./input { control_for }
 import ./picture/scene { Paints }
+import ./screens/dashboard { Dashboard }
 import ./screens/highway_code { HighwayCode }
 import ./screens/stage { Stage }
 
@@ -18,6 +19,7 @@ view Page() {
   <main class="dark" on.keydown={press(event)} on.keyup={input.release(:key(event.code))}>
     <Paints/>
     <div class="windshield"><Stage/></div>
+    <Dashboard/>
     <button on.click={@shows_code = true}>"Highway code"</button>
     if @shows_code { <HighwayCode on.close={@shows_code = false}/> }
   </main>

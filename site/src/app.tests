@@ -22,3 +22,19 @@ test "the headlights come on with the gas, and read the sign ahead" {
   wait(2s)
   expect tab.texts(css(".signpost:has(.tag) .face")) == ["30"]
 }
+
+test "the dashboard shows what's been read, what's in force and what's owed" {
+  tab = open_tab("/")
+  expect tab.texts(css(".bans")) == ["You've read nothing, so everything is legal."]
+  tab.key_down("up")
+  wait(6s)
+  expect tab.texts(css(".bans")) == ["In force: Speed limit 30"]
+  expect tab.texts(css(".over .kmh")) == ["80"] and tab.texts(css(".fines")) == ["$60"]
+  expect tab.attribute(css(".forbidden"), "stroke-dasharray") == "0 30 80"
+  expect tab.attribute(css(".needle"), "transform") == "rotate(120)"
+
+  wait(3s)
+  expect tab.texts(css(".pile li")) == ["30", "km/h"] and tab.texts(css(".pile .spent")) == ["30"]
+  expect tab.texts(css(".bans")) == ["Nothing binds you."] and tab.texts(css(".fines")) == ["$120"]
+  expect tab.count(css(".over, .forbidden")) == 0
+}

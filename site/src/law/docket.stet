@@ -48,6 +48,11 @@ pub fn Docket.in_force(self, subject: Subject) -> Int? {
   @readings.find_last_where(reading => governs(reading.sign.kind, subject))
 }
 
+// Whether a reading is still the last word on anything.
+pub fn Docket.is_in_force(self, index: Int) -> Bool {
+  Subject.all.any(subject => @in_force(subject) == index)
+}
+
 // What the deed would cost now, or none if it's allowed.
 pub fn Docket.price_of(self, deed: Deed) -> Int? {
   index = try @in_force(deed.subject())

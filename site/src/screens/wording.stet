@@ -36,3 +36,7 @@ fn price(kind: Kind, deed: Deed) -> Text {
 }
 
 pub fn money(dollars: Int) -> Text { "${dollars.with_commas()}" }
+
+pub fn seconds(hundredths: Int) -> Text { "{hundredths / 100}.{(hundredths % 100).zero_pad(2)} s" }
+
+expect seconds(2405) == "24.05 s" and money(1200) == "$1,200"
