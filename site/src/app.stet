@@ -4,6 +4,7 @@ import ./picture/scene { Paints }
 import ./screens/dashboard { Dashboard }
 import ./screens/highway_code { HighwayCode }
 import ./screens/stage { Stage }
+import ./screens/ticket { Ticket }
 
 fn press(event: KeyEvent) {
   if event.ctrl or event.alt or event.meta { return }
@@ -20,6 +21,7 @@ view Page() {
     <Paints/>
     <div class="windshield"><Stage/></div>
     <Dashboard/>
+    if game.phase == :finished { <Ticket/> }
     <button on.click={@shows_code = true}>"Highway code"</button>
     if @shows_code { <HighwayCode on.close={@shows_code = false}/> }
   </main>

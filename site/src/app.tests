@@ -1,4 +1,6 @@
 import test_tabs { css, open_tab, wait }
+import ./drive/lawyer { recording_of }
+import ./player { careless_drive, drive }
 
 with test_tabs
 
@@ -37,4 +39,36 @@ test "the dashboard shows what's been read, what's in force and what's owed" {
   expect tab.texts(css(".pile li")) == ["30", "km/h"] and tab.texts(css(".pile .spent")) == ["30"]
   expect tab.texts(css(".bans")) == ["Nothing binds you."] and tab.texts(css(".fines")) == ["$120"]
   expect tab.count(css(".over, .forbidden")) == 0
+}
+
+// The car takes 85 ticks and 19 m to reach 80 km/h, and then goes 0.444 m a tick. So its lamp comes
+// within 38 m of the first sign, which is at (104, 31), in tick 171, and has read it by tick 185.
+test "the ticket cites each offense under its sign, with the moment that it was lit" {
+  tab = open_tab("/")
+  drive(tab, careless_drive)
+  expect tab.texts(css(".exhibit h3")) == ["Speed limit 30", "Speed limit 50", "Speed limit 20"]
+  expect tab.texts(css(".exhibit .face")) == ["30", "50", "20"]
+  expect tab.texts(css(".amount")) == ["$60", "$60", "$40", "$40", "$40", "$70", "$70"]
+  expect tab.texts(css(".sums dd")) == ["$380", "24.44 s", "38.00 s", "62.44 s"]
+  expect tab.texts(css(".rating p")) == ["★☆☆", "62.44 s", "★★ 40.50 s · ★★★ 27.00 s"]
+  expect tab.count(css(".stamp")) == 0
+
+  first = ".exhibit:first-of-type"
+  expect tab.texts(css("{first} figcaption")) == ["Lit and read at 3.70 s"]
+  expect tab.texts(css("{first} .offense"))
+    == ["Drove at 80 km/h at 5.20 s", "Drove at 80 km/h at 6.70 s"]
+  expect tab.attribute(css("{first} .car"), "transform") == "translate(71.45 24.00) rotate(0.0)"
+  expect tab.attribute(css("{first} .signpost"), "transform")
+    == "translate(104.00 31.00) scale(0.062)"
+
+  tab.click("Drive again")
+  expect tab.texts(css(".dashboard dd")) == ["0.00 s", "$0"] and tab.count(css(".pile li")) == 0
+}
+
+test "a driver who keeps looking away has no case to answer" {
+  tab = open_tab("/")
+  drive(tab, recording_of(:avenue))
+  expect tab.texts(css(".stamp")) == ["No case to answer"] and tab.count(css(".exhibit")) == 0
+  expect tab.texts(css(".sums dd")) == ["$0", "24.00 s", "0.00 s", "24.00 s"]
+  expect tab.texts(css(".rating .stars")) == ["★★★"]
 }

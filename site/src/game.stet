@@ -29,6 +29,7 @@ pub fn line_up(chosen: Route) {
   @spare_seconds = 0.0
   @camera_lead = @trip.car.pose.forward() * 25.0
   @phase = :ready
+  input.release_all()
 }
 
 pub fn go() {

@@ -40,3 +40,16 @@ pub fn money(dollars: Int) -> Text { "${dollars.with_commas()}" }
 pub fn seconds(hundredths: Int) -> Text { "{hundredths / 100}.{(hundredths % 100).zero_pad(2)} s" }
 
 expect seconds(2405) == "24.05 s" and money(1200) == "$1,200"
+
+pub fn charge(deed: Deed) -> Text {
+  match deed {
+    :drove(kmh) => "Drove at {kmh} km/h"
+    :turned_left => "Turned left"
+    :turned_right => "Turned right"
+    :slid => "Slid sideways"
+    :read_blue(kind) => "Read “{kind.title}”"
+    :read_it_anyway => "Read it anyway"
+  }
+}
+
+pub fn star_marks(stars: Int) -> Text { "★".repeat(stars) + "☆".repeat(3 - stars) }

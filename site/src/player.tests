@@ -1,0 +1,30 @@
+// Helpers that drive the page with its keys, as a person would.
+import test_tabs { BrowserTab, wait }
+
+const keys: [(u8, Str); 5] = [
+  ('G', "up"), ('B', "down"), ('L', "left"), ('R', "right"), ('S', "space"),
+]
+
+// Holds the keys for each word of a recording (see drive/recording.stet), from the start line.
+pub fn drive(tab: BrowserTab, recording: Str) {
+  // At this rate each frame is one tick.
+  tab.set_frame_rate(50)
+  var last_word = ""
+  for word in recording.words() {
+    for (letter, key) in keys {
+      if word.has(letter) and not last_word.has(letter) { tab.key_down(key) }
+      if last_word.has(letter) and not word.has(letter) { tab.key_up(key) }
+    }
+
+    ticks = word.bytes.filter(byte => byte.is_digit()).utf8_lossy().to_int() else panic("no count")
+    wait(20ms * ticks)
+    last_word = word
+  }
+
+  for (letter, key) in keys {
+    if last_word.has(letter) { tab.key_up(key) }
+  }
+}
+
+// This takes the first route flat out down the middle of the road, and so reads every sign.
+pub const careless_drive = "G510 GR44 G160 GR43 G500"

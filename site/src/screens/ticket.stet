@@ -1,0 +1,99 @@
+// The ticket that's handed over at the finish.
+import widgets/dialog
+import ../drive/routes { Route }
+import ../drive/score {
+  final_time, stars_for, time_for_three_stars, time_for_two_stars, time_in_court, time_of,
+}
+import ../game
+import ../law/court { Court }
+import ../law/docket { Docket, Reading }
+import ../law/sight { Beam }
+import ../picture/photograph { Photograph }
+import ./wording { charge, money, seconds, star_marks }
+
+pub view Ticket() {
+  <dialog.AlertDialog
+    class="ticket"
+    aria-label="Your ticket"
+    on.close={game.line_up(game.route)}
+    on.keydown={
+      // A key that's been held since the last slide mustn't press a button here.
+      if event.repeat { event.prevent_default() }
+    }
+  >
+    <article class="light" tabindex="0">
+      <header>
+        <p>"Town of Ignorance · Night Traffic Court"</p>
+        <h2>"Traffic ticket"</h2>
+        <p>"Issued on {game.route.title}"</p>
+      </header>
+      <Rating route={game.route} time={final_time(game.trip.court.docket)}/>
+      <Charges route={game.route} court={game.trip.court}/>
+      <Sums docket={game.trip.court.docket}/>
+    </article>
+    <footer>
+      <button autofocus on.click={game.line_up(game.route)}>"Drive again"</button>
+      if game.route.next() is some(next) {
+        <button class="primary" on.click={game.line_up(next)}>"Next route"</button>
+      }
+    </footer>
+  </dialog.AlertDialog>
+}
+
+view Charges(route: Route, court: Court) {
+  if court.docket.total == 0 {
+    <div class="acquittal">
+      <p class="stamp">"No case to answer"</p>
+      <p>"The court is satisfied that the driver had no idea."</p>
+    </div>
+  }
+  for index, reading in court.docket.readings key index {
+    if reading.fines.is_empty() { continue }
+    <Exhibit route={route} reading={reading} beam={court.evidence(index)}/>
+  }
+}
+
+view Exhibit(route: Route, reading: Reading, beam: Beam) {
+  <section class="exhibit">
+    <figure>
+      <Photograph route={route} beam={beam} sign={reading.sign}/>
+      <figcaption>"Lit and read at {seconds(time_of(reading.tick))}"</figcaption>
+    </figure>
+    <div>
+      <h3>{reading.sign.kind.title}</h3>
+      <ol>
+        for index, fine in reading.fines key index {
+          <li>
+            <span class="offense">
+              "{charge(fine.deed)} " <small>"at {seconds(time_of(fine.tick))}"</small>
+            </span>
+            <b class="amount">{money(fine.dollars)}</b>
+          </li>
+        }
+      </ol>
+    </div>
+  </section>
+}
+
+view Sums(docket: Docket) {
+  <dl class="sums">
+    <div class="sum"><dt>"Total fines"</dt><dd>{money(docket.total)}</dd></div>
+    <div><dt>"Time on the road"</dt><dd>{seconds(time_of(docket.now))}</dd></div>
+    <div><dt>"Time in court, 1 s per $10"</dt><dd>{seconds(time_in_court(docket.total))}</dd></div>
+    <div class="sum"><dt>"Final time"</dt><dd>{seconds(final_time(docket))}</dd></div>
+  </dl>
+}
+
+view Rating(route: Route, time: Int) {
+  stars = stars_for(route, time)
+
+  <div class="rating">
+    <p class="stars" role="img" aria-label={stars.with_noun("star", "stars")}>
+      {star_marks(stars)}
+    </p>
+    <p class="final">{seconds(time)}</p>
+    <p class="targets">
+      "★★ {seconds(time_for_two_stars(route))} · ★★★ {seconds(time_for_three_stars(route))}"
+    </p>
+  </div>
+}
