@@ -1,6 +1,6 @@
 import test_tabs { css, open_tab, wait }
 import ./drive/lawyer { recording_of }
-import ./player { careless_drive, drive }
+import ./player { careless_drive, drive, start_line }
 
 with test_tabs
 
@@ -16,7 +16,7 @@ test "the highway code lists every sign with its fine" {
 }
 
 test "the headlights come on with the gas, and read the sign ahead" {
-  tab = open_tab("/")
+  tab = start_line()
   expect tab.count(css(".beam")) == 0
   tab.key_down("up")
   wait(2s)
@@ -26,7 +26,7 @@ test "the headlights come on with the gas, and read the sign ahead" {
 }
 
 test "the dashboard shows what's been read, what's in force and what's owed" {
-  tab = open_tab("/")
+  tab = start_line()
   expect tab.texts(css(".bans")) == ["You've read nothing, so everything is legal."]
   tab.key_down("up")
   wait(6s)
@@ -44,7 +44,7 @@ test "the dashboard shows what's been read, what's in force and what's owed" {
 // The car takes 85 ticks and 19 m to reach 80 km/h, and then goes 0.444 m a tick. So its lamp comes
 // within 38 m of the first sign, which is at (104, 31), in tick 171, and has read it by tick 185.
 test "the ticket cites each offense under its sign, with the moment that it was lit" {
-  tab = open_tab("/")
+  tab = start_line()
   drive(tab, careless_drive)
   expect tab.texts(css(".exhibit h3")) == ["Speed limit 30", "Speed limit 50", "Speed limit 20"]
   expect tab.texts(css(".exhibit .face")) == ["30", "50", "20"]
@@ -66,9 +66,28 @@ test "the ticket cites each offense under its sign, with the moment that it was 
 }
 
 test "a driver who keeps looking away has no case to answer" {
-  tab = open_tab("/")
+  tab = start_line()
   drive(tab, recording_of(:avenue))
   expect tab.texts(css(".stamp")) == ["No case to answer"] and tab.count(css(".exhibit")) == 0
   expect tab.texts(css(".sums dd")) == ["$0", "24.00 s", "0.00 s", "24.00 s"]
   expect tab.texts(css(".rating .stars")) == ["★★★"]
+}
+
+test "the lawyer drives one route after another beside the menu, and the keys don't steer" {
+  tab = open_tab("/")
+  tab.set_frame_rate(10)
+  tab.key_down("left")
+  wait(23s)
+  expect tab.texts(css(".pile li")) == ["km/h", "km/h"] and tab.count(css(".stage .bus")) == 0
+  wait(3s)
+  expect tab.count(css(".stage .bus")) == 2 and tab.texts(css(".kmh")) == ["80"]
+  expect tab.count(css(".ticket")) == 0
+}
+
+test "the menu keeps still for someone who has asked for less motion" {
+  tab = open_tab("/")
+  tab.set_reduced_motion(true)
+  tab.reload()
+  wait(1s)
+  expect tab.texts(css(".clock")) == ["0.00 s"]
 }

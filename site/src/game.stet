@@ -1,12 +1,17 @@
 // The trip that's on the screen, and the loop that moves it on.
-import ./drive/car { Pose, tick_seconds }
+import ./drive/lawyer { recording_of }
+import ./drive/recording { play_back }
+import ./drive/car { Controls, Pose, tick_seconds }
 import ./drive/plane { Vector }
 import ./drive/routes { Route }
 import ./drive/trip { Trip }
 import ./input
 
+// The lawyer drives beside the menu, and when the player asks to watch.
+pub type Mode = menu | playing | watching
 pub type Phase = ready | driving | paused | finished
 
+pub var mode = Mode.menu
 pub var phase = Phase.ready
 pub var route = Route.avenue
 pub var trip = Trip(Route.avenue.town())
@@ -22,7 +27,30 @@ pub live pose =
 var camera_lead = Vector {}
 pub live camera = @pose.position + @camera_lead
 
-pub fn line_up(chosen: Route) {
+live lawyers_controls = play_back(recording_of(@route))
+
+pub live controls = if @mode == :playing {
+  input.controls
+} else {
+  @lawyers_controls.get(@trip.court.docket.now) else Controls {}
+}
+
+task open_on_the_menu { open_menu() }
+
+pub fn open_menu(backdrop: Route = :avenue) {
+  line_up(backdrop, :menu)
+  if not Window.matches_media("(prefers-reduced-motion: reduce)") { go() }
+}
+
+pub fn play(chosen: Route) { line_up(chosen, :playing) }
+
+pub fn watch() {
+  line_up(@route, :watching)
+  go()
+}
+
+fn line_up(chosen: Route, new_mode: Mode) {
+  @mode = new_mode
   @route = chosen
   @trip = Trip(chosen.town())
   @last_pose = none
@@ -36,15 +64,22 @@ pub fn go() {
   if @phase is :ready | :paused { @phase = :driving }
 }
 
+// The clock starts with the first touch of a pedal.
+pub fn hold(holder: input.Holder, control: input.Control) {
+  input.hold(holder, control)
+  if @phase == :ready and control is :gas | :brake { go() }
+}
+
 pub fn pause() {
-  if @phase == :driving { @phase = :paused }
+  if @phase == :driving and @mode != :menu { @phase = :paused }
+  input.release_all()
 }
 
 task drive {
   run while @phase == :driving
 
   var last_frame = await Window.next_frame()
-  while not @trip.is_finished {
+  loop {
     now = await Window.next_frame()
 
     // After a long gap between frames, the game picks up where it was.
@@ -54,14 +89,23 @@ task drive {
       @spare_seconds -= tick_seconds
       tick()
     }
-  }
 
+    if @trip.is_finished { finish() }
+  }
+}
+
+fn finish() {
   @phase = :finished
+  match @mode {
+    :menu => open_menu(backdrop: @route.next() else :avenue)
+    :watching => play(@route)
+    :playing => {}
+  }
 }
 
 fn tick() {
   @last_pose = @trip.car.pose
-  @trip.step(@route.town(), input.controls)
+  @trip.step(@route.town(), @controls)
   @camera_lead += (@trip.car.velocity * 1.25 - @camera_lead) * 0.035
 }
 
@@ -69,7 +113,6 @@ fn tick() {
 task pause_when_away {
   loop {
     await Window.wait_for(["blur", "visibilitychange"])
-    input.release_all()
     pause()
   }
 }

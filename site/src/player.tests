@@ -1,5 +1,5 @@
 // Helpers that drive the page with its keys, as a person would.
-import test_tabs { BrowserTab, wait }
+import test_tabs { BrowserTab, css, open_tab, wait }
 
 const keys: [(u8, Str); 5] = [
   ('G', "up"), ('B', "down"), ('L', "left"), ('R', "right"), ('S', "space"),
@@ -28,3 +28,9 @@ pub fn drive(tab: BrowserTab, recording: Str) {
 
 // This takes the first route flat out down the middle of the road, and so reads every sign.
 pub const careless_drive = "G510 GR44 G160 GR43 G500"
+
+pub fn start_line(route: Str = "Ignorance Avenue") -> BrowserTab {
+  tab = open_tab("/")
+  tab.click(css(".routes strong", text: route))
+  tab
+}

@@ -91,6 +91,10 @@ fn Town.marked(self, mark: u8) -> Tile {
 pub fn Town.start(self) -> Tile { @marked('S') }
 pub fn Town.finish(self) -> Tile { @marked('F') }
 
+pub fn Town.size(self) -> Vector {
+  Vector { x: F64(@rows[0].size), y: F64(@rows.size) } * tile_size
+}
+
 // There are houses all round the map.
 pub fn Town.ground(self, tile: Tile) -> Ground {
   if not (0 <= tile.row < @rows.size and 0 <= tile.column < @rows[tile.row].size) { return :house }

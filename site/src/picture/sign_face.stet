@@ -43,10 +43,10 @@ view Emblem(kind: Kind) {
     :no_blue => <BlueEye/>
     :library => <path d="M-3-17q-13-10-29-6v42q16-4 29 6zM3-17q13-10 29-6v42q-16-4-29 6z"/>
     :parking => <text y="25" font-size="70">"P"</text>
-    :do_not_read => <g font-size="17">
+    :do_not_read => <g font-size="15.5">
       <text y="-9">"DO NOT"</text>
       <text y="9" font-size="21">"READ"</text>
-      <text y="22" font-size="11">"THIS SIGN"</text>
+      <text y="21" font-size="10.5">"THIS SIGN"</text>
     </g>
   }
 }

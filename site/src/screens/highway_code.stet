@@ -12,7 +12,14 @@ pub Entry is fields.Fields
 const entries: List<Entry> =
   Kind.all.map(kind => Entry { kind, meaning: meaning(kind), fine: price_tag(kind) })
 
-pub view HighwayCode(on.close) {
+pub view HighwayCode() {
+  var is_open = false
+
+  <button on.click={@is_open = true}>"Highway code"</button>
+  if @is_open { <Booklet on.close={@is_open = false}/> }
+}
+
+view Booklet(on.close) {
   live columns = [
     data_table.column("kind", "Sign", sortable: false),
     data_table.column("meaning", "Meaning", sortable: false),

@@ -15,7 +15,7 @@ pub view Ticket() {
   <dialog.AlertDialog
     class="ticket"
     aria-label="Your ticket"
-    on.close={game.line_up(game.route)}
+    on.close={game.play(game.route)}
     on.keydown={
       // A key that's been held since the last slide mustn't press a button here.
       if event.repeat { event.prevent_default() }
@@ -32,9 +32,10 @@ pub view Ticket() {
       <Sums docket={game.trip.court.docket}/>
     </article>
     <footer>
-      <button autofocus on.click={game.line_up(game.route)}>"Drive again"</button>
+      <button on.click={game.open_menu()}>"All routes"</button>
+      <button autofocus on.click={game.play(game.route)}>"Drive again"</button>
       if game.route.next() is some(next) {
-        <button class="primary" on.click={game.line_up(next)}>"Next route"</button>
+        <button class="primary" on.click={game.play(next)}>"Next route"</button>
       }
     </footer>
   </dialog.AlertDialog>
