@@ -16,3 +16,14 @@
 }
 
 body { background: var(--night) }
+
+/* It's always night here, so these tint the look's dark colors to match the town. */
+main.dark {
+  --background: var(--night);
+  --card: var(--panel);
+  --popover: var(--panel);
+  --secondary: #272b54;
+  --muted: #272b54;
+  --accent: #343970;
+  --border: var(--edge);
+}

@@ -1,0 +1,33 @@
+// What each key does.
+import widgets/shortcuts
+import ../game
+import ../input { control_for }
+
+type Shortcut = start_over | pause
+
+const commands = [
+  shortcuts.Command { id: Shortcut.start_over, label: "Start over", keys: "r" },
+  shortcuts.Command { id: Shortcut.pause, label: "Pause", keys: "escape" },
+]
+
+var listener = shortcuts.Listener()
+
+pub fn press(event: KeyEvent) {
+  if game.mode == :menu or event.ctrl or event.alt or event.meta { return }
+
+  if control_for(event.code) is some(control) {
+    event.prevent_default()
+    game.hold(:key(event.code), control)
+  } else if @listener.press(event, commands) is some(shortcut) {
+    match shortcut {
+      :start_over => game.play(game.route)
+      :pause => game.pause()
+    }
+  }
+}
+
+pub fn release(event: KeyEvent) { input.release(:key(event.code)) }
+
+pub view ShortcutList() {
+  <shortcuts.Sheet commands={commands}/>
+}

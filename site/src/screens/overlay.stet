@@ -1,0 +1,62 @@
+// What's shown over the road during a trip: the buttons, the map, the briefing and the pause.
+import icons { Icon }
+import widgets/dialog
+import ../drive/routes { Route, advice }
+import ../drive/score { time_for_three_stars }
+import ../game
+import ../picture/paths { coordinates }
+import ../picture/route_map { RouteMap }
+import ./highway_code { HighwayCode }
+import ./keyboard { ShortcutList }
+import ./wording { seconds }
+
+pub view Overlay() {
+  <nav aria-label="Game">
+    <button class="icon" aria-label="All routes" on.click={game.open_menu()}>
+      <Icon name={icons.layout_grid}/>
+    </button>
+    <button class="icon" aria-label="Start over" on.click={game.play(game.route)}>
+      <Icon name={icons.rotate_ccw}/>
+    </button>
+    <button class="icon" aria-label="Pause" disabled={game.phase == :ready} on.click={game.pause()}>
+      <Icon name={icons.pause}/>
+    </button>
+  </nav>
+  <div class="minimap">
+    <RouteMap route={game.route}>
+      <circle class="here" r="8" transform="translate({coordinates(game.pose.position)})"/>
+    </RouteMap>
+  </div>
+  if game.mode == :watching {
+    <div class="notice brief">
+      <p>"Your lawyer is driving."</p>
+      <button class="primary" on.click={game.play(game.route)}>"My turn"</button>
+    </div>
+  }
+  if game.phase == :ready { <Briefing route={game.route}/> }
+  if game.phase == :paused { <Recess/> }
+}
+
+view Briefing(route: Route) {
+  <div class="notice briefing">
+    <small>
+      "Route {Int(route) + 1} of {Route.all.size} · ★★★ in {seconds(time_for_three_stars(route))}"
+    </small>
+    <h1>{route.title}</h1>
+    <p>{advice(route)}</p>
+    <div class="prompt">
+      <strong>"Hold the gas to start"</strong>
+      <button on.click={game.watch()}>"Watch your lawyer"</button>
+    </div>
+  </div>
+}
+
+view Recess() {
+  <dialog.Dialog class="recess" aria-label="Paused" on.close={game.go()}>
+    <h2>"Court is in recess"</h2>
+    <button class="primary" autofocus on.click={game.go()}>"Resume"</button>
+    <HighwayCode/>
+    <button on.click={game.open_menu()}>"Leave this route"</button>
+    <ShortcutList/>
+  </dialog.Dialog>
+}
