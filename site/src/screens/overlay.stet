@@ -8,6 +8,7 @@ import ../picture/paths { coordinates }
 import ../picture/route_map { RouteMap }
 import ./highway_code { HighwayCode }
 import ./keyboard { ShortcutList }
+import ./pedals { Pedals }
 import ./wording { seconds }
 
 pub view Overlay() {
@@ -27,6 +28,7 @@ pub view Overlay() {
       <circle class="here" r="8" transform="translate({coordinates(game.pose.position)})"/>
     </RouteMap>
   </div>
+  <Pedals/>
   if game.mode == :watching {
     <div class="notice brief">
       <p>"Your lawyer is driving."</p>

@@ -1,0 +1,43 @@
+// The car's controls on the screen. Fingers can hold them, and they light up for whoever is
+// driving, so they also show which keys the lawyer presses.
+import icons { Icon }
+import ../game
+import ../input { Control }
+
+pub view Pedals() {
+  held = game.controls
+
+  <div class="pedals" role="group" aria-label="Controls" on.contextmenu={event.prevent_default()}>
+    <Pedal control={:left} label="Left" is_held={held.steering < 0}>
+      <Icon name={icons.arrow_left}/>
+    </Pedal>
+    <Pedal control={:right} label="Right" is_held={held.steering > 0}>
+      <Icon name={icons.arrow_right}/>
+    </Pedal>
+    <Pedal control={:brake} label="Brake" is_held={held.brake}>
+      <Icon name={icons.arrow_down}/>
+    </Pedal>
+    <Pedal control={:slide} label="Slide" is_held={held.slide}>
+      <span class="for-keys">"Space"</span>
+      <span class="for-fingers"><Icon name={icons.wind}/></span>
+    </Pedal>
+    <Pedal control={:gas} label="Gas" is_held={held.gas}><Icon name={icons.arrow_up}/></Pedal>
+  </div>
+}
+
+// The empty on.pointermove makes a pedal follow a pointer that slips off it.
+view Pedal(control: Control, label: Str, is_held: Bool, children: view()) {
+  <button
+    class="plain pedal-{control.name}"
+    class.held={is_held}
+    tabindex="-1"
+    aria-label={label}
+    on.pointerdown={if event.button == 0 { game.hold(:pointer(event.id), control) }}
+    on.pointermove={}
+    on.pointerup={input.release(:pointer(event.id))}
+    on.pointercancel={input.release(:pointer(event.id))}
+  >
+    children()
+    <small>{label}</small>
+  </button>
+}

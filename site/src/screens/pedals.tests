@@ -1,0 +1,39 @@
+import test_tabs { BrowserTab, css, open_blank_tab, wait }
+import ../player { start_line }
+
+with test_tabs
+
+fn held(tab: BrowserTab) -> List<Text> { tab.texts(css(".held small")) }
+
+test "two fingers hold two pedals, and an interrupted touch lets go" {
+  tab = open_blank_tab()
+  tab.add_touch_screen()
+  tab.visit("/")
+  tab.tap("Drive")
+  tab.finger_down("Gas", 10.0, 10.0)
+  tab.finger_down("Left", 10.0, 10.0, finger: 2)
+  expect held(tab) == ["Left", "Gas"]
+  tab.finger_up(finger: 2)
+  wait(2s)
+  expect held(tab) == ["Gas"] and tab.texts(css(".kmh")) == ["80"]
+  tab.cancel_touch()
+  expect held(tab).is_empty()
+}
+
+test "a pedal is let go even if the mouse has slipped off it" {
+  tab = start_line()
+  tab.hover("Gas")
+  tab.pointer_down()
+  tab.hover(css(".dashboard"))
+  expect held(tab) == ["Gas"]
+  tab.pointer_up()
+  expect held(tab).is_empty()
+}
+
+test "while the lawyer drives, the pedals show the lawyer's keys" {
+  tab = start_line()
+  tab.click("Watch your lawyer")
+  tab.key_down("down")
+  wait(4s)
+  expect held(tab) == ["Slide", "Gas"]
+}
