@@ -27,3 +27,8 @@ main.dark {
   --accent: #343970;
   --border: var(--edge);
 }
+
+/* On a phone that's held sideways, the pedals move down beside the dashboard's dials. */
+@media (max-height: 32rem) and (min-width: 36rem) {
+  main:has(.pedals) { --room-for-pedals: 9.75rem }
+}

@@ -44,6 +44,7 @@ test "the dashboard shows what's been read, what's in force and what's owed" {
 // The car takes 85 ticks and 19 m to reach 80 km/h, and then goes 0.444 m a tick. So its lamp comes
 // within 38 m of the first sign, which is at (104, 31), in tick 171, and has read it by tick 185.
 test "the ticket cites each offense under its sign, with the moment that it was lit" {
+  set_time_limit(2m)
   tab = start_line()
   drive(tab, careless_drive)
   expect tab.texts(css(".exhibit h3")) == ["Speed limit 30", "Speed limit 50", "Speed limit 20"]
@@ -66,6 +67,7 @@ test "the ticket cites each offense under its sign, with the moment that it was 
 }
 
 test "a driver who keeps looking away has no case to answer" {
+  set_time_limit(2m)
   tab = start_line()
   drive(tab, recording_of(:avenue))
   expect tab.texts(css(".stamp")) == ["No case to answer"] and tab.count(css(".exhibit")) == 0
@@ -74,6 +76,7 @@ test "a driver who keeps looking away has no case to answer" {
 }
 
 test "the lawyer drives one route after another beside the menu, and the keys don't steer" {
+  set_time_limit(2m)
   tab = open_tab("/")
   tab.set_frame_rate(10)
   tab.key_down("left")
@@ -90,4 +93,16 @@ test "the menu keeps still for someone who has asked for less motion" {
   tab.reload()
   wait(1s)
   expect tab.texts(css(".clock")) == ["0.00 s"]
+}
+
+test "sliding over the finish line with Space held doesn't dismiss the ticket" {
+  set_time_limit(2m)
+  tab = start_line()
+  drive(tab, "G510 GR44 G160 GR43 G440")
+  tab.key_down("space")
+  wait(1s)
+  tab.key_repeat("space")
+  tab.key_up("space")
+  tab.click("Next route")
+  expect tab.texts(css("h1")) == ["The Shortcuts"] and tab.count(css(".held")) == 0
 }

@@ -5,10 +5,9 @@ import ../input { control_for }
 
 type Shortcut = start_over | pause
 
-const commands = [
-  shortcuts.Command { id: Shortcut.start_over, label: "Start over", keys: "r" },
-  shortcuts.Command { id: Shortcut.pause, label: "Pause", keys: "escape" },
-]
+const start_over = shortcuts.Command { id: Shortcut.start_over, label: "Start over", keys: "r" }
+const pause = shortcuts.Command { id: Shortcut.pause, label: "Pause or resume", keys: "escape" }
+const commands = [start_over, pause]
 
 var listener = shortcuts.Listener()
 
@@ -24,6 +23,12 @@ pub fn press(event: KeyEvent) {
       :pause => game.pause()
     }
   }
+}
+
+pub fn press_in_dialog(event: KeyEvent) {
+  // A key that was down before the dialog opened, as Space is in a slide, mustn't dismiss it.
+  if event.repeat and event.key is " " | "Escape" { event.prevent_default() }
+  if @listener.press(event, [start_over]) is not none { game.play(game.route) }
 }
 
 pub fn release(event: KeyEvent) { input.release(:key(event.code)) }

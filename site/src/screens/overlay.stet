@@ -7,7 +7,7 @@ import ../game
 import ../picture/paths { coordinates }
 import ../picture/route_map { RouteMap }
 import ./highway_code { HighwayCode }
-import ./keyboard { ShortcutList }
+import ./keyboard { ShortcutList, press_in_dialog }
 import ./pedals { Pedals }
 import ./wording { seconds }
 
@@ -54,7 +54,12 @@ view Briefing(route: Route) {
 }
 
 view Recess() {
-  <dialog.Dialog class="recess" aria-label="Paused" on.close={game.go()}>
+  <dialog.Dialog
+    class="recess"
+    aria-label="Paused"
+    on.close={game.go()}
+    on.keydown={press_in_dialog(event)}
+  >
     <h2>"Court is in recess"</h2>
     <button class="primary" autofocus on.click={game.go()}>"Resume"</button>
     <HighwayCode/>

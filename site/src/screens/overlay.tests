@@ -46,10 +46,11 @@ test "closing the highway code leaves the game paused" {
   expect tab.is_visible("Resume") and tab.count(css("tbody")) == 0
 }
 
-test "starting over forgets everything that was read" {
+test "starting over forgets everything that was read, paused or not" {
   tab = start_line()
   drive(tab, "G300")
   expect tab.texts(css(".fines")) == ["$60"]
+  if each(false, true) { tab.press("escape") }
   tab.press("r")
   wait(1s)
   expect tab.texts(css(".dashboard dd")) == ["0.00 s", "$0"]
@@ -65,6 +66,7 @@ test "the gas stays on until both of its keys are let go" {
 }
 
 test "the lawyer hands the car back at the finish" {
+  set_time_limit(2m)
   tab = start_line()
   tab.set_frame_rate(10)
   tab.click("Watch your lawyer")

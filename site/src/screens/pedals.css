@@ -32,7 +32,7 @@ button.held { background: var(--beam); color: var(--night) }
 .pedal-gas { grid-area: gas }
 .for-fingers { display: none }
 
-@media (pointer: coarse), (max-width: 30rem) {
+@media (pointer: coarse), (max-width: 30rem), (max-height: 32rem) {
   .pedals {
     --size: min(5rem, 21vw);
     grid-template: ". . . . brake" 2.75rem "left right . slide gas" var(--size) / var(--size) var(--size) 1fr var(--size) var(--size);
@@ -42,4 +42,8 @@ button.held { background: var(--beam); color: var(--night) }
 @media (pointer: coarse) {
   .for-keys { display: none }
   .for-fingers { display: flex }
+}
+
+@media (max-height: 32rem) and (min-width: 36rem) {
+  .pedals { --size: 4rem; position: fixed; bottom: 0.5rem; z-index: 1 }
 }

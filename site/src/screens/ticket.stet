@@ -9,6 +9,7 @@ import ../law/court { Court }
 import ../law/docket { Docket, Reading }
 import ../law/sight { Beam }
 import ../picture/photograph { Photograph }
+import ./keyboard { press_in_dialog }
 import ./wording { charge, money, seconds, star_marks }
 
 pub view Ticket() {
@@ -16,10 +17,7 @@ pub view Ticket() {
     class="ticket"
     aria-label="Your ticket"
     on.close={game.play(game.route)}
-    on.keydown={
-      // A key that's been held since the last slide mustn't press a button here.
-      if event.repeat { event.prevent_default() }
-    }
+    on.keydown={press_in_dialog(event)}
   >
     <article class="light" tabindex="0">
       <header>
