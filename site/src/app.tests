@@ -51,7 +51,7 @@ test "the ticket cites each offense under its sign, with the moment that it was 
   expect tab.texts(css(".exhibit .face")) == ["30", "50", "20"]
   expect tab.texts(css(".amount")) == ["$60", "$60", "$40", "$40", "$40", "$70", "$70"]
   expect tab.texts(css(".sums dd")) == ["$380", "24.44 s", "38.00 s", "62.44 s"]
-  expect tab.texts(css(".rating p")) == ["★☆☆", "62.44 s", "★★ 40.50 s · ★★★ 27.00 s"]
+  expect tab.texts(css(".rating p")) == ["★☆☆", "62.44 s", "New best", "★★ 40.50 s · ★★★ 27.00 s"]
   expect tab.count(css(".stamp")) == 0
 
   first = ".exhibit:first-of-type"
@@ -105,4 +105,19 @@ test "sliding over the finish line with Space held doesn't dismiss the ticket" {
   tab.key_up("space")
   tab.click("Next route")
   expect tab.texts(css("h1")) == ["The Shortcuts"] and tab.count(css(".held")) == 0
+}
+
+test "a best time outlasts a reload and a worse drive" {
+  set_time_limit(3m)
+  tab = start_line()
+  drive(tab, careless_drive)
+  expect tab.is_visible("New best")
+  tab.click("Drive again")
+  drive(tab, "G1 50 {careless_drive}")
+  expect tab.is_visible("Traffic ticket") and not tab.is_visible("New best")
+
+  tab.reload()
+  expect tab.texts(css(".best"))[..2] == ["★☆☆ 62.44 s", "No record"]
+  tab.click("Drive")
+  expect tab.texts(css("h1")) == ["The Shortcuts"]
 }

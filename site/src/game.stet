@@ -1,6 +1,9 @@
 // The trip that's on the screen, and the loop that moves it on.
+import storage
 import ./drive/lawyer { recording_of }
 import ./drive/recording { play_back }
+import ./drive/best_times { BestTimes }
+import ./drive/score { final_time }
 import ./drive/car { Controls, Pose, tick_seconds }
 import ./drive/plane { Vector }
 import ./drive/routes { Route }
@@ -15,6 +18,10 @@ pub var mode = Mode.menu
 pub var phase = Phase.ready
 pub var route = Route.avenue
 pub var trip = Trip(Route.avenue.town())
+
+live saved = storage.slot("best-times", BestTimes {})
+pub live best_times = @saved.value
+pub var is_new_best = false
 
 // Frames don't line up with ticks, so the car is drawn partway between its last two poses.
 var last_pose: Pose? = none
@@ -99,7 +106,10 @@ fn finish() {
   match @mode {
     :menu => open_menu(backdrop: @route.next() else :avenue)
     :watching => play(@route)
-    :playing => {}
+    :playing => {
+      (driven, time) = (@route, final_time(@trip.court.docket))
+      @is_new_best = @saved.change(it => it.enter(driven, time))
+    }
   }
 }
 

@@ -31,6 +31,8 @@ h1 { margin: 0; font-size: 2.1rem; font-weight: 900; line-height: 1.02; text-tra
 }
 
 .routes button:hover { border-color: var(--beam) }
+.best { display: block; color: var(--dim) }
+.stars { color: var(--beam) }
 .map { display: block; height: clamp(2.75rem, 8vh, 5.5rem); margin-bottom: 0.35rem }
 
 @media (max-width: 58rem) {

@@ -1,9 +1,11 @@
 // The title, and the routes to choose from.
 import ../drive/routes { Route }
+import ../drive/score { stars_for }
 import ../game
 import ../picture/route_map { RouteMap }
 import ../picture/sign_face { SignIcon }
 import ./highway_code { HighwayCode }
+import ./wording { seconds, star_marks }
 
 pub view Menu() {
   <section class="menu" aria-label="Menu">
@@ -16,7 +18,9 @@ pub view Menu() {
       <strong>"So slide sideways, and keep looking away."</strong>
     </p>
     <div class="actions">
-      <button class="primary" autofocus on.click={game.play(:avenue)}>"Drive"</button>
+      <button class="primary" autofocus on.click={game.play(game.best_times.next_route())}>
+        "Drive"
+      </button>
       <HighwayCode/>
     </div>
     <ol class="routes">
@@ -31,5 +35,12 @@ view RouteCard(route: Route) {
   <button class="plain" on.click={game.play(route)}>
     <span class="map"><RouteMap route={route}/></span>
     <strong>{route.title}</strong>
+    <small class="best">
+      if game.best_times.on(route) is some(time) {
+        <span class="stars">{star_marks(stars_for(route, time))}</span> " {seconds(time)}"
+      } else {
+        "No record"
+      }
+    </small>
   </button>
 }

@@ -74,4 +74,8 @@ test "the lawyer hands the car back at the finish" {
   expect tab.is_visible("Your lawyer is driving.") and tab.texts(css(".kmh")) == ["80"]
   wait(2s)
   expect tab.is_visible("Hold the gas to start") and tab.texts(css(".clock")) == ["0.00 s"]
+
+  // The lawyer's time isn't the player's.
+  tab.click("All routes")
+  expect tab.texts(css(".best"))[0] == "No record"
 }

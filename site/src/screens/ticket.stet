@@ -91,6 +91,7 @@ view Rating(route: Route, time: Int) {
       {star_marks(stars)}
     </p>
     <p class="final">{seconds(time)}</p>
+    if game.is_new_best { <p class="new-best">"New best"</p> }
     <p class="targets">
       "★★ {seconds(time_for_two_stars(route))} · ★★★ {seconds(time_for_three_stars(route))}"
     </p>
