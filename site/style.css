@@ -32,3 +32,13 @@ main.dark {
 @media (max-height: 32rem) and (min-width: 36rem) {
   main:has(.pedals) { --room-for-pedals: 9.75rem }
 }
+
+/* A fine is announced under the buttons, where it covers no pedal and catches no press. */
+.toasts { --toasts-inset: 4.5rem auto auto 0.75rem; max-width: min(21rem, 100vw - 1.5rem) }
+.toasts, .toast { pointer-events: none }
+.toast { border-color: var(--sign-red); font-weight: 700 }
+.toast button { display: none }
+
+@media (prefers-reduced-motion: reduce) {
+  * { animation: none !important }
+}

@@ -1,4 +1,5 @@
 // A driving game in which a road sign binds you only once your headlights have read it.
+import widgets/toasts
 import ./game
 import ./screens/keyboard
 import ./screens/overlay { Overlay }
@@ -20,5 +21,6 @@ view Page() {
       <Dashboard/>
     </div>
     if game.phase == :finished { <Ticket/> }
+    <toasts.ToastList/>
   </main>
 }

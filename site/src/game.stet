@@ -8,6 +8,7 @@ import ./drive/car { Controls, Pose, tick_seconds }
 import ./drive/plane { Vector }
 import ./drive/routes { Route }
 import ./drive/trip { Trip }
+import ./effects
 import ./input
 
 // The lawyer drives beside the menu, and when the player asks to watch.
@@ -64,6 +65,7 @@ fn line_up(chosen: Route, new_mode: Mode) {
   @spare_seconds = 0.0
   @camera_lead = @trip.car.pose.forward() * 25.0
   @phase = :ready
+  effects.clear()
   input.release_all()
 }
 
@@ -114,8 +116,12 @@ fn finish() {
 }
 
 fn tick() {
-  @last_pose = @trip.car.pose
+  if @trip.is_finished { return }
+
+  before = @trip.car.pose
+  @last_pose = before
   @trip.step(@route.town(), @controls)
+  effects.react_to_tick(@trip, before)
   @camera_lead += (@trip.car.velocity * 1.25 - @camera_lead) * 0.035
 }
 

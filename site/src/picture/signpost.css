@@ -8,6 +8,9 @@
 .burst { opacity: 0; animation: burst 0.5s ease-out }
 .tag rect { fill: var(--beam) }
 .tag text { fill: #17171f; font: 800 28px Helvetica, Arial, sans-serif; text-anchor: middle }
+.excuse { fill: #6dffb8; font: italic 700 42px Helvetica, Arial, sans-serif; text-anchor: middle; animation: pop 0.2s ease-out }
+
+@keyframes pop { from { scale: 0.3 } }
 
 @keyframes burst {
   from { opacity: 1 }

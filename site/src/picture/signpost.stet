@@ -13,7 +13,7 @@ pub view GlareGradient() {
 }
 
 // `rest` is how many ticks the beam has been on the sign. A ring closes round it as it's read.
-pub view Signpost(sign: Sign, rest: Int, is_read: Bool) {
+pub view Signpost(sign: Sign, rest: Int, is_read: Bool = false, is_passed: Bool = false) {
   <g
     class="signpost {sign.kind.color.name}"
     class.lit={rest > 0}
@@ -37,6 +37,8 @@ pub view Signpost(sign: Sign, rest: Int, is_read: Bool) {
         <rect x="-48" y="-17" width="96" height="34" rx="6"/>
         <text y="10">"READ"</text>
       </g>
+    } else if is_passed {
+      <text class="excuse" y="98">"What sign?"</text>
     }
   </g>
 }

@@ -1,2 +1,13 @@
 .stage, .darkness { position: absolute; inset: 0; width: 100%; height: 100% }
 .darkness { background: radial-gradient(ellipse at center, #0a0b1a00 45%, #0a0b1ad0); will-change: opacity }
+.skids { fill: none; stroke: #0c0d1f; stroke-width: 0.45; stroke-linecap: round }
+
+.police-lights {
+  position: absolute;
+  inset: 0;
+  background: linear-gradient(90deg, #ff243899, #0000 30% 70%, #2470ff99);
+  opacity: 0;
+  animation: flash 0.9s ease-out;
+}
+
+@keyframes flash { 10% { opacity: 1 } }

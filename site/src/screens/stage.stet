@@ -1,4 +1,5 @@
 // The live view of the town, which follows the car.
+import ../effects
 import ../game
 import ../law/court { reading_ticks }
 import ../picture/paths { view_box }
@@ -6,6 +7,8 @@ import ../picture/scene { Scene }
 import ../picture/signpost { Signpost }
 
 pub view Stage() {
+  live skids = effects.skids.join("")
+  live owed = game.trip.court.docket.total
   live read_signs = game.trip.court.docket.readings.map(reading => reading.sign)
 
   <svg
@@ -14,14 +17,20 @@ pub view Stage() {
     role="img"
     aria-label="The town at night"
   >
-    <Scene route={game.route} pose={game.pose} has_lights_on={game.phase != :ready}/>
+    <Scene route={game.route} pose={game.pose} has_lights_on={game.phase != :ready}>
+      <path class="skids" d={@skids}/>
+    </Scene>
     for index, sign in game.route.town().signs key index {
       <Signpost
         sign={sign}
         rest={min(game.trip.court.gaze.rests[index], reading_ticks)}
         is_read={@read_signs.has(sign)}
+        is_passed={effects.passed.has(sign)}
       />
     }
   </svg>
   <div class="darkness"></div>
+
+  // A new key makes a new element, so the lights flash again for each fine.
+  if @owed > 0 { <div class="police-lights" key={@owed}></div> }
 }
