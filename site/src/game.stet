@@ -10,6 +10,7 @@ import ./drive/routes { Route }
 import ./drive/trip { Trip }
 import ./effects
 import ./input
+import ./sound
 
 // The lawyer drives beside the menu, and when the player asks to watch.
 pub type Mode = menu | playing | watching
@@ -122,6 +123,7 @@ fn tick() {
   @last_pose = before
   @trip.step(@route.town(), @controls)
   effects.react_to_tick(@trip, before)
+  if @mode != :menu { sound.play_tick(@trip) }
   @camera_lead += (@trip.car.velocity * 1.25 - @camera_lead) * 0.035
 }
 

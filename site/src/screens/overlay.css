@@ -15,7 +15,7 @@ nav { position: absolute; top: 0.75rem; left: 0.75rem; display: flex; gap: 0.4re
 .recess { display: grid; gap: 0.6rem; width: 20rem }
 .recess :global(> :not(dialog)) { margin: 0 }
 
-@media (max-width: 56rem) {
+@media (max-width: 58rem) {
   .briefing { font-size: 0.9rem }
   .notice { top: calc(1.25rem + clamp(7rem, 17vw, 15rem) / 1.7) }
 }
@@ -23,6 +23,6 @@ nav { position: absolute; top: 0.75rem; left: 0.75rem; display: flex; gap: 0.4re
 @media (max-height: 32rem) {
   .notice { top: 0.4rem; padding: 0.3rem 0.75rem }
   .notice button { min-height: 1.75rem; padding-block: 0 }
-  .briefing { gap: 0; width: min(30rem, 100% - 24rem); font-size: 0.75rem }
+  .briefing { gap: 0; width: min(30rem, 100% - 27rem); font-size: 0.75rem }
   .briefing h1 { font-size: 1rem }
 }

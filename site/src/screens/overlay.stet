@@ -6,6 +6,7 @@ import ../drive/score { time_for_three_stars }
 import ../game
 import ../picture/paths { coordinates }
 import ../picture/route_map { RouteMap }
+import ../sound
 import ./highway_code { HighwayCode }
 import ./keyboard { ShortcutList, press_in_dialog }
 import ./pedals { Pedals }
@@ -21,6 +22,13 @@ pub view Overlay() {
     </button>
     <button class="icon" aria-label="Pause" disabled={game.phase == :ready} on.click={game.pause()}>
       <Icon name={icons.pause}/>
+    </button>
+    <button
+      class="icon"
+      aria-label={if sound.is_muted { "Turn the sound on" } else { "Turn the sound off" }}
+      on.click={sound.toggle()}
+    >
+      <Icon name={if sound.is_muted { icons.volume_x } else { icons.volume_2 }}/>
     </button>
   </nav>
   <div class="minimap">

@@ -79,3 +79,12 @@ test "the lawyer hands the car back at the finish" {
   tab.click("All routes")
   expect tab.texts(css(".best"))[0] == "No record"
 }
+
+test "the sound stays off after a reload" {
+  tab = start_line()
+  tab.click("Turn the sound off")
+  tab.reload()
+  tab.click("Drive")
+  tab.click("Turn the sound on")
+  expect tab.is_visible("Turn the sound off")
+}
