@@ -3,8 +3,9 @@ import ./player { drive, start_line }
 
 with test_tabs
 
-test "a fine is announced once, as it happens" {
-  tab = start_line()
+test "a fine is announced once, as it happens, with the sound on" {
+  set_time_limit(3m)
+  tab = start_line(has_sound: true)
   drive(tab, "G259")
   expect tab.count(css(".toast, .police-lights")) == 0
   drive(tab, "G10")

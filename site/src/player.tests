@@ -29,8 +29,11 @@ pub fn drive(tab: BrowserTab, recording: Str) {
 // This takes the first route flat out down the middle of the road, and so reads every sign.
 pub const careless_drive = "G510 GR44 G160 GR43 G500"
 
-pub fn start_line(route: Str = "Ignorance Avenue") -> BrowserTab {
+// Sound needs Chromium, where a whole drive takes several times as long as in the simulated
+// browser.
+pub fn start_line(route: Str = "Ignorance Avenue", has_sound: Bool = false) -> BrowserTab {
   tab = open_tab("/")
   tab.click(css(".routes strong", text: route))
+  if not has_sound { tab.click("Turn the sound off") }
   tab
 }

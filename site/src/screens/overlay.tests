@@ -81,7 +81,7 @@ test "the lawyer hands the car back at the finish" {
 }
 
 test "the sound stays off after a reload" {
-  tab = start_line()
+  tab = start_line(has_sound: true)
   tab.click("Turn the sound off")
   tab.reload()
   tab.click("Drive")
