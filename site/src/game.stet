@@ -10,6 +10,7 @@ import ./drive/routes { Route }
 import ./drive/trip { Trip }
 import ./effects
 import ./input
+import ./law/court { ticks_per_second }
 import ./sound
 
 // The lawyer drives beside the menu, and when the player asks to watch.
@@ -24,6 +25,9 @@ pub var trip = Trip(Route.avenue.town())
 live saved = storage.slot("best-times", BestTimes {})
 pub live best_times = @saved.value
 pub var is_new_best = false
+
+const longest_idle = 20 * ticks_per_second
+var idle_ticks = 0
 
 // Frames don't line up with ticks, so the car is drawn partway between its last two poses.
 var last_pose: Pose? = none
@@ -66,6 +70,7 @@ fn line_up(chosen: Route, new_mode: Mode) {
   @spare_seconds = 0.0
   @camera_lead = @trip.car.pose.forward() * 25.0
   @phase = :ready
+  @idle_ticks = 0
   effects.clear()
   input.release_all()
 }
@@ -125,6 +130,16 @@ fn tick() {
   effects.react_to_tick(@trip, before)
   if @mode != :menu { sound.play_tick(@trip) }
   @camera_lead += (@trip.car.velocity * 1.25 - @camera_lead) * 0.035
+  pause_if_abandoned()
+}
+
+// The court keeps every tick's beam, so a trip mustn't run all night with nobody at the wheel.
+fn pause_if_abandoned() {
+  @idle_ticks = if @controls == Controls {} { @idle_ticks + 1 } else { 0 }
+  if @idle_ticks < longest_idle { return }
+
+  @idle_ticks = 0
+  pause()
 }
 
 // A key that's let go in another window is never reported.

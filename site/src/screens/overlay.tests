@@ -88,3 +88,16 @@ test "the sound stays off after a reload" {
   tab.click("Turn the sound on")
   expect tab.is_visible("Turn the sound off")
 }
+
+test "the game pauses after 20 seconds with nobody at the wheel" {
+  set_time_limit(2m)
+  tab = start_line()
+  drive(tab, "G5")
+  tab.set_frame_rate(10)
+  wait(19s)
+  expect not tab.is_visible("Resume")
+  wait(2s)
+  tab.click("Resume")
+  wait(1s)
+  expect not tab.is_visible("Resume")
+}
