@@ -1,5 +1,5 @@
 // Hears a drive one tick at a time. This is the only way for a sign to get onto a drive's docket.
-import ./docket { Docket, Reading }
+import ./docket { Docket, Reading, begins_with }
 import ./gaze { Gaze, is_whole_rest, was_lit }
 import ./sight { Beam, Blocker }
 import ./signs { Deed, Sign }
@@ -21,12 +21,18 @@ pub type Court { pub readonly gaze: Gaze, pub readonly docket: Docket = Docket()
   claim @docket.now == @gaze.beams.size
 
 pub fn Court.new(signs: [Sign], blockers: [Blocker]) -> Court {
+  claim result.gaze.signs == signs and result.gaze.blockers == blockers
+
   Court { gaze: Gaze(signs, blockers) }
 }
 
 // Takes down one tick: where the beam was, and what the car did.
 pub fn Court.hear(edit self, beam: Beam, deeds: [Deed]) {
   claim @gaze.beams == old @gaze.beams + [beam]
+  claim @gaze.signs == old @gaze.signs and @gaze.blockers == old @gaze.blockers
+
+  // Nothing that's been read is ever forgotten.
+  claim begins_with(@docket.readings, old @docket.readings)
 
   // Once the beam has rested on a sign, there's no pleading ignorance of it.
   claim every sign in @gaze.signs {

@@ -63,12 +63,16 @@ pub fn Docket.price_of(self, deed: Deed) -> Int? {
 pub fn Docket.record(edit self, deeds: [Deed], read: [Sign]) {
   claim @now == old @now + 1 and @readings.size == old @readings.size + read.size
   claim begins_with(@readings, old @readings)
+
+  // Every forbidden deed is charged, once, and nothing else is.
+  claim @total == old @total + deeds.sum(deed => (old self).price_of(deed) else 0)
   claim every at, sign in read {
     @readings[old @readings.size + at] == Reading { sign, tick: @now }
   }
 
   @now += 1
-  for deed in deeds {
+  for at, deed in deeds {
+    invariant @total == old @total + deeds[..at].sum(done => (old self).price_of(done) else 0)
     invariant @now == old @now + 1 and @readings.size == old @readings.size
     invariant begins_with(@readings, old @readings)
 
