@@ -1,4 +1,6 @@
 import ../law/signs { Kind }
+import ./recording { play_back }
+import ./trip { Trip }
 
 test "every kind of sign stands somewhere" {
   kind = each(Kind.all)
@@ -17,4 +19,24 @@ test "every street is one tile wide" {
     square = [tile.shifted(1, 0), tile.shifted(0, 1), tile.shifted(1, 1)]
     expect square.any(corner => town.ground(corner) != :street)
   }
+}
+
+fn signs_read(route: Route, recording: Str) -> List<Kind> {
+  var trip = Trip(route.town())
+  for controls in play_back(recording) { trip.step(route.town(), controls) }
+  trip.court.docket.readings.map(reading => reading.sign.kind)
+}
+
+test "as the advice says, hugging a bus shades the sign" {
+  expect signs_read(:shortcuts, "G100 GR3 G16 GL3 G98").is_empty()
+  expect signs_read(:shortcuts, "G100 GL3 G16 GR3 G98") == [:no_left]
+}
+
+test "as the advice says, a side street has a sign that lifts the limit" {
+  expect signs_read(:fine_print, "G170") == [:limit_20]
+  expect signs_read(:fine_print, "G50 S90 SL20 S70") == [:limit_20, :end_of_limit]
+}
+
+test "as the advice says, a beam that's turned away reads a sign across the canal" {
+  expect signs_read(:canal, "G160 GSR16 S400").has(:limit_50)
 }

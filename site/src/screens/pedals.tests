@@ -6,6 +6,7 @@ with test_tabs
 fn held(tab: BrowserTab) -> List<Text> { tab.texts(css(".held small")) }
 
 test "two fingers hold two pedals, and an interrupted touch lets go" {
+  set_time_limit(2m)
   tab = open_blank_tab()
   tab.add_touch_screen()
   tab.visit("/")

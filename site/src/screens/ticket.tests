@@ -1,0 +1,76 @@
+import test_tabs { css, open_tab, wait }
+import ../drive/lawyer { recording_of }
+import ../player { careless_drive, drive, start_line }
+
+with test_tabs
+
+// The car takes 85 ticks and 19 m to reach 80 km/h, and then goes 0.444 m a tick. So its lamp comes
+// within 38 m of the first sign, which is at (104, 31), in tick 171, and has read it by tick 185.
+test "the ticket cites each offense under its sign, with the moment that it was lit" {
+  set_time_limit(2m)
+  tab = start_line()
+  drive(tab, careless_drive)
+  expect tab.texts(css(".exhibit h3")) == ["Speed limit 30", "Speed limit 50", "Speed limit 20"]
+  expect tab.texts(css(".exhibit .face")) == ["30", "50", "20"]
+  expect tab.texts(css(".amount")) == ["$60", "$60", "$40", "$40", "$40", "$70", "$70"]
+  expect tab.texts(css(".sums dd")) == ["$380", "24.44 s", "38.00 s", "62.44 s"]
+  expect tab.texts(css(".rating p")) == ["★☆☆", "62.44 s", "New best", "★★ 40.50 s · ★★★ 27.00 s"]
+  expect tab.count(css(".stamp")) == 0
+
+  first = ".exhibit:first-of-type"
+  expect tab.texts(css("{first} figcaption")) == ["Lit and read at 3.70 s"]
+  expect tab.texts(css("{first} .offense"))
+    == ["Drove at 80 km/h at 5.20 s", "Drove at 80 km/h at 6.70 s"]
+  expect tab.attribute(css("{first} .car"), "transform") == "translate(71.45 24.00) rotate(0.0)"
+  expect tab.attribute(css("{first} .signpost"), "transform")
+    == "translate(104.00 31.00) scale(0.062)"
+
+  tab.click("Drive again")
+  expect tab.texts(css(".dashboard dd")) == ["0.00 s", "$0"] and tab.count(css(".pile li")) == 0
+}
+
+test "a driver who keeps looking away has no case to answer" {
+  set_time_limit(2m)
+  tab = start_line()
+  drive(tab, recording_of(:avenue))
+  expect tab.texts(css(".stamp")) == ["No case to answer"] and tab.count(css(".exhibit")) == 0
+  expect tab.texts(css(".sums dd")) == ["$0", "24.00 s", "0.00 s", "24.00 s"]
+  expect tab.texts(css(".rating .stars")) == ["★★★"]
+}
+
+test "sliding over the finish line with Space held doesn't dismiss the ticket" {
+  set_time_limit(2m)
+  tab = start_line()
+  drive(tab, "G510 GR44 G160 GR43 G440")
+  tab.key_down("space")
+  wait(1s)
+  tab.key_repeat("space")
+  tab.key_up("space")
+  tab.click("Next route")
+  expect tab.texts(css("h1")) == ["The Shortcuts"] and tab.count(css(".held")) == 0
+}
+
+test "a best time outlasts a reload and a worse drive" {
+  set_time_limit(3m)
+  tab = start_line()
+  drive(tab, careless_drive)
+  expect tab.is_visible("New best")
+  tab.click("Drive again")
+  drive(tab, "G1 50 {careless_drive}")
+  expect tab.is_visible("Traffic ticket") and not tab.is_visible("New best")
+
+  tab.reload()
+  expect tab.texts(css(".best"))[..2] == ["★☆☆ 62.44 s", "No record"]
+  tab.click("Drive")
+  expect tab.texts(css("h1")) == ["The Shortcuts"]
+}
+
+test "the last route's ticket cites the sign that said not to read it" {
+  set_time_limit(3m)
+  tab = start_line(route: "Contempt of Court")
+  (before_last_swerve, _) = recording_of(:courthouse).cut_text("G126")
+  drive(tab, "{before_last_swerve} G360")
+  expect tab.texts(css(".exhibit h3")) == ["Do not read this sign"]
+  expect tab.has_text(css(".offense"), "Read it anyway") and tab.texts(css(".amount")) == ["$99"]
+  expect tab.texts(css(".ticket footer button")) == ["All routes", "Drive again"]
+}
