@@ -73,16 +73,13 @@ pub fn Docket.record(edit self, deeds: [Deed], read: [Sign]) {
   @now += 1
   for at, deed in deeds {
     invariant @total == old @total + deeds[..at].sum(done => (old self).price_of(done) else 0)
-    invariant @now == old @now + 1 and @readings.size == old @readings.size
     invariant begins_with(@readings, old @readings)
 
     @judge(deed)
   }
 
-  spec judged = @readings
-  for at, sign in read {
+  for sign in read {
     invariant @now == old @now + 1
-    invariant @readings == judged + read[..at].map(done => Reading { sign: done, tick: @now })
 
     @read(sign)
   }

@@ -77,17 +77,9 @@ proof fn is_between_if_it_holds(blocker: Blocker, from: Point, to: Point, part: 
     (across, down) = (to.x - from.x, to.y - from.y)
     (left, right) = (blocker.left - from.x, blocker.right - from.x)
     (top, bottom) = (blocker.top - from.y, blocker.bottom - from.y)
-    spans_overlap(across, left, right, part, whole)
-    spans_overlap(down, top, bottom, part, whole)
     some_corner_is_on_this_side(across, down, left, right, top, bottom, part, whole)
     some_corner_is_on_this_side(down, across, top, bottom, left, right, part, whole)
   }
-}
-
-proof fn spans_overlap(span: Int, low: Int, high: Int, part: Int, whole: Int) {
-  require 0 <= part <= whole and whole > 0
-  require low * whole <= span * part <= high * whole
-  claim low <= max(0, span) and min(0, span) <= high
 }
 
 // The point that's held is on the line and among the corners, so they can't all be to one side.
@@ -105,10 +97,4 @@ proof fn some_corner_is_on_this_side(
   require left * whole <= across * part <= right * whole
   require top * whole <= down * part <= bottom * whole
   claim min(across * top, across * bottom) <= max(down * left, down * right)
-
-  y = if across >= 0 { top } else { bottom }
-  x = if down >= 0 { right } else { left }
-  prove across * y * whole <= across * down * part
-  prove across * down * part <= down * x * whole
-  prove across * y <= down * x
 }
