@@ -1,5 +1,5 @@
 import test_tabs { css, open_tab, wait }
-import ./player { start_line }
+import ./player { drive, start_line }
 
 with test_tabs
 
@@ -22,6 +22,13 @@ test "the headlights come on with the gas, and read the sign ahead" {
   expect tab.count(css(".beam")) == 1 and tab.count(css(".signpost .tag")) == 0
   wait(2s)
   expect tab.texts(css(".signpost:has(.tag) .face")) == ["30"]
+}
+
+test "a ring closes round just the sign that's being read" {
+  tab = start_line()
+  drive(tab, "G180")
+  expect tab.texts(css(".signpost.lit")) == ["30"]
+  expect tab.attribute(css(".ring"), "stroke-dasharray") == "10 15"
 }
 
 test "the dashboard shows what's been read, what's in force and what's owed" {

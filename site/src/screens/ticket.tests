@@ -25,6 +25,11 @@ test "the ticket cites each offense under its sign, with the moment that it was 
   expect tab.attribute(css("{first} .signpost"), "transform")
     == "translate(104.00 31.00) scale(0.062)"
 
+  // Each photograph has its own moment. A tick of steering is 0.036 radians, and by the last sign
+  // there have been 87 of them, which the court records as an aim of (-10000, 96).
+  last_car = tab.attribute(css(".exhibit:last-of-type .car"), "transform") else ""
+  expect last_car.ends_with("rotate(179.4)")
+
   tab.click("Drive again")
   expect tab.texts(css(".dashboard dd")) == ["0.00 s", "$0"] and tab.count(css(".pile li")) == 0
 }

@@ -52,4 +52,6 @@ pub fn charge(deed: Deed) -> Text {
   }
 }
 
+expect charge(:turned_left) == "Turned left" and charge(:turned_right) == "Turned right"
+
 pub fn star_marks(stars: Int) -> Text { "★".repeat(stars) + "☆".repeat(3 - stars) }
