@@ -8,7 +8,7 @@ import ./paths { coordinates, polygon, rectangles }
 // How much larger things look at the height of the roofs than on the ground.
 const roof_scale = 1.14
 
-// Beyond this the night is too dark for walls to show.
+// Walls beyond this are left out. The stage has their color as its background.
 const visible_distance = 120.0
 
 const roof_colors: List<Literal> = ["#1b1a3c", "#231a3a", "#16203d", "#2a1b37", "#181836"]

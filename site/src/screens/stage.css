@@ -1,4 +1,5 @@
 .stage, .darkness { position: absolute; inset: 0; width: 100%; height: 100% }
+.stage { background: #24234a }
 .darkness { background: radial-gradient(ellipse at center, #0a0b1a00 45%, #0a0b1ad0); will-change: opacity }
 .skids { fill: none; stroke: #0c0d1f; stroke-width: 0.45; stroke-linecap: round }
 
