@@ -61,19 +61,18 @@ pub fn Docket.price_of(self, deed: Deed) -> Int? {
 
 // Takes down the next tick: what was done in it, and which signs were read.
 pub fn Docket.record(edit self, deeds: [Deed], read: [Sign]) {
-  claim @now == old @now + 1 and @readings.size == old @readings.size + read.size
-  claim begins_with(@readings, old @readings)
-
-  // Every forbidden deed is charged, once, and nothing else is.
+  claim @adds_readings(old self, read)
+  claim @adds_fines(old self, deeds)
   claim @total == old @total + deeds.sum(deed => (old self).price_of(deed) else 0)
-  claim every at, sign in read {
-    @readings[old @readings.size + at] == Reading { sign, tick: @now }
-  }
+
+  // No reading and no fine is ever struck out, moved or altered.
+  claim begins_with(@readings, old @readings)
 
   @now += 1
   for at, deed in deeds {
     invariant @total == old @total + deeds[..at].sum(done => (old self).price_of(done) else 0)
     invariant begins_with(@readings, old @readings)
+    invariant @adds_fines(old self, deeds[..at])
 
     @judge(deed)
   }
@@ -85,10 +84,37 @@ pub fn Docket.record(edit self, deeds: [Deed], read: [Sign]) {
   }
 }
 
-// Whether the earlier readings are all still there, though they may have more fines.
+// Whether this is `before` a tick later, with a new reading for just these signs, in this order.
+pub spec fn Docket.adds_readings(self, before: Docket, read: [Sign]) -> Bool {
+  @now == before.now + 1
+    and @readings.size == before.readings.size + read.size
+    and every at, sign in read {
+      @readings[before.readings.size + at] == Reading { sign, tick: @now }
+    }
+}
+
+// Whether each reading of `before` has the fines that it had, and then just those for the deeds.
+pub spec fn Docket.adds_fines(self, before: Docket, deeds: [Deed]) -> Bool {
+  before.readings.size <= @readings.size and every cited, reading in before.readings {
+    @readings[cited].fines
+      == reading.fines + deeds.flat_map(deed => before.fine_due(cited, deed, @now))
+  }
+}
+
+// A deed earns one fine under a reading that's in force and forbids it, and none under any other.
+pub spec fn Docket.fine_due(self, cited: Int, deed: Deed, tick: Int) -> [Fine] {
+  if @in_force(deed.subject()) != cited { return [] }
+  dollars = penalty(@readings[cited].sign.kind, deed) else return []
+  [Fine { deed, tick, dollars }]
+}
+
+// Whether the earlier readings are all still there with their fines, though they may have more.
 pub spec fn begins_with(readings: [Reading], earlier: [Reading]) -> Bool {
   earlier.size <= readings.size and every at, reading in earlier {
-    readings[at].sign == reading.sign and readings[at].tick == reading.tick
+    readings[at].sign == reading.sign
+      and readings[at].tick == reading.tick
+      and reading.fines.size <= readings[at].fines.size
+      and readings[at].fines[..reading.fines.size] == reading.fines
   }
 }
 

@@ -40,3 +40,11 @@ test "a fine stays with its sign after that's been overruled" {
     == [[60, 13], [120], [11]]
   expect docket.total == 204
 }
+
+test "each of a tick's deeds goes under its own sign, after the fines that are there" {
+  var docket = after_reading([:limit_30, :no_left, :limit_30])
+  docket.record([:drove(40)], [])
+  docket.record([:turned_left, :drove(80), :slid, :drove(31)], [])
+  expect docket.readings.map(reading => reading.fines.map(fine => (fine.tick, fine.dollars)))
+    == [[], [(5, 120)], [(4, 20), (5, 60), (5, 11)]]
+}
