@@ -19,9 +19,15 @@ pub type Court { pub readonly gaze: Gaze, pub readonly docket: Docket = Docket()
     was_lit(@gaze.beams, @gaze.blockers, reading.sign.at, reading_ticks, reading.tick)
   }
   claim @docket.now == @gaze.beams.size
+  // Each reading is of one of the court's own signs, and its look began just 15 ticks before.
+  claim every reading in @docket.readings {
+    @gaze.signs.has(reading.sign)
+      and not was_lit(@gaze.beams, @gaze.blockers, reading.sign.at, 1, reading.tick - reading_ticks)
+  }
 
 pub fn Court.new(signs: [Sign], blockers: [Blocker]) -> Court {
   claim result.gaze.signs == signs and result.gaze.blockers == blockers
+  claim result.docket.now == 0 and result.docket.readings.is_empty()
 
   Court { gaze: Gaze(signs, blockers) }
 }
@@ -31,7 +37,10 @@ pub fn Court.hear(edit self, beam: Beam, deeds: [Deed]) {
   claim @gaze.beams == old @gaze.beams + [beam]
   claim @gaze.signs == old @gaze.signs and @gaze.blockers == old @gaze.blockers
 
-  // Nothing that's been read is ever forgotten.
+  // A sign is read in the 15th tick of a look, and a tie goes to the sign that's listed later.
+  claim @docket.adds_readings(old @docket, @gaze.signs_lit_for(15))
+
+  // Nothing that's been read or fined is ever forgotten.
   claim begins_with(@docket.readings, old @docket.readings)
 
   // Once the beam has rested on a sign, there's no pleading ignorance of it.
@@ -62,4 +71,13 @@ pub fn Court.evidence(self, index: Int) -> Beam {
   claim result.lights(@docket.readings[index].sign.at, @gaze.blockers)
 
   @gaze.beams[@docket.readings[index].tick - 1]
+}
+
+// However long a look lasts, it's one reading. To be read again, a sign has to go dark first.
+pub proof fn one_look_is_one_reading(court: Court, first: Reading, second: Reading) {
+  require court.docket.readings.has(first) and court.docket.readings.has(second)
+  require first.sign == second.sign and first.tick < second.tick
+  claim any at in first.tick..second.tick - reading_ticks {
+    not court.gaze.beams[at].lights(first.sign.at, court.gaze.blockers)
+  }
 }

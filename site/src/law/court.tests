@@ -89,3 +89,12 @@ test "the sign that mustn't be read may be read once, but not stared at or read 
   court.look(east, 15)
   expect court.docket.total == 198
 }
+
+test "a single dark tick ends a look, and signs that are read again keep their order" {
+  var court = court_of([(:limit_50, east), (:no_left, west), (:limit_30, east)])
+  court.look(east, 15)
+  court.look(north, 1)
+  court.look(east, 500)
+  expect court.docket.readings.map(reading => (reading.sign.kind, reading.tick))
+    == [(:limit_50, 15), (:limit_30, 15), (:limit_50, 31), (:limit_30, 31)]
+}

@@ -31,6 +31,11 @@ pub spec fn is_whole_rest(beams: [Beam], blockers: [Blocker], target: Point, tic
     and (ticks == beams.size or not beams[beams.size - ticks - 1].lights(target, blockers))
 }
 
+// The signs that have been lit for the last `ticks` and no longer, in the order they're listed.
+pub spec fn Gaze.signs_lit_for(self, ticks: Int) -> [Sign] {
+  @signs.filter(sign => is_whole_rest(@beams, @blockers, sign.at, ticks))
+}
+
 pub fn Gaze.new(take signs: List<Sign>, take blockers: List<Blocker>) -> Gaze {
   rests = List.filled(signs.size, 0)
   Gaze { signs, blockers, rests }
@@ -50,6 +55,7 @@ pub fn Gaze.shine(edit self, beam: Beam) {
 
 // The signs on which the beam has now rested for exactly this long.
 pub fn Gaze.lit_for(self, ticks: Int) -> List<Sign> {
+  claim result == @signs_lit_for(ticks)
   claim every sign in result {
     @signs.has(sign) and is_whole_rest(@beams, @blockers, sign.at, ticks)
   }
@@ -60,6 +66,9 @@ pub fn Gaze.lit_for(self, ticks: Int) -> List<Sign> {
 
   var found = List<Sign>()
   for index, sign in @signs {
+    invariant found
+      == @signs[..index].filter(seen => is_whole_rest(@beams, @blockers, seen.at, ticks))
+
     if @rests[index] == ticks { found.push(sign) }
   }
 
