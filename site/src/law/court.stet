@@ -1,5 +1,5 @@
 // Hears a drive one tick at a time. This is the only way for a sign to get onto a drive's docket.
-import ./docket { Docket, Reading, begins_with }
+import ./docket { Docket, Fine, Reading, begins_with }
 import ./gaze { Gaze, is_whole_rest, was_lit }
 import ./sight { Beam, Blocker }
 import ./signs { Deed, Sign }
@@ -34,11 +34,24 @@ pub fn Court.new(signs: [Sign], blockers: [Blocker]) -> Court {
 
 // Takes down one tick: where the beam was, and what the car did.
 pub fn Court.hear(edit self, beam: Beam, deeds: [Deed]) {
+  // The court sees forbidden reading for itself, so a report of it would be charged twice.
+  proved require every deed in deeds { deed.subject() is not :blue_signs | :this_sign }
   claim @gaze.beams == old @gaze.beams + [beam]
   claim @gaze.signs == old @gaze.signs and @gaze.blockers == old @gaze.blockers
 
   // A sign is read in the 15th tick of a look, and a tie goes to the sign that's listed later.
   claim @docket.adds_readings(old @docket, @gaze.signs_lit_for(15))
+
+  // What's reported and what's read are judged by the signs that were in force before this tick.
+  claim @docket.adds_fines(old @docket, deeds + reading_deeds(@gaze))
+
+  // Under "No reading blue signs", each blue sign that's read costs $35, exactly once.
+  claim if (old @docket).in_force(:blue_signs) is some(ban)
+      and @docket.readings[ban].sign.kind == :no_blue {
+    @docket.readings[ban].fines
+      == old @docket.readings[ban].fines + blue_signs_read(@gaze)
+        .map(sign => Fine { deed: :read_blue(sign.kind), tick: @docket.now, dollars: 35 })
+  }
 
   // Nothing that's been read or fined is ever forgotten.
   claim begins_with(@docket.readings, old @docket.readings)
@@ -52,15 +65,37 @@ pub fn Court.hear(edit self, beam: Beam, deeds: [Deed]) {
 
   @gaze.shine(beam)
   read = @gaze.lit_for(reading_ticks)
-  @docket.record(deeds + deeds_of_reading(read, @gaze.lit_for(staring_ticks)), read)
+  proof the_ban_fines_each_blue_sign(@docket, deeds, @gaze, @docket.now + 1)
+  @docket.record(deeds + deeds_of_reading(@gaze, read), read)
 }
 
-fn deeds_of_reading(read: [Sign], stared_at: [Sign]) -> List<Deed> {
+pub spec fn blue_signs_read(gaze: Gaze) -> [Sign] {
+  gaze.signs_lit_for(15).filter(sign => sign.kind.color == :blue)
+}
+
+// What the beam did in the latest tick that a sign could forbid.
+pub spec fn reading_deeds(gaze: Gaze) -> [Deed] {
+  is_read_anyway = any sign in gaze.signs_lit_for(15) + gaze.signs_lit_for(30) {
+    sign.kind == :do_not_read
+  }
+
+  blue_signs_read(gaze).map(sign => Deed.read_blue(sign.kind))
+    + if is_read_anyway { [Deed.read_it_anyway] } else { [] }
+}
+
+fn deeds_of_reading(gaze: Gaze, read: [Sign]) -> List<Deed> {
+  proved require read == gaze.signs_lit_for(15)
+  claim result == reading_deeds(gaze)
+
   var deeds = List<Deed>()
-  for sign in read {
+  for at, sign in read {
+    invariant deeds
+      == read[..at].filter(seen => seen.kind.color == :blue).map(seen => Deed.read_blue(seen.kind))
+
     if sign.kind.color == :blue { deeds.push(:read_blue(sign.kind)) }
   }
 
+  stared_at = gaze.lit_for(staring_ticks)
   if (read + stared_at).any(sign => sign.kind == :do_not_read) { deeds.push(:read_it_anyway) }
   deeds
 }
@@ -79,5 +114,32 @@ pub proof fn one_look_is_one_reading(court: Court, first: Reading, second: Readi
   require first.sign == second.sign and first.tick < second.tick
   claim any at in first.tick..second.tick - reading_ticks {
     not court.gaze.beams[at].lights(first.sign.at, court.gaze.blockers)
+  }
+}
+
+proof fn the_ban_fines_each_blue_sign(docket: Docket, deeds: [Deed], gaze: Gaze, tick: Int) {
+  require every deed in deeds { deed.subject() != :blue_signs }
+  require tick == gaze.beams.size
+  claim if docket.in_force(:blue_signs) is some(ban)
+      and docket.readings[ban].sign.kind == :no_blue {
+    (deeds + reading_deeds(gaze)).flat_map(deed => docket.fine_due(ban, deed, tick))
+      == blue_signs_read(gaze).map(sign => Fine { deed: :read_blue(sign.kind), tick, dollars: 35 })
+  }
+
+  if docket.in_force(:blue_signs) is some(ban) and docket.readings[ban].sign.kind == :no_blue {
+    prove deeds.flat_map(deed => docket.fine_due(ban, deed, tick)) == []
+    each_blue_sign_is_one_fine(docket, ban, blue_signs_read(gaze), tick)
+  }
+}
+
+proof fn each_blue_sign_is_one_fine(docket: Docket, ban: Int, blue: [Sign], tick: Size) {
+  require docket.in_force(:blue_signs) == ban and docket.readings[ban].sign.kind == :no_blue
+  claim blue
+      .map(sign => Deed.read_blue(sign.kind))
+      .flat_map(deed => docket.fine_due(ban, deed, tick))
+    == blue.map(sign => Fine { deed: :read_blue(sign.kind), tick, dollars: 35 })
+
+  if blue.size > 0 {
+    each_blue_sign_is_one_fine(docket, ban, blue[..blue.size - 1], tick)
   }
 }

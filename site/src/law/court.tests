@@ -98,3 +98,25 @@ test "a single dark tick ends a look, and signs that are read again keep their o
   expect court.docket.readings.map(reading => (reading.sign.kind, reading.tick))
     == [(:limit_50, 15), (:limit_30, 15), (:limit_50, 31), (:limit_30, 31)]
 }
+
+test "each blue sign is fined once for each look, even when two are read together" {
+  var court =
+    court_of([(:no_blue, east), (:parking, west), (:end_of_limit, west), (:expressway, west)])
+  court.look(east, 15)
+  court.look(west, 100)
+  court.look(north, 1)
+  court.look(west, 15)
+  expect court.docket.readings[0].fines == [
+    Fine { deed: :read_blue(:parking), tick: 30, dollars: 35 },
+    Fine { deed: :read_blue(:expressway), tick: 30, dollars: 35 },
+    Fine { deed: :read_blue(:parking), tick: 131, dollars: 35 },
+    Fine { deed: :read_blue(:expressway), tick: 131, dollars: 35 },
+  ]
+}
+
+test "a sign that lifts the ban doesn't excuse a blue one that's read in the same tick" {
+  var court = court_of([(:no_blue, east), (:end_of_all, west), (:parking, west)])
+  court.look(east, 15)
+  court.look(west, 15)
+  expect court.docket.total == 35 and court.docket.price_of(:read_blue(:parking)) is none
+}
