@@ -28,7 +28,7 @@ Every $10 of fines adds a second to your time. Your best times are kept in the b
 The brief left these open:
 
 - A sign stays in force until the finish or until it's overruled, so a turn ban covers every junction. A turn goes by the streets that the car takes, and not by its nose. Bends and turning back aren't turns.
-- Speeding is fined for each unbroken 1.5 seconds of it, and sliding for each 0.5, so there's time to obey a sign that you've just read.
+- Speeding is fined for each unbroken 1.5 seconds of it, and sliding for each 0.5, so there's time to obey a sign that you've just read. A different limit starts the count over. Reading the same limit or ban again doesn't, whether on the same post or another, though the fine then cites the newer reading.
 - A blue sign that's read under "No reading blue signs" costs a fine, and applies all the same.
 - The first reading of "Do not read this sign" is innocent, since it wasn't yet in force. The offense is to keep the beam on it for another 0.3 seconds, or to read it again.
 - The game pauses when you leave the window, or touch no control for 20 seconds.

@@ -21,9 +21,9 @@ const shortcuts = """
   """
 
 const fine_print = """
-  G54 GSL6 GL6 GR30 GSL30 GSR18 GR18 GSL18 GSR12 G90 GSR90 GR18 G120 GL12 GR18 GL12 GSR24 G84 GR18
-  GSR6 GS48 GR18 G138 GSR24 GSL24 G234 GSL18 GS24 GL24 GSR6 GR12 GL18 GS12 GSL6 GL24 G30 GSR12
-  GS72 GSL18 GR18 GL12 G84 GR18 GSL6 G138 GL12 GR6 G42
+  G54 GSR30 GL12 GSL6 GL48 GR6 G6 GSR6 G144 GSL6 GR12 GSR24 GSL24 G204 GR12 G12 GSR12 GR18 GS120
+  GR6 GSR6 GR18 G132 GL6 GSR18 GSL30 GSR18 GL6 G222 GR6 GSL24 GL6 G60 GL6 GSL12 GL18 G30 GSR12
+  GS42 GSL12 GR6 G60 GL12 GS90 GR12 G162 GL30
   """
 
 const blue_laws = """

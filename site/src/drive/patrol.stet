@@ -1,6 +1,6 @@
 // The officer who follows the car, and reports what it does. The court decides what that costs.
 import ../law/docket { Docket }
-import ../law/signs { Deed }
+import ../law/signs { Deed, Kind }
 import ./town { Tile, Town }
 
 // Speeding and sliding are reported each time that they've gone on for this many ticks. That gives
@@ -8,17 +8,15 @@ import ./town { Tile, Town }
 pub const speeding_patience = 75
 pub const sliding_patience = 25
 
-// How long something has been going on against one reading.
-type Stopwatch { ticks: Int = 0, reading: Int? = none }
+// How long something has been going on against one kind of sign. It goes by the kind and not by the
+// reading, or a driver could put off every fine by flicking the beam on and off a sign.
+type Stopwatch { ticks: Int = 0, against: Kind? = none }
 
 // Counts a tick, and returns whether it's time to report the deed.
-fn Stopwatch.runs_out(edit self, deed: Deed, docket: Docket, patience: Int) -> Bool {
-  reading = docket.in_force(deed.subject())
-  if docket.price_of(deed) is none or reading != @reading { self = Stopwatch { reading } }
-  if docket.price_of(deed) is none { return false }
-
-  @ticks = (@ticks + 1) % patience
-  @ticks == 0
+fn Stopwatch.runs_out(edit self, broken: Kind?, patience: Int) -> Bool {
+  if broken != @against { self = Stopwatch { against: broken } }
+  @ticks += 1
+  broken is not none and @ticks % patience == 0
 }
 
 pub type Patrol {
@@ -31,16 +29,13 @@ pub type Patrol {
 pub fn Patrol.new(start: Tile) -> Patrol { Patrol { tile: start, came_from: start } }
 
 pub fn Patrol.check_speed(edit self, kmh: Int, docket: Docket) -> Deed? {
-  if @speeding.runs_out(:drove(kmh), docket, speeding_patience) { :drove(kmh) } else { none }
+  broken = docket.sign_against(:drove(kmh))
+  if @speeding.runs_out(broken, speeding_patience) { :drove(kmh) } else { none }
 }
 
 pub fn Patrol.check_slide(edit self, is_sliding: Bool, docket: Docket) -> Deed? {
-  if not is_sliding {
-    @sliding = Stopwatch {}
-    return none
-  }
-
-  if @sliding.runs_out(:slid, docket, sliding_patience) { :slid } else { none }
+  broken = if is_sliding { docket.sign_against(:slid) } else { none }
+  if @sliding.runs_out(broken, sliding_patience) { :slid } else { none }
 }
 
 // A turn is made on leaving a junction. It goes by the streets, and not by where the nose points.

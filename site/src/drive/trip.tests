@@ -1,4 +1,6 @@
 import ../law/signs { Deed, Kind }
+import ./recording { play_back }
+import ./routes { Route }
 
 const gas = Controls { gas: true }
 
@@ -36,6 +38,25 @@ test "a new limit comes with its own time to slow down" {
   trip = drive(town, [(gas, 1000)])
   expect trip.court.docket.readings[0].fines.is_empty()
   expect trip.offenses()[0] == (:drove(80), 75)
+}
+
+fn replay(town: Town, recording: Str) -> Trip {
+  drive(town, play_back(recording).map(controls => (controls, 1)))
+}
+
+// The tick of each reading, with the ticks of the fines that cite it.
+fn Trip.times(self) -> List<(Int, List<Int>)> {
+  @court.docket.readings.map(reading => (reading.tick, reading.fines.map(fine => fine.tick)))
+}
+
+test "reading the same sign again doesn't put off a fine" {
+  trip = replay(Route.avenue.town(), "G186 GSL10 GSR10 G130")
+  expect trip.times() == [(185, []), (221, [260, 335])]
+}
+
+test "nor does reading another sign with the same limit" {
+  town = Town("S....ab..F", [:sign('a', :middle, :limit_30), :sign('b', :middle, :limit_30)])
+  expect replay(town, "G300").times() == [(147, []), (183, [222, 297])]
 }
 
 test "sliding is an offense only while the car is sideways" {

@@ -1,5 +1,5 @@
 // The court's record of one drive: the signs that were read, in order, and the fines under each.
-import ./signs { Deed, Sign, Subject, governs, penalty }
+import ./signs { Deed, Kind, Sign, Subject, governs, penalty }
 
 pub data Fine { deed: Deed, tick: Int, dollars: Int }
 
@@ -57,6 +57,13 @@ pub fn Docket.is_in_force(self, index: Int) -> Bool {
 pub fn Docket.price_of(self, deed: Deed) -> Int? {
   index = try @in_force(deed.subject())
   penalty(@readings[index].sign.kind, deed)
+}
+
+// The kind of sign that now forbids the deed, or none if it's allowed.
+pub fn Docket.sign_against(self, deed: Deed) -> Kind? {
+  index = try @in_force(deed.subject())
+  kind = @readings[index].sign.kind
+  if penalty(kind, deed) is none { none } else { kind }
 }
 
 // Takes down the next tick: what was done in it, and which signs were read.
