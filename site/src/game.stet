@@ -126,7 +126,7 @@ fn tick() {
 
   before = @trip.car.pose
   @last_pose = before
-  @trip.step(@route.town(), @controls)
+  @trip.step(@controls)
   effects.react_to_tick(@trip, before)
   if @mode != :menu { sound.play_tick(@trip) }
   @camera_lead += (@trip.car.velocity * 1.25 - @camera_lead) * 0.035

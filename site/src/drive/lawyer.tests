@@ -5,7 +5,7 @@ import ./trip { Trip }
 test "every route can be driven with no fine, and for three stars with a tenth to spare" {
   route = each(Route.all)
   var trip = Trip(route.town())
-  for controls in play_back(recording_of(route)) { trip.step(route.town(), controls) }
+  for controls in play_back(recording_of(route)) { trip.step(controls) }
   expect trip.is_finished and trip.court.docket.total == 0
   expect final_time(trip.court.docket) * 11 / 10 <= time_for_three_stars(route)
 }

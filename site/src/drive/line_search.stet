@@ -25,7 +25,7 @@ pub fn find_line(town: Town, width: Int) -> Text {
   waypoints = waypoints_of(town)
   var attempts: List<Attempt> = [Attempt { trip: Trip(town) }]
   while not attempts[0].trip.is_finished {
-    longer = attempts.flat_map(attempt => moves.map(move => attempt.after(move, town)))
+    longer = attempts.flat_map(attempt => moves.map(move => attempt.after(move)))
     costs = longer.map(attempt => attempt.cost(waypoints))
     var seen = Set<List<Int>>()
     attempts.clear()
@@ -39,9 +39,9 @@ pub fn find_line(town: Town, width: Int) -> Text {
   attempts[0].words.map(((move, ticks)) => "{move}{ticks}").join(" ")
 }
 
-fn Attempt.after(self, move: Str, town: Town) -> Attempt {
+fn Attempt.after(self, move: Str) -> Attempt {
   var next = self
-  for controls in play_back("{move}{ticks_per_move}") { next.trip.step(town, controls) }
+  for controls in play_back("{move}{ticks_per_move}") { next.trip.step(controls) }
   if next.words.last()?.0 != move { next.words.push((move, 0)) }
   next.words[next.words.size - 1].1 += ticks_per_move
   next

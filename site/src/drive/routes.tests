@@ -23,7 +23,7 @@ test "every street is one tile wide" {
 
 fn signs_read(route: Route, recording: Str) -> List<Kind> {
   var trip = Trip(route.town())
-  for controls in play_back(recording) { trip.step(route.town(), controls) }
+  for controls in play_back(recording) { trip.step(controls) }
   trip.court.docket.readings.map(reading => reading.sign.kind)
 }
 

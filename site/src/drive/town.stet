@@ -4,6 +4,7 @@
 //
 // A small letter is a piece of street too, and marks it for a sign or a parked bus. Only streets
 // can be driven on, and only houses and buses stop light.
+import ../law/sight { Blocker }
 import ../law/signs { Kind, Sign }
 import ./plane { Rectangle, Vector }
 
@@ -132,6 +133,9 @@ pub fn Town.fronts(self) -> List<Tile> {
 
 // Everything that stops light.
 pub fn Town.shades(self) -> List<Rectangle> { @fronts().map(tile => tile.bounds()) + @buses }
+
+// The shades, as the court measures them.
+pub fn Town.blockers(self) -> List<Blocker> { @shades().map(shade => shade.to_blocker()) }
 
 // Everything that a car at this point could be touching.
 pub fn Town.obstacles_near(self, point: Vector) -> List<Rectangle> {

@@ -20,7 +20,7 @@ test "a junction is where three streets or more meet" {
 }
 
 test "light crosses a canal, a street and a park, but not a house" {
-  blockers = Town(map, []).shades().map(shade => shade.to_blocker())
+  blockers = Town(map, []).blockers()
   is_lit = List.filled_by(4, column => {
     beam = Beam { lamp: Tile { column, row: 0 }.center().to_point(), aim: Point { x: 0, y: 1 } }
     beam.lights(Tile { column, row: 2 }.center().to_point(), blockers)

@@ -5,41 +5,58 @@ import ./patrol { Patrol }
 import ./town { Tile, Town }
 
 pub type Trip {
+  pub readonly town: Frozen<Town>,
   pub readonly car: Car,
   pub readonly court: Court,
   pub readonly is_sliding: Bool = false,
   pub readonly is_finished: Bool = false,
   patrol: Patrol,
 }
+  // The court goes by the signs, houses and buses of the town that the car is in.
+  claim @court.gaze.signs == @town.signs and @court.gaze.blockers == @town.blockers()
 
 pub fn Trip.new(town: Town) -> Trip {
+  claim identical(result.town.value, town)
+  claim result.court.docket.now == 0 and result.court.docket.readings.is_empty()
+  claim not result.is_finished
+
   start = town.start()
   heading = (town.exits(start)[0].center() - start.center()).angle()
   Trip {
+    town: Frozen.of(town),
     car: Car { pose: Pose { position: start.center(), heading } },
-    court: Court(town.signs, town.shades().map(shade => shade.to_blocker())),
+    court: Court(town.signs, town.blockers()),
     patrol: Patrol(start),
   }
 }
 
 // Moves the trip on by one tick.
-pub fn Trip.step(edit self, town: Town, controls: Controls) {
+pub fn Trip.step(edit self, controls: Controls) {
+  claim identical(@town, old @town)
+
   // Nothing is added to a ticket once it's been written.
   claim if old @is_finished { identical(self, old self) }
+
+  // Until then the court hears one beam a tick, cast from where the car has just got to.
+  claim if not old @is_finished {
+    @court.gaze.beams == old @court.gaze.beams + [@car.pose.beam()]
+      and @court.docket.adds_readings(old @court.docket, @court.gaze.signs_lit_for(15))
+      and @is_finished == (Tile.under(@car.pose.position) == @town.finish())
+  }
 
   if @is_finished { return }
 
   @car.drive(controls)
-  for obstacle in town.obstacles_near(@car.pose.position) { @car.bounce_off(obstacle) }
+  for obstacle in @town.obstacles_near(@car.pose.position) { @car.bounce_off(obstacle) }
   @is_sliding = controls.slide and @car.is_sideways()
 
   tile = Tile.under(@car.pose.position)
   reports = [
     @patrol.check_speed(@car.kmh(), @court.docket),
     @patrol.check_slide(@is_sliding, @court.docket),
-    @patrol.check_turn(tile, town),
+    @patrol.check_turn(tile, @town.value),
   ]
 
   @court.hear(@car.pose.beam(), reports.filter_map(report => report))
-  @is_finished = tile == town.finish()
+  @is_finished = tile == @town.finish()
 }

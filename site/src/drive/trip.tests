@@ -7,7 +7,7 @@ const gas = Controls { gas: true }
 fn drive(town: Town, plan: [(Controls, Int)]) -> Trip {
   var trip = Trip(town)
   for (controls, ticks) in plan {
-    for _ in 0..ticks { trip.step(town, controls) }
+    for _ in 0..ticks { trip.step(controls) }
   }
 
   trip
@@ -106,7 +106,7 @@ test "however it's driven, the car stays on the street and out of the buses" (
   var trip = Trip(town)
   for (steering, brake, slide, ticks) in plan {
     for _ in 0..ticks % 64 {
-      trip.step(town, Controls { steering, gas: true, brake, slide })
+      trip.step(Controls { steering, gas: true, brake, slide })
       lamp = trip.car.pose.lamp()
       expect town.ground(Tile.under(lamp)) == :street
       expect town.buses.all(bus => bus.nearest_to(lamp) != lamp)
