@@ -1,5 +1,8 @@
+import ../law/sight { Beam }
 import ../law/signs { Kind }
+import ./plane { Rectangle, Vector }
 import ./recording { play_back }
+import ./town { Tile }
 import ./trip { Trip }
 
 test "every kind of sign stands somewhere" {
@@ -10,6 +13,34 @@ test "every kind of sign stands somewhere" {
 // The law treats every such sign as the same one.
 test "no route has two signs that say not to read them" {
   expect each(Route.all).town().signs.count(sign => sign.kind == :do_not_read) <= 1
+}
+
+// Two signs in one place would look like one, and yet be read and fined as two.
+test "every sign stands by itself, on a street and clear of the buses" {
+  town = each(Route.all).town()
+  for sign in town.signs {
+    post = Vector.from_point(sign.at)
+    expect town.signs.count(other => other.at == sign.at) == 1
+    expect town.ground(Tile.under(post)) == :street
+    expect town.buses.all(bus => bus.nearest_to(post) != post)
+  }
+}
+
+test "no sign is lit through one of the inner houses that the court isn't given" {
+  town = each(Route.all).town()
+  given = town.blockers()
+  houses = town.tiles(:house, margin: 3).map(tile => tile.bounds().to_blocker())
+  lamps =
+    town.tiles(:street).flat_map(tile => Rectangle.around(tile.center(), 15.6, 15.6).corners())
+  for sign in town.signs {
+    beams = lamps
+      .map(lamp => Beam {
+        lamp: lamp.to_point(),
+        aim: (Vector.from_point(sign.at) - lamp).to_point(),
+      })
+      .filter(beam => beam.lights(sign.at, given))
+    expect not beams.is_empty() and beams.all(beam => beam.lights(sign.at, houses))
+  }
 }
 
 // In an open square, crossing from tile to tile would count as turning.

@@ -55,10 +55,17 @@ pub type Town {
   pub readonly signs: List<Sign> = [],
   pub readonly buses: List<Rectangle> = [],
 }
+  // The houses round a row that stuck out would be neither drawn nor in the beam's way.
+  claim @rows.size > 0 and every row in @rows { row.size == @rows[0].size }
 
 // List the signs from start to finish, since the later one wins if two are read in the same tick.
 pub fn Town.new(map: Str, fixtures: [Fixture]) -> Town {
-  var town = Town { rows: map.lines().map(line => Text(line)) }
+  rows = map.lines().map(line => Text(line))
+  if rows.is_empty() or rows.any(row => row.size != rows[0].size) {
+    panic("the map isn't a rectangle")
+  }
+
+  var town = Town { rows }
   for fixture in fixtures {
     match fixture {
       :sign(mark, side, kind) => {
@@ -109,14 +116,32 @@ pub fn Town.ground(self, tile: Tile) -> Ground {
 
 // The tiles that have this ground, on the map and up to `margin` tiles beyond it.
 pub fn Town.tiles(self, ground: Ground, margin: Int = 0) -> List<Tile> {
+  claim every tile in result { @ground(tile) == ground }
+  claim every tile: Tile {
+    if @is_within(tile, margin) and @ground(tile) == ground { result.has(tile) }
+  }
+
   var found = List<Tile>()
   for row in -margin..@rows.size + margin {
+    invariant every tile: Tile {
+      if @is_within(tile, margin) and @ground(tile) == ground and tile.row < row { found.has(tile) }
+    }
+
     for column in -margin..@rows[0].size + margin {
+      invariant every tile: Tile {
+        is_passed = tile.row < row or (tile.row == row and tile.column < column)
+        if @is_within(tile, margin) and @ground(tile) == ground and is_passed { found.has(tile) }
+      }
+
       if @ground(Tile { column, row }) == ground { found.push(Tile { column, row }) }
     }
   }
 
   found
+}
+
+pub spec fn Town.is_within(self, tile: Tile, margin: Int) -> Bool {
+  -margin <= tile.row < @rows.size + margin and -margin <= tile.column < @rows[0].size + margin
 }
 
 // The streets that lead off a tile.
@@ -135,7 +160,26 @@ pub fn Town.fronts(self) -> List<Tile> {
 pub fn Town.shades(self) -> List<Rectangle> { @fronts().map(tile => tile.bounds()) + @buses }
 
 // The shades, as the court measures them.
-pub fn Town.blockers(self) -> List<Blocker> { @shades().map(shade => shade.to_blocker()) }
+pub fn Town.blockers(self) -> List<Blocker> {
+  // Every bus stops light, and so does every house that's beside a street, a park or a canal.
+  claim every bus in @buses { result.has(bus.to_blocker()) }
+  claim every tile: Tile {
+    if @ground(tile) != :house {
+      every next in tile.neighbors() {
+        if @ground(next) == :house { result.has(next.bounds().to_blocker()) }
+      }
+    }
+  }
+
+  // Nothing else does.
+  claim every blocker in result {
+    (any bus in @buses { blocker == bus.to_blocker() }) or any tile: Tile {
+      @ground(tile) == :house and blocker == tile.bounds().to_blocker()
+    }
+  }
+
+  @shades().map(shade => shade.to_blocker())
+}
 
 // Everything that a car at this point could be touching.
 pub fn Town.obstacles_near(self, point: Vector) -> List<Rectangle> {

@@ -28,3 +28,14 @@ test "light crosses a canal, a street and a park, but not a house" {
 
   expect is_lit == [true, false, true, true]
 }
+
+test "the court is given each house and bus at its true place and size" {
+  town = Town("a~\nb#", [:bus('a', :west), :bus('b', :north)])
+  expect town.blockers().map(it => (it.left, it.top, it.right, it.bottom)) == [
+    (0, -1600, 1600, 0), (1600, -1600, 3200, 0),
+    (-1600, 0, 0, 1600), (3200, 0, 4800, 1600),
+    (-1600, 1600, 0, 3200), (1600, 1600, 3200, 3200),
+    (0, 3200, 1600, 4800),
+    (210, 250, 470, 1350), (250, 1810, 1350, 2070),
+  ]
+}
