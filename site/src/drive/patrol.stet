@@ -1,6 +1,7 @@
 // The officer who follows the car, and reports what it does. The court decides what that costs.
 import ../law/docket { Docket }
-import ../law/signs { Deed, Kind }
+import ../law/signs { Deed }
+import ./stopwatch { Stopwatch }
 import ./town { Tile, Town }
 
 // Speeding and sliding are reported each time that they've gone on for this many ticks. That gives
@@ -8,22 +9,11 @@ import ./town { Tile, Town }
 pub const speeding_patience = 75
 pub const sliding_patience = 25
 
-// How long something has been going on against one kind of sign. It goes by the kind and not by the
-// reading, or a driver could put off every fine by flicking the beam on and off a sign.
-type Stopwatch { ticks: Int = 0, against: Kind? = none }
-
-// Counts a tick, and returns whether it's time to report the deed.
-fn Stopwatch.runs_out(edit self, broken: Kind?, patience: Int) -> Bool {
-  if broken != @against { self = Stopwatch { against: broken } }
-  @ticks += 1
-  broken is not none and @ticks % patience == 0
-}
-
 pub type Patrol {
-  tile: Tile,
-  came_from: Tile,
-  speeding: Stopwatch = Stopwatch {},
-  sliding: Stopwatch = Stopwatch {},
+  pub readonly tile: Tile,
+  pub readonly came_from: Tile,
+  pub readonly speeding: Stopwatch = Stopwatch(),
+  pub readonly sliding: Stopwatch = Stopwatch(),
 }
 
 pub fn Patrol.new(start: Tile) -> Patrol { Patrol { tile: start, came_from: start } }
@@ -48,7 +38,7 @@ pub fn Patrol.check_turn(edit self, next: Tile, town: Town) -> Deed? {
   turn
 }
 
-fn turn_through(from: Tile, junction: Tile, to: Tile) -> Deed? {
+pub fn turn_through(from: Tile, junction: Tile, to: Tile) -> Deed? {
   rightward =
     (junction.center() - from.center()).turned_right().dot(to.center() - junction.center())
   if rightward > 0.0 { :turned_right } else if rightward < 0.0 { :turned_left } else { none }

@@ -1,7 +1,8 @@
 // One drive from the start to the finish. The same controls always give the same trip.
-import ../law/court { Court }
+import ../law/court { Court, reading_deeds }
+import ../law/signs { Deed }
 import ./car { Car, Controls, Pose }
-import ./patrol { Patrol }
+import ./patrol { Patrol, turn_through }
 import ./town { Tile, Town }
 
 pub type Trip {
@@ -44,6 +45,19 @@ pub fn Trip.step(edit self, controls: Controls) {
       and @is_finished == (Tile.under(@car.pose.position) == @town.finish())
   }
 
+  // The patrol goes by this car, and by the signs that were in force before the tick.
+  claim if not old @is_finished {
+    @is_tailed_from(old self) and @is_sliding == (controls.slide and @car.is_sideways())
+  }
+
+  // The fines are for just what the car and its beam did.
+  claim if not old @is_finished {
+    @court.docket.adds_fines(
+      old @court.docket,
+      @driving_deeds(old self) + reading_deeds(@court.gaze),
+    )
+  }
+
   if @is_finished { return }
 
   @car.drive(controls)
@@ -59,4 +73,29 @@ pub fn Trip.step(edit self, controls: Controls) {
 
   @court.hear(@car.pose.beam(), reports.filter_map(report => report))
   @is_finished = tile == @town.finish()
+}
+
+spec fn Trip.is_tailed_from(self, before: Trip) -> Bool {
+  (docket, was) = (before.court.docket, before.patrol)
+  @patrol.speeding.history == was.speeding.history + [docket.sign_against(:drove(@car.kmh()))]
+    and @patrol.sliding.history
+      == was.sliding.history + [if @is_sliding { docket.sign_against(:slid) } else { none }]
+    and @patrol.tile == Tile.under(@car.pose.position)
+    and @patrol.came_from == if @patrol.tile == was.tile { was.came_from } else { was.tile }
+}
+
+// Speeding counts for each unbroken 1.5 seconds, sliding for each 0.5, and a turn on leaving a
+// junction.
+spec fn Trip.driving_deeds(self, before: Trip) -> [Deed] {
+  was = before.patrol
+  left_junction = @patrol.tile != was.tile and @town.is_junction(was.tile)
+  speeding = if @patrol.speeding.ends_stretch(75) { [Deed.drove(@car.kmh())] } else { [] }
+  sliding = if @patrol.sliding.ends_stretch(25) { [Deed.slid] } else { [] }
+  turning = if left_junction and turn_through(was.came_from, was.tile, @patrol.tile) is some(turn) {
+    [turn]
+  } else {
+    []
+  }
+
+  speeding + sliding + turning
 }

@@ -85,6 +85,20 @@ test "a turn goes by the streets that the car takes through a junction" {
   expect turns_along([(1, 1), (2, 1), (3, 1), (2, 1), (2, 0)]) == [:turned_right]
 }
 
+test "left and right are the driver's, whichever way the car comes into a crossroads" {
+  town = Town("#.#\n...\n#.#", [])
+  middle = Tile { column: 1, row: 1 }
+
+  // These are the north, east, south and west arms. From the north, east is on the left.
+  arms = [(1, 0), (2, 1), (1, 2), (0, 1)].map(((column, row)) => Tile { column, row })
+  (from, onward) = (each(0..4), each(0..4))
+  var patrol = Patrol(arms[from])
+  expect patrol.check_turn(middle, town) is none
+
+  expected: List<Deed?> = [none, :turned_left, none, :turned_right]
+  expect patrol.check_turn(arms[(from + onward) % 4], town) == expected[onward]
+}
+
 test "going straight on, turning back and following a bend aren't turns" {
   expect turns_along([(1, 1), (2, 1), (1, 1), (2, 1), (3, 1), (3, 0)]).is_empty()
 }

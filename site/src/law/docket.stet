@@ -61,6 +61,11 @@ pub fn Docket.price_of(self, deed: Deed) -> Int? {
 
 // The kind of sign that now forbids the deed, or none if it's allowed.
 pub fn Docket.sign_against(self, deed: Deed) -> Kind? {
+  claim (result is none) == (@price_of(deed) is none)
+  claim if result is some(kind) {
+    @in_force(deed.subject()) is some(cited) and @readings[cited].sign.kind == kind
+  }
+
   index = try @in_force(deed.subject())
   kind = @readings[index].sign.kind
   if penalty(kind, deed) is none { none } else { kind }
