@@ -27,6 +27,11 @@ pub spec fn Stopwatch.ends_stretch(self, ticks: Int) -> Bool {
   ticks > 0 and @history.last() is some(some(kind)) and streak(@history, kind) % ticks == 0
 }
 
+// Whether this kind of sign was broken in every one of the `ticks` that end with the tick `until`.
+pub spec fn was_broken(history: [Kind?], kind: Kind, ticks: Int, until: Int) -> Bool {
+  0 <= ticks <= until <= history.size and every at in until - ticks..until { history[at] == kind }
+}
+
 pub fn Stopwatch.new() -> Stopwatch { Stopwatch {} }
 
 // Counts a tick, and returns whether it's time to report the deed.

@@ -1,8 +1,10 @@
 // One drive from the start to the finish. The same controls always give the same trip.
 import ../law/court { Court, reading_deeds }
-import ../law/signs { Deed }
+import ../law/docket { Fine }
+import ../law/signs { Deed, Kind }
 import ./car { Car, Controls, Pose }
 import ./patrol { Patrol, turn_through }
+import ./stopwatch { was_broken }
 import ./town { Tile, Town }
 
 pub type Trip {
@@ -15,6 +17,20 @@ pub type Trip {
 }
   // The court goes by the signs, houses and buses of the town that the car is in.
   claim @court.gaze.signs == @town.signs and @court.gaze.blockers == @town.blockers()
+  claim @patrol.speeding.history.size == @court.docket.now == @patrol.sliding.history.size
+  // Nobody is fined for speeding or sliding without having had the time to stop.
+  claim every reading in @court.docket.readings {
+    every fine in reading.fines { gave_time_to_obey(@patrol, reading.sign.kind, fine) }
+  }
+
+// Whether this kind of sign was being broken all through the stretch that led up to the fine.
+spec fn gave_time_to_obey(patrol: Patrol, kind: Kind, fine: Fine) -> Bool {
+  match fine.deed {
+    :drove(_) => was_broken(patrol.speeding.history, kind, 75, fine.tick)
+    :slid => was_broken(patrol.sliding.history, kind, 25, fine.tick)
+    else => true
+  }
+}
 
 pub fn Trip.new(town: Town) -> Trip {
   claim identical(result.town.value, town)

@@ -44,6 +44,7 @@ pub fn Court.hear(edit self, beam: Beam, deeds: [Deed]) {
 
   // What's reported and what's read are judged by the signs that were in force before this tick.
   claim @docket.adds_fines(old @docket, deeds + reading_deeds(@gaze))
+  claim @docket.fines_only(old @docket, deeds + reading_deeds(@gaze))
 
   // Under "No reading blue signs", each blue sign that's read costs $35, exactly once.
   claim if (old @docket).in_force(:blue_signs) is some(ban)

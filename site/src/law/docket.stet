@@ -76,6 +76,7 @@ pub fn Docket.record(edit self, deeds: [Deed], read: [Sign]) {
   claim @adds_readings(old self, read)
   claim @adds_fines(old self, deeds)
   claim @total == old @total + deeds.sum(deed => (old self).price_of(deed) else 0)
+  claim @fines_only(old self, deeds)
 
   // No reading and no fine is ever struck out, moved or altered.
   claim begins_with(@readings, old @readings)
@@ -85,6 +86,7 @@ pub fn Docket.record(edit self, deeds: [Deed], read: [Sign]) {
     invariant @total == old @total + deeds[..at].sum(done => (old self).price_of(done) else 0)
     invariant begins_with(@readings, old @readings)
     invariant @adds_fines(old self, deeds[..at])
+    invariant @fines_only(old self, deeds)
 
     @judge(deed)
   }
@@ -118,6 +120,19 @@ pub spec fn Docket.fine_due(self, cited: Int, deed: Deed, tick: Int) -> [Fine] {
   if @in_force(deed.subject()) != cited { return [] }
   dollars = penalty(@readings[cited].sign.kind, deed) else return []
   [Fine { deed, tick, dollars }]
+}
+
+// Whether every fine that `before` didn't have is for one of the deeds, and is dated now.
+pub spec fn Docket.fines_only(self, before: Docket, deeds: [Deed]) -> Bool {
+  every cited, reading in @readings {
+    every fine in reading.fines {
+      cited < before.readings.size
+        and (before.readings[cited].fines.has(fine)
+          or (fine.tick == @now
+            and deeds.has(fine.deed)
+            and before.in_force(fine.deed.subject()) == cited))
+    }
+  }
 }
 
 // Whether the earlier readings are all still there with their fines, though they may have more.
