@@ -5,9 +5,9 @@ import ./drive/recording { play_back }
 import ./drive/best_times { BestTimes }
 import ./drive/score { final_time }
 import ./drive/car { Controls, Pose, tick_seconds }
+import ./drive/outing { Outing }
 import ./drive/plane { Vector }
 import ./drive/routes { Route }
-import ./drive/trip { Trip }
 import ./effects
 import ./input
 import ./law/court { ticks_per_second }
@@ -19,8 +19,10 @@ pub type Phase = ready | driving | paused | finished
 
 pub var mode = Mode.menu
 pub var phase = Phase.ready
-pub var route = Route.avenue
-pub var trip = Trip(Route.avenue.town())
+
+var outing = Outing(:avenue)
+pub live route = @outing.route
+pub live trip = @outing.trip
 
 live saved = storage.slot("best-times", BestTimes {})
 pub live best_times = @saved.value
@@ -64,8 +66,7 @@ pub fn watch() {
 
 fn line_up(chosen: Route, new_mode: Mode) {
   @mode = new_mode
-  @route = chosen
-  @trip = Trip(chosen.town())
+  @outing = Outing(chosen)
   @last_pose = none
   @spare_seconds = 0.0
   @camera_lead = @trip.car.pose.forward() * 25.0
@@ -126,7 +127,7 @@ fn tick() {
 
   before = @trip.car.pose
   @last_pose = before
-  @trip.step(@controls)
+  @outing.step(@controls)
   effects.react_to_tick(@trip, before)
   if @mode != :menu { sound.play_tick(@trip) }
   @camera_lead += (@trip.car.velocity * 1.25 - @camera_lead) * 0.035
