@@ -98,3 +98,55 @@ proof fn some_corner_is_on_this_side(
   require top * whole <= down * part <= bottom * whole
   claim min(across * top, across * bottom) <= max(down * left, down * right)
 }
+
+// A target in the beam stays dark only if some point on the way to it is in a blocker.
+pub proof fn only_a_blocker_stops_light(beam: Beam, target: Point, blockers: [Blocker]) {
+  require every blocker in blockers {
+    blocker.left <= blocker.right and blocker.top <= blocker.bottom
+  }
+
+  require beam.lights(target, []) and not beam.lights(target, blockers)
+  claim any blocker in blockers { is_crossed(blocker, beam.lamp, target) }
+
+  if blockers.first_where(blocker => blocker.is_between(beam.lamp, target)) is some(found) {
+    is_crossed_if_between(found, beam.lamp, target)
+  }
+}
+
+spec fn is_crossed(blocker: Blocker, from: Point, to: Point) -> Bool {
+  any part: Int {
+    any whole: Int {
+      0 <= part <= whole and whole > 0 and holds(blocker, from, to, part, whole)
+    }
+  }
+}
+
+// One axis, mirrored if need be so that the line goes forward from 0. These are where the line
+// ends, and the blocker's near and far edges.
+spec fn facing_forward(from: Int, to: Int, low: Int, high: Int) -> (Int, Int, Int) {
+  if from <= to {
+    (to - from, low - from, high - from)
+  } else {
+    (from - to, from - high, from - low)
+  }
+}
+
+// The line starts in the blocker, or else enters it by one of its two near edges.
+proof fn is_crossed_if_between(blocker: Blocker, from: Point, to: Point) {
+  require blocker.left <= blocker.right and blocker.top <= blocker.bottom
+  require blocker.is_between(from, to)
+  claim is_crossed(blocker, from, to)
+
+  (across, left, right) = facing_forward(from.x, to.x, blocker.left, blocker.right)
+  (down, top, bottom) = facing_forward(from.y, to.y, blocker.top, blocker.bottom)
+  prove across * top <= across * bottom and down * left <= down * right
+  prove across * top <= down * right and down * left <= across * bottom
+  if left <= 0 and top <= 0 {
+    prove holds(blocker, from, to, 0, 1)
+  } else if left > 0 and down * left >= across * top {
+    prove holds(blocker, from, to, left, across)
+  } else {
+    prove top > 0 and down * left <= across * top
+    prove holds(blocker, from, to, top, down)
+  }
+}
