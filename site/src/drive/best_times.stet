@@ -11,6 +11,8 @@ pub fn BestTimes.on(self, route: Route) -> Int? { @hundredths.get(route.name) }
 // Returns whether the time is a new best.
 pub fn BestTimes.enter(edit self, route: Route, time: Int) -> Bool {
   claim @on(route) == min(time, (old self).on(route) else time)
+  claim result == (@on(route) != (old self).on(route))
+  claim every other: Route { other == route or @on(other) == (old self).on(other) }
 
   // No best time is ever lost, or made worse.
   claim every name, before in old @hundredths {

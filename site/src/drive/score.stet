@@ -12,7 +12,13 @@ pub fn time_of(ticks: Int) -> Int {
 // Every $10 of fines is a second in court.
 pub fn time_in_court(dollars: Int) -> Int { dollars * 10 }
 
-pub fn final_time(docket: Docket) -> Int { time_of(docket.now) + time_in_court(docket.total) }
+pub fn final_time(docket: Docket) -> Int {
+  // A tick is 0.02 seconds, and each dollar on the ticket is 0.1.
+  claim result
+    == 2 * docket.now + 10 * docket.readings.sum(reading => reading.fines.sum(fine => fine.dollars))
+
+  time_of(docket.now) + time_in_court(docket.total)
+}
 
 pub fn time_for_three_stars(route: Route) -> Int { route.par_seconds * 100 }
 pub fn time_for_two_stars(route: Route) -> Int { route.par_seconds * 150 }

@@ -104,6 +104,7 @@ fn deeds_of_reading(gaze: Gaze, read: [Sign]) -> List<Deed> {
 // The beam at the moment that one of the docket's signs was read.
 pub fn Court.evidence(self, index: Int) -> Beam {
   require 0 <= index < @docket.readings.size
+  claim result == @gaze.beams[@docket.readings[index].tick - 1]
   claim result.lights(@docket.readings[index].sign.at, @gaze.blockers)
 
   @gaze.beams[@docket.readings[index].tick - 1]

@@ -50,6 +50,8 @@ pub fn Docket.in_force(self, subject: Subject) -> Int? {
 
 // Whether a reading is still the last word on anything.
 pub fn Docket.is_in_force(self, index: Int) -> Bool {
+  claim result == any subject: Subject { was_in_force(@readings, index, subject, @now + 1) }
+
   Subject.all.any(subject => @in_force(subject) == index)
 }
 
