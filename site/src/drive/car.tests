@@ -53,3 +53,19 @@ test "a pose can be found again from its beam" (degrees: u16) {
   expect (found.position - pose.position).length() < 0.01
   expect (found.forward() - pose.forward()).length() < 0.001
 }
+
+test "the police go by the nearest km/h" {
+  expect car_at(30.4).kmh() == 30 and car_at(30.6).kmh() == 31 and car_at(-25.0).kmh() == 25
+}
+
+test "a car is sideways above 4 meters a second to either side" {
+  side = each(-1.0, 1.0)
+  expect Car { ..car_at(0.0), velocity: Vector { x: 20.0, y: 4.1 * side } }.is_sideways()
+  expect not Car { ..car_at(0.0), velocity: Vector { x: 20.0, y: 3.9 * side } }.is_sideways()
+}
+
+test "the beam starts at the nose, and goes where that points" {
+  pose = Pose { position: Vector { x: 40.0, y: 10.0 }, heading: F64(90).to_radians() }
+  beam = pose.beam()
+  expect (beam.lamp.x, beam.lamp.y, beam.aim.x, beam.aim.y) == (4000, 1180, 0, 10_000)
+}

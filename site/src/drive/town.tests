@@ -39,3 +39,8 @@ test "the court is given each house and bus at its true place and size" {
     (210, 250, 470, 1350), (250, 1810, 1350, 2070),
   ]
 }
+
+test "a tile runs from its west and north edges up to the next one's" {
+  expect Tile.under(Vector { x: 16.0, y: 31.99 }) == Tile { column: 1, row: 1 }
+  expect Tile.under(Vector { x: 15.99, y: 32.0 }) == Tile { column: 0, row: 2 }
+}

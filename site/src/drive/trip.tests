@@ -1,4 +1,5 @@
 import ../law/signs { Deed, Kind }
+import ./lawyer { recording_of }
 import ./recording { play_back }
 import ./routes { Route }
 
@@ -125,5 +126,29 @@ test "however it's driven, the car stays on the street and out of the buses" (
       expect town.ground(Tile.under(lamp)) == :street
       expect town.buses.all(bus => bus.nearest_to(lamp) != lamp)
     }
+  }
+}
+
+type Swerves = List<(Steering, Bool, Bool, u8)> where it.size <= 12
+
+// A car that cut a corner could skip a junction, and its turn would never be seen.
+test "from anywhere on a route, the car only ever moves to a street that's next to its own" (
+  route: Route,
+  head_start: u8,
+  swerves: Swerves,
+) {
+  lawyers = play_back(recording_of(route))
+  var plan = List<Controls>()
+  plan.extend(lawyers[..lawyers.size * head_start / 256])
+  for (steering, brake, slide, ticks) in swerves {
+    plan.grow_by(ticks % 64, Controls { steering, gas: true, brake, slide })
+  }
+
+  var trip = Trip(route.town())
+  for controls in plan {
+    from = trip.patrol.tile
+    trip.step(controls)
+    expect trip.patrol.tile == from or route.town().exits(from).has(trip.patrol.tile)
+    expect trip.car.kmh() <= 80
   }
 }

@@ -41,3 +41,27 @@ test "a blocker is in between just when a walk along the line meets it" (
 
   expect Blocker { left, top, right, bottom }.is_between(from, to) == is_met
 }
+
+// The wedge's edges are 26.57 degrees to each side of its middle.
+test "the beam has the same reach and width whichever way it points" {
+  lamp = Point { x: 7000, y: -3000 }
+  for heading in 0..360 {
+    beam = Beam { lamp, aim: Point { x: 0, y: 0 }.moved(F64(heading), 10_000.0) }
+    for aside in [-26.5, 0.0, 26.5] {
+      expect beam.lights(lamp.moved(F64(heading) + aside, 3799.0), [])
+      expect not beam.lights(lamp.moved(F64(heading) + aside, 3801.0), [])
+    }
+
+    for aside in [-26.65, 26.65, 180.0] {
+      expect not beam.lights(lamp.moved(F64(heading) + aside, 3000.0), [])
+    }
+  }
+}
+
+fn Point.moved(self, degrees: F64, distance: F64) -> Point {
+  angle = degrees.to_radians()
+  Point {
+    x: @x + (angle.cos() * distance).round().to_int_clamped(),
+    y: @y + (angle.sin() * distance).round().to_int_clamped(),
+  }
+}

@@ -18,3 +18,24 @@ test "the parking sign is about nothing, and the end of all restrictions about e
   expect not Subject.all.any(subject => governs(:parking, subject))
   expect Subject.all.all(subject => governs(:end_of_all, subject))
 }
+
+// The proofs take these tables as they find them, so they're written out here a second time.
+test "each subject has just its own signs" {
+  expect Subject.all.map(
+    subject => Kind.all.filter(kind => governs(kind, subject)).map(kind => kind.name).join(" ")
+  )
+    == [
+      "limit_20 limit_30 limit_50 end_of_limit expressway end_of_all",
+      "no_left left_allowed end_of_all",
+      "no_right right_allowed end_of_all",
+      "no_sliding sliding_allowed end_of_all",
+      "no_blue library end_of_all",
+      "do_not_read end_of_all",
+    ]
+}
+
+test "six signs are blue, and two are white" {
+  expect Kind.all.filter(kind => kind.color == :blue)
+    == [:expressway, :left_allowed, :right_allowed, :sliding_allowed, :library, :parking]
+  expect Kind.all.filter(kind => kind.color == :white) == [:end_of_limit, :end_of_all]
+}
