@@ -47,6 +47,20 @@ test "the dashboard shows what's been read, what's in force and what's owed" {
   expect tab.count(css(".over, .forbidden")) == 0
 }
 
+test "the dashboard lists every ban in force, and a new route starts with its own signs" {
+  tab = start_line(route: "Contempt of Court")
+  drive(tab, "G370")
+  expect tab.texts(css(".bans")) == ["In force: Speed limit 30 · No reading blue signs"]
+  expect tab.count(css(".pile li")) == 3 and tab.texts(css(".pile .spent")) == ["50"]
+  expect tab.texts(css(".fines")) == ["$80"]
+
+  // This route's first sign stands in the same place as that one's.
+  tab.click("All routes")
+  tab.click(css(".routes strong", text: "Ignorance Avenue"))
+  drive(tab, "G190")
+  expect tab.texts(css(".pile li")) == ["30"] and tab.texts(css(".fines")) == ["$0"]
+}
+
 test "the lawyer drives one route after another beside the menu, and the keys don't steer" {
   set_time_limit(2m)
   tab = open_tab("/")

@@ -68,6 +68,12 @@ test "sliding is an offense only while the car is sideways" {
   expect trip.offenses().map(offense => offense.0) == [:slid, :slid]
 }
 
+test "sliding is fined after each half second, and one tick of grip starts the count over" {
+  first = replay(avenue(:no_sliding), "G100 SR20 1 S24")
+  expect first.is_sliding and first.offenses().is_empty()
+  expect replay(avenue(:no_sliding), "G100 SR20 1 S50").times() == [(15, [146, 171])]
+}
+
 const crossing = """
   ##.F
   S...

@@ -34,6 +34,21 @@ test "the ticket cites each offense under its sign, with the moment that it was 
   expect tab.texts(css(".dashboard dd")) == ["0.00 s", "$0"] and tab.count(css(".pile li")) == 0
 }
 
+test "a fine is shown with the reading that it cites, when its sign was read twice" {
+  set_time_limit(2m)
+  tab = start_line()
+  drive(tab, "G186 GSL10 GSR10 G304 GR44 G160 GR43 G500")
+  expect tab.texts(css(".exhibit h3")) == ["Speed limit 30", "Speed limit 50", "Speed limit 20"]
+
+  first = ".exhibit:first-of-type"
+  expect tab.texts(css("{first} figcaption")) == ["Lit and read at 4.42 s"]
+  expect tab.texts(css("{first} .offense"))
+    == ["Drove at 80 km/h at 5.20 s", "Drove at 80 km/h at 6.70 s"]
+
+  // That's 36 ticks and 16 m after the first reading.
+  expect (tab.attribute(css("{first} .car"), "transform") else "").starts_with("translate(87.4")
+}
+
 test "a driver who keeps looking away has no case to answer" {
   set_time_limit(2m)
   tab = start_line()
