@@ -123,10 +123,6 @@ pub fn Town.tiles(self, ground: Ground, margin: Int = 0) -> List<Tile> {
 
   var found = List<Tile>()
   for row in -margin..@rows.size + margin {
-    invariant every tile: Tile {
-      if @is_within(tile, margin) and @ground(tile) == ground and tile.row < row { found.has(tile) }
-    }
-
     for column in -margin..@rows[0].size + margin {
       invariant every tile: Tile {
         is_passed = tile.row < row or (tile.row == row and tile.column < column)

@@ -66,9 +66,6 @@ pub fn Gaze.lit_for(self, ticks: Int) -> List<Sign> {
 
   var found = List<Sign>()
   for index, sign in @signs {
-    invariant found
-      == @signs[..index].filter(seen => is_whole_rest(@beams, @blockers, seen.at, ticks))
-
     if @rests[index] == ticks { found.push(sign) }
   }
 

@@ -146,7 +146,6 @@ proof fn is_crossed_if_between(blocker: Blocker, from: Point, to: Point) {
   } else if left > 0 and down * left >= across * top {
     prove holds(blocker, from, to, left, across)
   } else {
-    prove top > 0 and down * left <= across * top
     prove holds(blocker, from, to, top, down)
   }
 }
