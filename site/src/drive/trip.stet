@@ -35,7 +35,7 @@ spec fn gave_time_to_obey(patrol: Patrol, kind: Kind, fine: Fine) -> Bool {
 pub fn Trip.new(town: Town) -> Trip {
   claim identical(result.town.value, town)
   claim result.court.docket.now == 0 and result.court.docket.readings.is_empty()
-  claim not result.is_finished
+  claim result.patrol.tile == town.start() == result.patrol.came_from and not result.is_finished
 
   start = town.start()
   heading = (town.exits(start)[0].center() - start.center()).angle()
@@ -104,10 +104,10 @@ spec fn Trip.is_tailed_from(self, before: Trip) -> Bool {
 // junction.
 spec fn Trip.driving_deeds(self, before: Trip) -> [Deed] {
   was = before.patrol
-  left_junction = @patrol.tile != was.tile and @town.is_junction(was.tile)
+  is_leaving = @patrol.tile != was.tile and @town.is_junction(was.tile)
   speeding = if @patrol.speeding.ends_stretch(75) { [Deed.drove(@car.kmh())] } else { [] }
   sliding = if @patrol.sliding.ends_stretch(25) { [Deed.slid] } else { [] }
-  turning = if left_junction and turn_through(was.came_from, was.tile, @patrol.tile) is some(turn) {
+  turning = if is_leaving and turn_through(was.came_from, was.tile, @patrol.tile) is some(turn) {
     [turn]
   } else {
     []
