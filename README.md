@@ -8,6 +8,10 @@ It's written in Stet, whose pages are experimental. It has only been tried in Ch
     stet test
     stet prove
 
+## Open question
+
+Should reading the same limit again give a fresh 1.5 seconds to slow down? The brief doesn't say. Today it doesn't, since a driver could then put off fines by flicking the beam off a sign and back. The price is that a fine can come just after the reading that it cites.
+
 ## How to play
 
 Pick one of the six routes, and reach the checkered line.
@@ -35,25 +39,47 @@ The brief left these open:
 
 ## What's proved
 
-These hold for any signs, any path of the beam and any deeds that are reported to the court. A proof says nothing about a call that panics.
+These hold for the trip that the page runs, on any route and with any controls. A proof says nothing about a call that panics.
 
-- Every sign on the record was lit in each of the 15 ticks up to its reading. A sign goes on the record when it has been lit for 15 ticks in a row, and never comes off.
-- When a sign is lit, no point on the line from the lamp to it is inside any house or bus that the court was given.
+**The trip**
+
+- The court has the signs of the route that's being played. It has each of that route's buses and every house beside open ground, and nothing but houses and buses, to stop the light.
+- Until the car reaches the finish, the court hears one beam a tick, cast from where the car has just got to. After that, nothing in the trip changes.
+
+**Reading**
+
+- When a sign is lit, no point on the line from the lamp to it is inside one of those houses or buses. A sign in the beam stays dark only if some point is, provided that no house or bus has a negative size.
+- A sign goes on the record in the 15th tick of an unbroken look, and at no other time, so one look is one reading. Signs that are read in one tick go on in the order of the town's list.
 - A sign that's read takes over every subject that it's about, and no other.
-- Each fine is filed under one reading: the last about its subject before the tick of the offense. Its amount is that sign's penalty, and is above zero.
-- The total is the sum of the fines. In each tick it rises by just the price of the deeds that are put on the docket.
-- A driver who has read no red sign is never fined.
-- The beam that's given as evidence for a reading does light its sign.
-- Nothing in a trip changes after the finish, and entering a time never loses or worsens a best one.
+- The beam that's given as evidence for a reading is the one from that tick, and it does light the sign.
+
+**Fines**
+
+- In each tick, every deed that a sign in force forbids gets one fine, and nothing else gets any. The deeds are this car's speeding, sliding and turning, and its beam's reading.
+- Speeding is fined in every 75th tick of an unbroken run over one limit, at the speed in that tick, and sliding in every 25th tick of a banned slide. Nobody is fined for either without having broken that limit or ban for the whole stretch.
+- Under "No reading blue signs", each reading of a blue sign costs $35, exactly once. While "Do not read this sign" is in force, a look at it is fined in its 15th and 30th ticks.
+- Each fine is filed under one reading: the last about its subject before the tick of the offense. Its amount is that sign's penalty, and is above zero. A driver who has read no red sign is never fined.
+- No reading and no fine is ever removed, moved or altered.
+- The total is the sum of the fines, and the final time is the time on the road plus 0.1 seconds for each dollar.
+- Entering a time never loses or worsens a best one, and touches no other route's.
 
 ## What's only tested
 
-- The beam's reach and width, that a clear line is never taken for a blocked one, and that the beam on the screen matches the one that reads.
-- Which subject each sign is about, and the size of each fine.
-- Turning a map into houses, buses and signs, and how the car handles.
-- Noticing the deeds and putting them on the docket: speeding, sliding, turning and forbidden reading.
+The proofs take these as they find them:
+
+- The beam's reach and width, and where the lamp sits on the car.
+- Each sign's color and subject, which deeds it forbids, and the size of each fine but the $35.
+- Where a map puts its houses, buses and signs, how large they are, and that the town lists its signs in the route's order.
+- How the car handles, its speed in km/h, when it counts as sideways, and which tile it's on.
+- What's a junction, which way is left, and that the car can't skip a junction by cutting its corner.
+
+No proof covers these:
+
 - That every route can be driven for three stars with no fine.
-- What the page shows, including the dashboard, the ticket and its photographs, and its keys, touch, pausing and saving.
+- That the page steps the trip fifty times a second with the controls that are held, and enters only the player's own times.
+- What the page shows, including the beam, the dashboard, the ticket and its photographs, and its keys, touch, pausing and saving.
+
+That a map is a rectangle, with a mark for each sign and bus, is checked as the page is built. That it has a start and a finish, and that the lamp is within 100 km of its corner each way, is checked at run time.
 
 The sound runs in a test, but nothing checks how it sounds. The times for stars come from the lawyer's, and not from people's play.
 
@@ -62,7 +88,7 @@ The sound runs in a test, but nothing checks how it sounds. The times for stars 
 In site/src:
 
 - **law/** has the rules and their proofs. Start with court.stet.
-- **drive/** has the town, the routes, the car and a trip. Neither folder has vars or views. If you change a route or the car, line_search.stet makes a new recording for the lawyer.
+- **drive/** has the town, the routes, the car and a trip. The claims in trip.stet and outing.stet carry the law's proofs to the page. Neither folder has vars or views. If you change a route or the car, line_search.stet makes a new recording for the lawyer.
 - **picture/** draws the town, and **screens/** has the rest of the page.
 - **game.stet** has the state and the loop, with input.stet, effects.stet and sound.stet beside it.
 
