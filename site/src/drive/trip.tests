@@ -60,6 +60,15 @@ test "nor does reading another sign with the same limit" {
   expect replay(town, "G300").times() == [(147, []), (183, [222, 297])]
 }
 
+test "the brake slows a car that has spun round" {
+  trip = replay(Route.avenue.town(), "G100 SR49 S5 B300")
+  expect trip.car.kmh() <= 30 and trip.offenses().is_empty()
+}
+
+test "a driver who brakes for a limit of 20, and keeps braking, isn't fined" {
+  expect replay(Route.fine_print.town(), "G60 B300").times() == [(15, [])]
+}
+
 test "sliding is an offense only while the car is sideways" {
   slide = Controls { slide: true }
   expect drive(avenue(:no_sliding), [(gas, 100), (slide, 100)]).offenses().is_empty()
