@@ -1,5 +1,6 @@
-import ../law/signs { Deed, Kind }
+import ../law/signs { Deed, Kind, speed_limit }
 import ./lawyer { recording_of }
+import ./plane { Vector }
 import ./recording { play_back }
 import ./routes { Route }
 
@@ -165,5 +166,37 @@ test "from anywhere on a route, the car only ever moves to a street that's next 
     trip.step(controls)
     expect trip.patrol.tile == from or route.town().exits(from).has(trip.patrol.tile)
     expect trip.car.kmh() <= 80
+  }
+}
+
+type Kmh = Int where 0 <= it <= 80
+type Degrees = Int where 0 <= it < 360
+
+fn moving_car(position: Vector, kmh: Kmh, course: Degrees, nose: Degrees) -> Car {
+  Car {
+    pose: Pose { position, heading: F64(nose).to_radians() },
+    velocity: Vector.at_angle(F64(course).to_radians()) * (F64(kmh) / 3.6),
+  }
+}
+
+// The proof gives a driver 1.5 seconds to obey a limit, and this checks that the car can.
+test "however the car is moving, the brake has it under every limit in a second, and keeps it so" (
+  kmh: Kmh,
+  course: Degrees,
+  nose: Degrees,
+  swerves: Swerves,
+) {
+  var plan = List<Controls>()
+  for (steering, has_gas, slide, ticks) in swerves {
+    plan.grow_by(ticks % 64, Controls { steering, gas: has_gas, brake: true, slide })
+  }
+
+  plan.grow_by(150, Controls { brake: true })
+
+  lowest_limit = Kind.all.filter_map(speed_limit).min() else panic("there are no limits")
+  var car = moving_car(Vector {}, kmh, course, nose)
+  for tick, controls in plan {
+    expect car.kmh() <= if tick < 50 { max(kmh, lowest_limit) } else { lowest_limit }
+    car.drive(controls)
   }
 }
