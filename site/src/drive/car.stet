@@ -6,9 +6,11 @@ import ./plane { Rectangle, Vector }
 pub const tick_seconds: F64 = 1.0 / F64(ticks_per_second)
 
 const top_speed: F64 = 80.0 / 3.6
-const reverse_speed = 7.0
 const engine_power = 13.0
 const brake_power = 26.0
+
+// The brake is also the reverse gear, and holding it mustn't break even the lowest limit.
+const reverse_speed: F64 = 20.0 / 3.6
 
 // The car collides as a circle. Its lamp is inside that, so it never pokes into a wall.
 const radius = 2.0
@@ -51,7 +53,7 @@ pub fn Car.drive(edit self, controls: Controls) {
   @steer(controls)
   @pedal(controls)
   if controls.slide { @slow_down(1.5) } else { @grip() }
-  if @velocity.length() > top_speed { @velocity = @velocity * (top_speed / @velocity.length()) }
+  @cap_speed(top_speed)
   @pose.position += @velocity * tick_seconds
 }
 
@@ -65,11 +67,13 @@ fn Car.steer(edit self, controls: Controls) {
 
 fn Car.pedal(edit self, controls: Controls) {
   forward = @pose.forward()
-  speed_ahead = @velocity.dot(forward)
-  if controls.brake and speed_ahead > 0.0 {
+  if controls.brake and @velocity.dot(forward) > 0.0 {
     @slow_down(brake_power)
   } else if controls.brake {
-    if speed_ahead > -reverse_speed { @velocity -= forward * (engine_power * tick_seconds) }
+    // A car that has spun round is going backward too, and is braked down to its reversing speed.
+    braked_speed = @velocity.length() - brake_power * tick_seconds
+    @velocity -= forward * (engine_power * tick_seconds)
+    @cap_speed(max(braked_speed, reverse_speed))
   } else if controls.gas {
     // Sliding tires pass on very little of the engine's power.
     traction = if controls.slide { 0.15 } else { 1.0 }
@@ -77,6 +81,10 @@ fn Car.pedal(edit self, controls: Controls) {
   } else if not controls.slide {
     @slow_down(2.5)
   }
+}
+
+fn Car.cap_speed(edit self, most: F64) {
+  if @velocity.length() > most { @velocity = @velocity * (most / @velocity.length()) }
 }
 
 fn Car.slow_down(edit self, rate: F64) {

@@ -19,7 +19,7 @@ test "the brake stops the car within a second, and then backs it up" {
   car.hold(Controls { brake: true }, 43)
   expect car.kmh() == 0
   car.hold(Controls { brake: true }, 100)
-  expect -7.5 < car.velocity.x < -6.5
+  expect car.velocity.x < 0.0 and car.kmh() == 20
 }
 
 test "with grip, the car follows its nose" {
