@@ -126,6 +126,11 @@ test "a banned turn is fined" {
   expect trip.is_finished and trip.offenses().map(offense => offense.0) == [:turned_left]
 }
 
+test "glancing off a wall costs no more where two houses meet" {
+  town = Town("F..........S", [])
+  expect [120, 126].map(ticks => replay(town, "G{ticks} GR14 G30").car.kmh()) == [56, 56]
+}
+
 type Steering = Int where -1 <= it <= 1
 
 test "however it's driven, the car stays on the street and out of the buses" (
