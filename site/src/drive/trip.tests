@@ -1,6 +1,6 @@
 import ../law/signs { Deed, Kind, speed_limit }
 import ./lawyer { recording_of }
-import ./plane { Vector }
+import ./plane { Rectangle, Vector }
 import ./recording { play_back }
 import ./routes { Route }
 
@@ -203,5 +203,39 @@ test "however the car is moving, the brake has it under every limit in a second,
   for tick, controls in plan {
     expect car.kmh() <= if tick < 50 { max(kmh, lowest_limit) } else { lowest_limit }
     car.drive(controls)
+  }
+}
+
+test "a row of houses, parks or canals is one smooth wall, on any side of the street" (
+  kmh: Kmh,
+  course: Degrees,
+) {
+  town = Town("#,~.~,#\n,#,.,#,\n~,#.#,~\nS.....F\n~,#.#,~\n,#,.,#,\n#,~.~,#", [])
+  (join, side) = (each(16.0, 32.0), each(-1.0, 1.0))
+  (street, behind_wall) = (56.0 + 6.0 * side, 56.0 + 16.0 * side)
+  runs_east_west = each(true, false)
+
+  // The car starts against the wall, at every 10 cm within a meter of the join.
+  for step in -10..=10 {
+    along = join + F64(step) * 0.1
+    (position, wall) = if runs_east_west {
+      (
+        Vector { x: along, y: street },
+        Rectangle.around(Vector { x: join, y: behind_wall }, 32.0, 16.0),
+      )
+    } else {
+      (
+        Vector { x: street, y: along },
+        Rectangle.around(Vector { x: behind_wall, y: join }, 16.0, 32.0),
+      )
+    }
+
+    var car = moving_car(position, kmh, course, course)
+    var trip = Trip { ..Trip(town), car }
+    trip.step(gas)
+    car.drive(gas)
+    car.bounce_off(wall)
+    expect (trip.car.velocity - car.velocity).length() < 0.001
+    expect (trip.car.pose.position - car.pose.position).length() < 0.001
   }
 }
