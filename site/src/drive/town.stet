@@ -177,7 +177,8 @@ pub fn Town.blockers(self) -> List<Blocker> {
   @shades().map(shade => shade.to_blocker())
 }
 
-// Everything that a car at this point could be touching.
+// Everything that a car at this point could be touching. The nearest comes first, so that the car
+// is pushed out of a wall before it can catch on the corner of the house next door.
 pub fn Town.obstacles_near(self, point: Vector) -> List<Rectangle> {
   here = Tile.under(point)
   var found = @buses
@@ -188,5 +189,5 @@ pub fn Town.obstacles_near(self, point: Vector) -> List<Rectangle> {
     }
   }
 
-  found
+  found.sorted_by(obstacle => (obstacle.nearest_to(point) - point).length())
 }
