@@ -70,6 +70,17 @@ test "sliding over the finish line with Space held doesn't dismiss the ticket" {
   expect tab.texts(css("h1")) == ["The Shortcuts"] and tab.count(css(".held")) == 0
 }
 
+// The careless drive, up to a fifth of a second past the line.
+const just_finished = "G510 GR44 G160 GR43 G475"
+
+test "nor does a tap of Space that comes just too late for a slide" {
+  set_time_limit(2m)
+  tab = start_line()
+  drive(tab, just_finished)
+  tab.press("space")
+  expect tab.is_visible("Traffic ticket")
+}
+
 test "a best time outlasts a reload and a worse drive" {
   set_time_limit(3m)
   tab = start_line()
