@@ -81,6 +81,36 @@ test "nor does a tap of Space that comes just too late for a slide" {
   expect tab.is_visible("Traffic ticket")
 }
 
+// On a tall phone, the buttons of a short ticket appear just where the pedals were.
+test "no driving key or touch dismisses a ticket in its first second, and after that they do" {
+  set_time_limit(5m)
+  tab = start_line()
+  drive(tab, just_finished)
+  if each("pointer", "keys") == "keys" {
+    for key in ["up", "down", "left", "right", "w", "a", "s", "d", "space"] {
+      wait(80ms)
+      tab.press(key)
+      expect tab.is_visible("Traffic ticket")
+    }
+
+    wait(100ms)
+    tab.press("space")
+  } else {
+    ticket = tab.bounding_box(css(".ticket"))
+    for button in tab.bounding_boxes(css(".ticket button")) {
+      tab.point_at(css(".ticket"), button.x - ticket.x + 10.0, button.y - ticket.y + 10.0)
+      tab.pointer_down()
+      tab.pointer_up()
+      expect tab.is_visible("Traffic ticket")
+    }
+
+    wait(820ms)
+    tab.click("Drive again")
+  }
+
+  expect tab.is_visible("Hold the gas to start")
+}
+
 test "a best time outlasts a reload and a worse drive" {
   set_time_limit(3m)
   tab = start_line()
