@@ -67,6 +67,7 @@ article .stamp {
 .targets { width: 100%; font-size: 0.8rem }
 .stars { color: #b87700; font-size: 2.75rem; line-height: 1.1 }
 footer { display: flex; flex-wrap: wrap; justify-content: center; gap: 0.5rem; margin: 0 }
+footer.fresh { opacity: 0.4; pointer-events: none }
 
 @keyframes print { from { translate: 0 -100% } }
 @media (max-width: 36rem) { .exhibit { grid-template-columns: 1fr } }

@@ -5,6 +5,7 @@ import ../drive/score {
   final_time, stars_for, time_for_three_stars, time_for_two_stars, time_in_court, time_of,
 }
 import ../game
+import ../input { control_for }
 import ../law/court { Court }
 import ../law/docket { Docket, Reading }
 import ../law/sight { Beam }
@@ -13,11 +14,23 @@ import ./keyboard { press_in_dialog }
 import ./wording { charge, money, seconds, star_marks }
 
 pub view Ticket() {
+  // The driver is still working the keys and pedals at the finish, and mustn't press a button with
+  // them.
+  var is_fresh = true
+
+  task settle {
+    await sleep(1s)
+    @is_fresh = false
+  }
+
   <dialog.AlertDialog
     class="ticket"
     aria-label="Your ticket"
     on.close={game.play(game.route)}
-    on.keydown={press_in_dialog(event)}
+    on.keydown={
+      is_still_driving = @is_fresh and control_for(event.code) is not none
+      if is_still_driving { event.prevent_default() } else { press_in_dialog(event) }
+    }
   >
     <article class="light" tabindex="0">
       <header>
@@ -29,7 +42,7 @@ pub view Ticket() {
       <Charges route={game.route} court={game.trip.court}/>
       <Sums docket={game.trip.court.docket}/>
     </article>
-    <footer>
+    <footer class.fresh={@is_fresh}>
       <button on.click={game.open_menu()}>"All routes"</button>
       <button autofocus on.click={game.play(game.route)}>"Drive again"</button>
       if game.route.next() is some(next) {

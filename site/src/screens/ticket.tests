@@ -30,6 +30,7 @@ test "the ticket cites each offense under its sign, with the moment that it was 
   last_car = tab.attribute(css(".exhibit:last-of-type .car"), "transform") else ""
   expect last_car.ends_with("rotate(179.4)")
 
+  wait(1s)
   tab.click("Drive again")
   expect tab.texts(css(".dashboard dd")) == ["0.00 s", "$0"] and tab.count(css(".pile li")) == 0
 }
@@ -63,7 +64,7 @@ test "sliding over the finish line with Space held doesn't dismiss the ticket" {
   tab = start_line()
   drive(tab, "G510 GR44 G160 GR43 G440")
   tab.key_down("space")
-  wait(1s)
+  wait(2s)
   tab.key_repeat("space")
   tab.key_up("space")
   tab.click("Next route")
@@ -116,6 +117,7 @@ test "a best time outlasts a reload and a worse drive" {
   tab = start_line()
   drive(tab, careless_drive)
   expect tab.is_visible("New best")
+  wait(1s)
   tab.click("Drive again")
   drive(tab, "G1 50 {careless_drive}")
   expect tab.is_visible("Traffic ticket") and not tab.is_visible("New best")
