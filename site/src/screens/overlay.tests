@@ -37,6 +37,16 @@ test "a pause stops the clock, and lets go of the keys" {
   expect tab.texts(css(".kmh")) == ["38"]
 }
 
+test "a long press of Esc resumes the game, and doesn't pause it again" {
+  tab = start_line()
+  drive(tab, "G10")
+  tab.press("escape")
+  tab.key_down("escape")
+  tab.key_repeat("escape")
+  wait(1s)
+  expect tab.texts(css(".clock")) == ["1.20 s"]
+}
+
 test "closing the highway code leaves the game paused" {
   tab = start_line()
   drive(tab, "G10")
