@@ -47,6 +47,22 @@ test "a long press of Esc resumes the game, and doesn't pause it again" {
   expect tab.texts(css(".clock")) == ["1.20 s"]
 }
 
+test "a key that's held does no more than its first press did, paused or not" {
+  set_time_limit(2m)
+  tab = start_line()
+  drive(tab, "G10")
+  tab.click("Pause")
+  if each(false, true) { tab.click("Resume") }
+
+  key = each("enter", "escape", "r", "space", "up", "left")
+  tab.key_down(key)
+  after_press = tab.screen()
+  for _ in 0..3 {
+    tab.key_repeat(key)
+    expect tab.screen() == after_press
+  }
+}
+
 test "closing the highway code leaves the game paused" {
   tab = start_line()
   drive(tab, "G10")
