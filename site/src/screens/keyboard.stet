@@ -17,6 +17,8 @@ pub fn press(event: KeyEvent) {
   if control_for(event.code) is some(control) {
     event.prevent_default()
     game.hold(:key(event.code), control)
+  } else if event.repeat {
+    ignore_repeat(event)
   } else if @listener.press(event, commands) is some(shortcut) {
     match shortcut {
       :start_over => game.play(game.route)
@@ -26,9 +28,16 @@ pub fn press(event: KeyEvent) {
 }
 
 pub fn press_in_dialog(event: KeyEvent) {
-  // A key that was down before the dialog opened, as Space is in a slide, mustn't dismiss it.
-  if event.repeat and event.key is " " | "Escape" { event.prevent_default() }
-  if @listener.press(event, [start_over]) is not none { game.play(game.route) }
+  if event.repeat {
+    ignore_repeat(event)
+  } else if @listener.press(event, [start_over]) is not none {
+    game.play(game.route)
+  }
+}
+
+// A key that's still down as a dialog opens or closes mustn't act on whatever gets the focus.
+fn ignore_repeat(event: KeyEvent) {
+  if event.key is " " | "Enter" | "Escape" { event.prevent_default() }
 }
 
 pub fn release(event: KeyEvent) { input.release(:key(event.code)) }
