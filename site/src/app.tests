@@ -1,4 +1,4 @@
-import test_tabs { css, open_tab, wait }
+import test_tabs { BrowserTab, css, open_tab, wait }
 import ./player { drive, start_line }
 
 with test_tabs
@@ -99,6 +99,30 @@ test "the controls and the dashboard fit a phone either way up" {
     expect box.x >= 0.0 and box.x + box.width <= F64(width)
     expect box.y >= 0.0 and box.y + box.height <= F64(height)
   }
+}
+
+// Whether there's a match for `inner`, and each one lies inside `outer`, to the nearest pixel.
+fn holds(tab: BrowserTab, outer: Str, inner: Str) -> Bool {
+  (frame, boxes) = (tab.bounding_box(css(outer)), tab.bounding_boxes(css(inner)))
+  not boxes.is_empty() and boxes.all(box => {
+    fits_across = frame.x - 1.0 < box.x and box.x + box.width < frame.x + frame.width + 1.0
+    fits_across and frame.y - 1.0 < box.y and box.y + box.height < frame.y + frame.height + 1.0
+  })
+}
+
+test "the briefing holds its words on a short phone that's upright" {
+  set_time_limit(2m)
+  tab = start_line()
+  tab.resize(360, 510)
+  expect holds(tab, ".briefing", ".briefing p")
+}
+
+test "a small phone's dashboard doesn't cut off the third ban" {
+  set_time_limit(3m)
+  tab = start_line(route: "Contempt of Court")
+  drive(tab, "G654 GR44 G20")
+  tab.resize(320, 568)
+  expect tab.has_text(css(".bans"), "No right turn") and holds(tab, "main", ".bans strong")
 }
 
 test "random clicks and keys never break the page" {
