@@ -125,6 +125,41 @@ test "a small phone's dashboard doesn't cut off the third ban" {
   expect tab.has_text(css(".bans"), "No right turn") and holds(tab, "main", ".bans strong")
 }
 
+// These are small phones either way up, and a window to each side of each of the styles' breaks.
+const windows: List<(Int, Int)> = [
+  (320, 480), (320, 568), (360, 512), (360, 513), (480, 640), (481, 640), (559, 480), (560, 320),
+  (575, 320), (576, 320), (640, 300), (640, 600), (641, 513), (740, 360), (928, 513), (929, 513),
+]
+
+test "in any window, a notice holds its words and covers no button" {
+  set_time_limit(3m)
+  tab = start_line()
+  if each(false, true) { tab.click("Watch your lawyer") }
+  for (width, height) in windows {
+    tab.resize(width, height)
+    expect holds(tab, ".notice", ".notice *") and holds(tab, ".windshield", ".notice")
+
+    notice = tab.bounding_box(css(".notice"))
+    for box in tab.bounding_boxes(css("nav button, .pedals button, .dashboard")) {
+      is_beside = box.x + box.width <= notice.x or notice.x + notice.width <= box.x
+      expect is_beside or box.y + box.height <= notice.y or notice.y + notice.height <= box.y
+    }
+  }
+}
+
+test "in any window, the dashboard shows the whole list of bans" {
+  set_time_limit(5m)
+  tab = start_line(route: "Contempt of Court")
+  drive(tab, "G654 GR44 G99 GR44 G130 GL44 G130 GR44 G10")
+  expect tab.texts(css(".bans strong"))
+    == ["Speed limit 30 · No reading blue signs · No right turn · No sliding"]
+  for (width, height) in windows {
+    tab.resize(width, height)
+    expect holds(tab, ".bans", ".bans strong") and holds(tab, ".dashboard", ".tray")
+    expect holds(tab, "main", ".dashboard")
+  }
+}
+
 test "random clicks and keys never break the page" {
   set_time_limit(5m)
   tab = start_line()
