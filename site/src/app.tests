@@ -127,8 +127,9 @@ test "a small phone's dashboard doesn't cut off the third ban" {
 
 // These are small phones either way up, and a window to each side of each of the styles' breaks.
 const windows: List<(Int, Int)> = [
-  (320, 480), (320, 568), (360, 512), (360, 513), (480, 640), (481, 640), (559, 480), (560, 320),
-  (575, 320), (576, 320), (640, 300), (640, 600), (641, 513), (740, 360), (928, 513), (929, 513),
+  (320, 480), (320, 568), (320, 577), (360, 512), (360, 513), (480, 640), (481, 640), (559, 480),
+  (560, 320), (575, 320), (576, 320), (640, 300), (640, 600), (641, 513), (740, 360), (928, 513),
+  (929, 513),
 ]
 
 test "in any window, a notice holds its words and covers no button" {

@@ -5,7 +5,8 @@
   justify-content: center;
   align-items: center;
   gap: 1.75rem;
-  height: 8rem;
+  flex: none;
+  min-height: 8rem;
   margin-top: -1.25rem;
   padding: 0.5rem 1rem 0;
   border-top: 2px solid var(--edge);
@@ -56,8 +57,8 @@ dd { margin: 0; color: var(--beam); font: 700 1.5rem/1.1 var(--typewriter); whit
 }
 
 @media (max-width: 40rem), (max-height: 32rem) {
-  .dashboard { grid-template-columns: 4.25rem minmax(0, 30rem) 4.9rem; gap: 0.5rem; height: 5.75rem; padding-inline: var(--room-for-pedals, 0.5rem) }
+  .dashboard { grid-template-columns: 4.25rem minmax(0, 30rem) 4.9rem; gap: 0.5rem; min-height: 5.75rem; padding-inline: var(--room-for-pedals, 0.5rem) }
   .pile { --sign-size: 2rem }
-  .bans { height: 2.3em; overflow: hidden; font-size: 0.7rem }
+  .bans { min-height: 2.3em; font-size: 0.7rem }
   dd { font-size: 1rem }
 }

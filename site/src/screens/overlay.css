@@ -20,9 +20,16 @@ nav { position: absolute; top: 0.75rem; left: 0.75rem; display: flex; gap: 0.4re
   .notice { top: calc(1.25rem + clamp(7rem, 17vw, 15rem) / 1.7) }
 }
 
-@media (max-height: 32rem) {
-  .notice { top: 0.4rem; padding: 0.3rem 0.75rem }
+@media (max-height: 36rem) {
+  .notice { padding: 0.3rem 0.75rem }
   .notice button { min-height: 1.75rem; padding-block: 0 }
-  .briefing { gap: 0; width: min(30rem, 100% - 27rem); font-size: 0.75rem }
+  .briefing { gap: 0 }
+  .brief, .briefing { font-size: 0.75rem }
   .briefing h1 { font-size: 1rem }
+}
+
+/* A phone that's held sideways has room for a notice between the buttons and the map. */
+@media (max-height: 32rem) and (min-width: 35rem) {
+  .notice { top: 0.4rem }
+  .briefing { width: clamp(12.5rem, 100% - 27rem, 30rem) }
 }
