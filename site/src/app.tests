@@ -161,6 +161,15 @@ test "in any window, the dashboard shows the whole list of bans" {
   }
 }
 
+test "on a phone that's held sideways, a fine is announced clear of the road" {
+  set_time_limit(3m)
+  tab = start_line()
+  drive(tab, "G280")
+  tab.resize(740, 360)
+  (toast, car) = (tab.bounding_box(css(".toast")), tab.bounding_box(css(".stage .car")))
+  expect toast.x + toast.width < car.x
+}
+
 test "random clicks and keys never break the page" {
   set_time_limit(5m)
   tab = start_line()
