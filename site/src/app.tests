@@ -165,9 +165,15 @@ test "on a phone that's held sideways, a fine is announced clear of the road" {
   set_time_limit(3m)
   tab = start_line()
   drive(tab, "G280")
-  tab.resize(740, 360)
-  (toast, car) = (tab.bounding_box(css(".toast")), tab.bounding_box(css(".stage .car")))
-  expect toast.x + toast.width < car.x
+  for (width, height) in windows.filter(size => size.1 <= 360) {
+    tab.resize(width, height)
+
+    // The car and the road ahead of it are always in the square at the middle of the stage.
+    (toast, stage) = (tab.bounding_box(css(".toast")), tab.bounding_box(css(".stage")))
+    expect toast.x + toast.width
+      <= (stage.width - stage.height) / 2.0
+      < tab.bounding_box(css(".stage .car")).x
+  }
 }
 
 test "random clicks and keys never break the page" {
