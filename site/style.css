@@ -39,6 +39,12 @@ main.dark {
 .toast { border-color: var(--sign-red); font-weight: 700 }
 .toast button { display: none }
 
+/* On a phone that's held sideways, a wider one would hide the road. */
+@media (max-height: 32rem) and (min-width: 35rem) {
+  .toasts { max-width: 9rem }
+  .toast { font-size: 0.75rem }
+}
+
 @media (prefers-reduced-motion: reduce) {
   * { animation: none !important }
 }
