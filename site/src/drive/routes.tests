@@ -26,6 +26,11 @@ test "every sign stands by itself, on a street and clear of the buses" {
   }
 }
 
+// The proof that only a house or a bus keeps a sign dark takes this for granted.
+test "no house or bus has a negative size" {
+  expect each(Route.all).town().blockers().all(it => it.left <= it.right and it.top <= it.bottom)
+}
+
 test "no sign is lit through one of the inner houses that the court isn't given" {
   town = each(Route.all).town()
   given = town.blockers()

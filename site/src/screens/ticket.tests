@@ -12,6 +12,7 @@ test "the ticket cites each offense under its sign, with the moment that it was 
   drive(tab, careless_drive)
   expect tab.texts(css(".exhibit h3")) == ["Speed limit 30", "Speed limit 50", "Speed limit 20"]
   expect tab.texts(css(".exhibit .face")) == ["30", "50", "20"]
+  expect tab.count(css(".exhibit .beam")) == 3 and tab.count(css(".exhibit .signpost.lit")) == 3
   expect tab.texts(css(".amount")) == ["$60", "$60", "$40", "$40", "$40", "$70", "$70"]
   expect tab.texts(css(".sums dd")) == ["$380", "24.44 s", "38.00 s", "62.44 s"]
   expect tab.texts(css(".rating p")) == ["★☆☆", "62.44 s", "New best", "★★ 40.50 s · ★★★ 27.00 s"]
