@@ -8,15 +8,20 @@ It's written in Stet, whose pages are experimental. It has only been tried in Ch
     stet test
     stet prove
 
-## Open question
+## Open questions
 
-Should reading the same limit again give a fresh 1.5 seconds to slow down? The brief doesn't say. Today it doesn't, since a driver could then put off fines by flicking the beam off a sign and back. The price is that a fine can come just after the reading that it cites.
+The brief settles none of these, and the proofs permit what each describes.
+
+1. **Should reading the same limit again give a fresh 1.5 seconds to slow down?** Today it doesn't, since a driver could then put off fines by flicking the beam off a sign and back. But the fine cites the newer reading, so a ticket can say "read at 1.90 s" and fine the driver at 1.92 s, with no word of the reading that gave the warning. The ticket could show that one too.
+2. **Should a moment's break start the count over?** Today it does, and a slide counts only while Slide is held. So a driver who lets go for an instant every half second stays sideways under "No sliding" for free. Dipping under a limit works the same way. The count could run down gradually instead.
+3. **Should overshooting a junction get round a turn ban?** Today a car that goes just through, backs in again and takes the street on its left has turned right. On The Shortcuts that costs about 4 seconds, and saves 12. The turn could go by the street that the car first came from.
+4. **Should a second look at "Do not read this sign" cost $198?** Today it's $99 for reading it again, and $99 more 0.3 seconds later, though the highway code says only "$99". It could be one fine a look.
 
 ## How to play
 
 Pick one of the six routes, and reach the checkered line.
 
-- **The arrows or WASD** drive. On a phone, hold the pedals on the screen.
+- **The arrows or WASD** drive. The brake is also reverse, at up to 20 km/h. On a phone, hold the pedals on the screen.
 - **Hold Space and steer** to slide. The nose turns while the car goes straight on, and when you let go, the car follows its nose.
 - **R** starts over, and **Esc** pauses.
 - **Watch your lawyer** shows a drive with no fines, and the keys that it takes.
@@ -36,6 +41,7 @@ The brief left these open:
 - A blue sign that's read under "No reading blue signs" costs a fine, and applies all the same.
 - The first reading of "Do not read this sign" is innocent, since it wasn't yet in force. The offense is to keep the beam on it for another 0.3 seconds, or to read it again.
 - The game pauses when you leave the window, or touch no control for 20 seconds.
+- For its first second, the ticket ignores clicks, touches and the driving keys, so that a late one doesn't dismiss it.
 
 ## What's proved
 
@@ -55,7 +61,7 @@ These hold for the trip that the page runs, on any route and with any controls. 
 
 **Fines**
 
-- In each tick, every deed that a sign in force forbids gets one fine, and nothing else gets any. The deeds are this car's speeding, sliding and turning, and its beam's reading.
+- In each tick, every deed that a sign in force forbids gets one fine, and nothing else gets any. The deeds are this car's turns, its whole stretches of speeding or sliding, and its beam's reading.
 - Speeding is fined in every 75th tick of an unbroken run over one limit, at the speed in that tick, and sliding in every 25th tick of a banned slide. Nobody is fined for either without having broken that limit or ban for the whole stretch.
 - Under "No reading blue signs", each reading of a blue sign costs $35, exactly once. While "Do not read this sign" is in force, a look at it is fined in its 15th and 30th ticks.
 - Each fine is filed under one reading: the last about its subject before the tick of the offense. Its amount is that sign's penalty, and is above zero. A driver who has read no red sign is never fined.
@@ -70,7 +76,7 @@ The proofs take these as they find them:
 - The beam's reach and width, and where the lamp sits on the car.
 - Each sign's color and subject, which deeds it forbids, and the size of each fine but the $35.
 - Where a map puts its houses, buses and signs, how large they are, and that the town lists its signs in the route's order.
-- How the car handles, its speed in km/h, when it counts as sideways, and which tile it's on.
+- How the car handles, its speed in km/h, when it counts as sideways, and which tile it's on. That includes that the brake can meet any limit in the time allowed.
 - What's a junction, which way is left, and that the car can't skip a junction by cutting its corner.
 
 No proof covers these:
