@@ -2,20 +2,11 @@
 
 A night driving game, in HTML and SVG. In this town a road sign binds you only once your headlights have read it, so you slide sideways to keep them off the speed limits and turn bans. What you do read piles up on the dashboard. At the finish, a ticket cites each offense, with a photograph of the moment that its sign was lit.
 
-It's written in Stet, whose pages are experimental. It has only been tried in Chromium.
+It's written in Stet, whose pages are experimental. It has only been tried in Chromium. R goes by the keyboard's layout, so on one with no R, use the Start over button.
 
     stet run --watch    # serves the page on port 8080, with Node 22.15 or later
     stet test
     stet prove
-
-## Open questions
-
-The brief settles none of these, and the proofs permit what each describes.
-
-1. **Should reading the same limit again give a fresh 1.5 seconds to slow down?** Today it doesn't, since a driver could then put off fines by flicking the beam off a sign and back. But the fine cites the newer reading, so a ticket can say "read at 1.90 s" and fine the driver at 1.92 s, with no word of the reading that gave the warning. The ticket could show that one too.
-2. **Should a moment's break start the count over?** Today it does, and a slide counts only while Slide is held. So a driver who lets go for an instant every half second stays sideways under "No sliding" for free. Dipping under a limit works the same way. The count could run down gradually instead.
-3. **Should overshooting a junction get round a turn ban?** Today a car that goes just through, backs in again and takes the street on its left has turned right. On The Shortcuts that costs about 4 seconds, and saves 12. The turn could go by the street that the car first came from.
-4. **Should a second look at "Do not read this sign" cost $198?** Today it's $99 for reading it again, and $99 more 0.3 seconds later, though the highway code says only "$99". It could be one fine a look.
 
 ## How to play
 
@@ -36,10 +27,13 @@ Every $10 of fines adds a second to your time. Your best times are kept in the b
 
 The brief left these open:
 
-- A sign stays in force until the finish or until it's overruled, so a turn ban covers every junction. A turn goes by the streets that the car takes, and not by its nose. Bends and turning back aren't turns.
-- Speeding is fined for each unbroken 1.5 seconds of it, and sliding for each 0.5, so there's time to obey a sign that you've just read. A different limit starts the count over. Reading the same limit or ban again doesn't, whether on the same post or another, though the fine then cites the newer reading.
+- A sign stays in force until the finish or until it's overruled, so a turn ban covers every junction. A turn goes by the streets that the car takes, and not by its nose. Bends and turning back aren't turns. Overshooting a junction and backing in is a lawful way round a turn ban.
+- Speeding and sliding each keep a count, so there's time to obey a sign that you've just read. A tick that breaks the sign in force adds one, and any other takes one off, down to zero. At 75 for speeding (1.5 seconds), or 25 for sliding (0.5), the driver is fined and the count returns to zero.
+- Reading a different kind of sign on that subject empties the count, even one that lifts the limit or ban, or is overruled in the same tick. Reading the same limit or ban again doesn't, whether on the same post or another.
+- A fine cites the latest reading. If that kind of sign was already in force from an earlier tick, its exhibit also says "In force since", with the time of the reading that began its unbroken term. Reading any different kind of sign on that subject is a break.
 - A blue sign that's read under "No reading blue signs" costs a fine, and applies all the same.
-- The first reading of "Do not read this sign" is innocent, since it wasn't yet in force. The offense is to keep the beam on it for another 0.3 seconds, or to read it again.
+- The first reading of "Do not read this sign" is innocent, since it wasn't yet in force. The offense is to keep the beam on it for another 0.3 seconds, or to read it again. One look costs $99 at most: it's fined in its 15th tick if the sign is in force, or else in its 30th if the sign is in force then.
+- A fine's notice gives the amount, the deed and the sign. The ticket gives its sums before its exhibits.
 - The game pauses when you leave the window, or touch no control for 20 seconds.
 - For its first second, the ticket ignores clicks, touches and the driving keys, so that a late one doesn't dismiss it.
 
