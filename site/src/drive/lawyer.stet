@@ -21,9 +21,9 @@ const shortcuts = """
   """
 
 const fine_print = """
-  G54 GSR30 GL12 GSL6 GL48 GR6 G6 GSR6 G144 GSL6 GR12 GSR24 GSL24 G204 GR12 G12 GSR12 GR18 GS120
-  GR6 GSR6 GR18 G132 GL6 GSR18 GSL30 GSR18 GL6 G222 GR6 GSL24 GL6 G60 GL6 GSL12 GL18 G30 GSR12
-  GS42 GSL12 GR6 G60 GL12 GS90 GR12 G162 GL30
+  G48 GSR6 GR18 GSR18 GR6 GSL30 GL24 G6 GL6 GSL6 GR6 G30 GR6 GSR6 G18 GL6 G114 GSR18 GS24 GSL12
+  GL6 G198 GL6 GSR18 GS6 GR12 G90 GR18 GS30 GR36 GS102 GL18 GSR24 GS18 GSL18 G234 GL18 GSL12 GSR6
+  GL24 GR18 GL18 GSL18 GSR6 GL18 GR12 GL12 GR12 GSR6 GS66 GSL12 G126 GR12 GL6 G174 GL18 GSR12
   """
 
 const blue_laws = """

@@ -1,31 +1,33 @@
 // The officer who follows the car, and reports what it does. The court decides what that costs.
 import ../law/docket { Docket }
 import ../law/signs { Deed }
-import ./stopwatch { Stopwatch }
+import ./tally { Conduct, Tally }
 import ./town { Tile, Town }
 
-// Speeding and sliding are reported each time that they've gone on for this many ticks. That gives
-// a driver who has just read a sign the time to obey it.
+// Speeding and sliding are reported each time that their counts reach these. That gives a driver
+// who has just read a sign the time to obey it.
 pub const speeding_patience = 75
 pub const sliding_patience = 25
 
 pub type Patrol {
   pub readonly tile: Tile,
   pub readonly came_from: Tile,
-  pub readonly speeding: Stopwatch = Stopwatch(),
-  pub readonly sliding: Stopwatch = Stopwatch(),
+  pub readonly speeding: Tally = Tally(speeding_patience),
+  pub readonly sliding: Tally = Tally(sliding_patience),
 }
 
 pub fn Patrol.new(start: Tile) -> Patrol { Patrol { tile: start, came_from: start } }
 
 pub fn Patrol.check_speed(edit self, kmh: Int, docket: Docket) -> Deed? {
-  broken = docket.sign_against(:drove(kmh))
-  if @speeding.runs_out(broken, speeding_patience) { :drove(kmh) } else { none }
+  is_breach = docket.price_of(:drove(kmh)) is not none
+  conduct = Conduct { term: docket.term(:speed), is_breach }
+  if @speeding.fills(conduct) { :drove(kmh) } else { none }
 }
 
 pub fn Patrol.check_slide(edit self, is_sliding: Bool, docket: Docket) -> Deed? {
-  broken = if is_sliding { docket.sign_against(:slid) } else { none }
-  if @sliding.runs_out(broken, sliding_patience) { :slid } else { none }
+  is_breach = is_sliding and docket.price_of(:slid) is not none
+  conduct = Conduct { term: docket.term(:sliding), is_breach }
+  if @sliding.fills(conduct) { :slid } else { none }
 }
 
 // A turn is made on leaving a junction. It goes by the streets, and not by where the nose points.

@@ -4,7 +4,7 @@ import ./town { Town }
 pub table Route | title: Str          | par_seconds: Int {
   avenue        | "Ignorance Avenue"  | 27
   shortcuts     | "The Shortcuts"     | 27
-  fine_print    | "The Fine Print"    | 40
+  fine_print    | "The Fine Print"    | 41
   blue_laws     | "Blue Laws"         | 38
   canal         | "Hearsay Canal"     | 49
   courthouse    | "Contempt of Court" | 57

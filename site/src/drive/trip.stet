@@ -4,7 +4,7 @@ import ../law/docket { Fine }
 import ../law/signs { Deed, Kind }
 import ./car { Car, Controls, Pose }
 import ./patrol { Patrol, turn_through }
-import ./stopwatch { was_broken }
+import ./tally { Conduct, breaches }
 import ./town { Tile, Town }
 
 pub type Trip {
@@ -18,16 +18,17 @@ pub type Trip {
   // The court goes by the signs, houses and buses of the town that the car is in.
   claim @court.gaze.signs == @town.signs and @court.gaze.blockers == @town.blockers()
   claim @patrol.speeding.history.size == @court.docket.now == @patrol.sliding.history.size
+  claim @patrol.speeding.patience == 75 and @patrol.sliding.patience == 25
   // Nobody is fined for speeding or sliding without having had the time to stop.
   claim every reading in @court.docket.readings {
     every fine in reading.fines { gave_time_to_obey(@patrol, reading.sign.kind, fine) }
   }
 
-// Whether this kind of sign was being broken all through the stretch that led up to the fine.
+// Whether this kind of sign had been broken for long enough by the time of the fine.
 spec fn gave_time_to_obey(patrol: Patrol, kind: Kind, fine: Fine) -> Bool {
   match fine.deed {
-    :drove(_) => was_broken(patrol.speeding.history, kind, 75, fine.tick)
-    :slid => was_broken(patrol.sliding.history, kind, 25, fine.tick)
+    :drove(_) => breaches(patrol.speeding.history[..fine.tick], kind) >= 75
+    :slid => breaches(patrol.sliding.history[..fine.tick], kind) >= 25
     else => true
   }
 }
@@ -93,20 +94,22 @@ pub fn Trip.step(edit self, controls: Controls) {
 
 spec fn Trip.is_tailed_from(self, before: Trip) -> Bool {
   (docket, was) = (before.court.docket, before.patrol)
-  @patrol.speeding.history == was.speeding.history + [docket.sign_against(:drove(@car.kmh()))]
-    and @patrol.sliding.history
-      == was.sliding.history + [if @is_sliding { docket.sign_against(:slid) } else { none }]
+  is_too_fast = docket.price_of(:drove(@car.kmh())) is not none
+  is_banned_slide = @is_sliding and docket.price_of(:slid) is not none
+  speeding = Conduct { term: docket.term(:speed), is_breach: is_too_fast }
+  sliding = Conduct { term: docket.term(:sliding), is_breach: is_banned_slide }
+  @patrol.speeding.history == was.speeding.history + [speeding]
+    and @patrol.sliding.history == was.sliding.history + [sliding]
     and @patrol.tile == Tile.under(@car.pose.position)
     and @patrol.came_from == if @patrol.tile == was.tile { was.came_from } else { was.tile }
 }
 
-// Speeding counts for each unbroken 1.5 seconds, sliding for each 0.5, and a turn on leaving a
-// junction.
+// Speeding and sliding are deeds when their counts fill, and a turn is one on leaving a junction.
 spec fn Trip.driving_deeds(self, before: Trip) -> [Deed] {
   was = before.patrol
   is_leaving = @patrol.tile != was.tile and @town.is_junction(was.tile)
-  speeding = if @patrol.speeding.ends_stretch(75) { [Deed.drove(@car.kmh())] } else { [] }
-  sliding = if @patrol.sliding.ends_stretch(25) { [Deed.slid] } else { [] }
+  speeding = if @patrol.speeding.has_just_filled() { [Deed.drove(@car.kmh())] } else { [] }
+  sliding = if @patrol.sliding.has_just_filled() { [Deed.slid] } else { [] }
   turning = if is_leaving and turn_through(was.came_from, was.tile, @patrol.tile) is some(turn) {
     [turn]
   } else {

@@ -1,4 +1,4 @@
-import ../law/signs { Deed, Kind, speed_limit }
+import ../law/signs { Deed, Kind, Subject, speed_limit }
 import ./lawyer { recording_of }
 import ./plane { Rectangle, Vector }
 import ./recording { play_back }
@@ -30,9 +30,11 @@ test "speeding is fined every second and a half, until the finish" {
   expect trip.offenses() == [(:drove(80), 75), (:drove(80), 150)]
 }
 
-test "a driver who slows down in time isn't fined, and the count starts over" {
-  trip = drive(avenue(:limit_50), [(gas, 100), (Controls { brake: true }, 20), (gas, 70)])
-  expect trip.car.kmh() == 80 and trip.offenses().is_empty()
+// The car is over the limit in ticks 54 to 115, and again from 129, so it has 26 ticks left then.
+test "a driver who slows down in time isn't fined, until the count has filled" {
+  trip = replay(avenue(:limit_50), "G100 B20 G33")
+  expect trip.car.kmh() > 50 and trip.offenses().is_empty()
+  expect replay(avenue(:limit_50), "G100 B20 G70").times() == [(15, [154])]
 }
 
 test "a new limit comes with its own time to slow down" {
@@ -78,10 +80,48 @@ test "sliding is an offense only while the car is sideways" {
   expect trip.offenses().map(offense => offense.0) == [:slid, :slid]
 }
 
-test "sliding is fined after each half second, and one tick of grip starts the count over" {
-  first = replay(avenue(:no_sliding), "G100 SR20 1 S24")
+// The car is sideways from tick 105.
+test "sliding is fined after each half second, and one tick of grip takes one off the count" {
+  first = replay(avenue(:no_sliding), "G100 SR20 1 S9")
   expect first.is_sliding and first.offenses().is_empty()
-  expect replay(avenue(:no_sliding), "G100 SR20 1 S50").times() == [(15, [146, 171])]
+  expect replay(avenue(:no_sliding), "G100 SR20 1 S50").times() == [(15, [131, 156])]
+}
+
+// The tick and the amount of each fine on one subject.
+fn Trip.fines_for(self, subject: Subject) -> List<(Int, Int)> {
+  @court.docket.readings
+    .flat_map(reading => reading.fines.filter(fine => fine.deed.subject() == subject))
+    .map(fine => (fine.tick, fine.dollars))
+}
+
+test "letting go of Slide for an instant only puts a fine off by two ticks" {
+  broken = replay(Route.canal.town(), "G380 GSR20 GS5 G1 GS24 G1 GS24 G1 GS14")
+  expect broken.fines_for(:sliding) == [(411, 45), (438, 45), (465, 45)]
+  expect broken.court.docket.total == 312
+
+  unbroken = replay(Route.canal.town(), "G380 GSR20 GS70")
+  expect unbroken.fines_for(:sliding) == [(409, 45), (434, 45), (459, 45)]
+  expect unbroken.court.docket.total == 314
+}
+
+test "a dip under the limit takes only its own length off the count" {
+  expect replay(Route.avenue.town(), "G225 B28 G100").fines_for(:speed) == [(270, 23), (345, 60)]
+}
+
+test "a long while under the limit earns no credit" {
+  expect replay(Route.avenue.town(), "G225 B35 S75 G120").fines_for(:speed) == [(435, 60)]
+}
+
+// The limit is read in ticks 147 and 183. The other sign is read between them, or in tick 183 too.
+test "a sign that lifts the limit empties the count, and one on another subject doesn't" {
+  (between, fined_in) =
+    each((Kind.end_of_limit, 258), (Kind.end_of_all, 258), (Kind.sliding_allowed, 222))
+  town = Town("S....ab..F", [
+    :sign('a', :middle, :limit_30),
+    :sign('b', each(:west, :middle), between),
+    :sign('b', :middle, :limit_30),
+  ])
+  expect replay(town, "G260").fines_for(:speed) == [(fined_in, 60)]
 }
 
 const crossing = """

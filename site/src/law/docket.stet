@@ -6,6 +6,9 @@ pub data Fine { deed: Deed, tick: Int, dollars: Int }
 // A fine is kept inside the reading that it cites, so it can't name two signs, or none.
 pub data Reading { sign: Sign, tick: Int, fines: List<Fine> = [] }
 
+// One kind of sign's unbroken time in force. Reading that kind again doesn't begin a new term.
+pub data Term { kind: Kind, first_reading: Int }
+
 pub type Docket {
   pub readonly now: Int = 0,
   pub readonly readings: List<Reading> = [],
@@ -61,16 +64,21 @@ pub fn Docket.price_of(self, deed: Deed) -> Int? {
   penalty(@readings[index].sign.kind, deed)
 }
 
-// The kind of sign that now forbids the deed, or none if it's allowed.
-pub fn Docket.sign_against(self, deed: Deed) -> Kind? {
-  claim (result is none) == (@price_of(deed) is none)
-  claim if result is some(kind) {
-    @in_force(deed.subject()) is some(cited) and @readings[cited].sign.kind == kind
+// The term of the sign that's now in force for the subject.
+pub fn Docket.term(self, subject: Subject) -> Term? { @term_of(try @in_force(subject), subject) }
+
+// The term that a reading about the subject belongs to.
+fn Docket.term_of(self, index: Int, subject: Subject) -> Term {
+  require 0 <= index < @readings.size
+
+  kind = @readings[index].sign.kind
+  var first_reading = index
+  for earlier in reverse 0..index {
+    other = @readings[earlier].sign.kind
+    if other == kind { first_reading = earlier } else if governs(other, subject) { break }
   }
 
-  index = try @in_force(deed.subject())
-  kind = @readings[index].sign.kind
-  if penalty(kind, deed) is none { none } else { kind }
+  Term { kind, first_reading }
 }
 
 // Takes down the next tick: what was done in it, and which signs were read.

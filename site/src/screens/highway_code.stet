@@ -39,6 +39,9 @@ view Booklet(on.close) {
       <li>
         "It binds you until the finish, unless you read one that conflicts. The later one wins."
       </li>
+      <li>
+        "Speeding and sliding each run up a count, and you're fined whenever it fills. Obeying runs it back down, just as fast. Reading a different sign on the subject empties it, but the same limit or ban again doesn't."
+      </li>
       <li>"Every $10 of fines adds a second to your time."</li>
     </ol>
     <data_table.Table table={@table} label="Signs">
