@@ -71,7 +71,7 @@ pub fn Trip.step(edit self, controls: Controls) {
   claim if not old @is_finished {
     @court.docket.adds_fines(
       old @court.docket,
-      @driving_deeds(old self) + reading_deeds(@court.gaze),
+      @driving_deeds(old self) + reading_deeds(@court.gaze, old @court.docket),
     )
   }
 

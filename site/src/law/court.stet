@@ -11,6 +11,7 @@ pub const reading_ticks = 15
 
 // Nobody can know what "Do not read this sign" says without reading it, so the first reading is
 // innocent. The offense is to keep the beam on it for this long, or to come back and read it again.
+// A look that does both is fined only once.
 const staring_ticks = 2 * reading_ticks
 
 pub type Court { pub readonly gaze: Gaze, pub readonly docket: Docket = Docket() }
@@ -43,8 +44,8 @@ pub fn Court.hear(edit self, beam: Beam, deeds: [Deed]) {
   claim @docket.adds_readings(old @docket, @gaze.signs_lit_for(15))
 
   // What's reported and what's read are judged by the signs that were in force before this tick.
-  claim @docket.adds_fines(old @docket, deeds + reading_deeds(@gaze))
-  claim @docket.fines_only(old @docket, deeds + reading_deeds(@gaze))
+  claim @docket.adds_fines(old @docket, deeds + reading_deeds(@gaze, old @docket))
+  claim @docket.fines_only(old @docket, deeds + reading_deeds(@gaze, old @docket))
 
   // Under "No reading blue signs", each blue sign that's read costs $35, exactly once.
   claim if (old @docket).in_force(:blue_signs) is some(ban)
@@ -67,7 +68,7 @@ pub fn Court.hear(edit self, beam: Beam, deeds: [Deed]) {
   @gaze.shine(beam)
   read = @gaze.lit_for(reading_ticks)
   proof the_ban_fines_each_blue_sign(@docket, deeds, @gaze, @docket.now + 1)
-  @docket.record(deeds + deeds_of_reading(@gaze, read), read)
+  @docket.record(deeds + deeds_of_reading(@gaze, @docket, read), read)
 }
 
 pub spec fn blue_signs_read(gaze: Gaze) -> [Sign] {
@@ -75,18 +76,20 @@ pub spec fn blue_signs_read(gaze: Gaze) -> [Sign] {
 }
 
 // What the beam did in the latest tick that a sign could forbid.
-pub spec fn reading_deeds(gaze: Gaze) -> [Deed] {
-  is_read_anyway = any sign in gaze.signs_lit_for(15) + gaze.signs_lit_for(30) {
-    sign.kind == :do_not_read
-  }
+// A look's 30th tick doesn't count if its 15th was fined.
+pub spec fn reading_deeds(gaze: Gaze, docket: Docket) -> [Deed] {
+  is_read = any sign in gaze.signs_lit_for(15) { sign.kind == :do_not_read }
+  is_stared_at = any sign in gaze.signs_lit_for(30) { sign.kind == :do_not_read }
+  is_read_anyway =
+    is_read or (is_stared_at and not docket.has_fine(:read_it_anyway, gaze.beams.size - 15))
 
   blue_signs_read(gaze).map(sign => Deed.read_blue(sign.kind))
     + if is_read_anyway { [Deed.read_it_anyway] } else { [] }
 }
 
-fn deeds_of_reading(gaze: Gaze, read: [Sign]) -> List<Deed> {
+fn deeds_of_reading(gaze: Gaze, docket: Docket, read: [Sign]) -> List<Deed> {
   proved require read == gaze.signs_lit_for(15)
-  claim result == reading_deeds(gaze)
+  claim result == reading_deeds(gaze, docket)
 
   var deeds = List<Deed>()
   for at, sign in read {
@@ -96,7 +99,8 @@ fn deeds_of_reading(gaze: Gaze, read: [Sign]) -> List<Deed> {
     if sign.kind.color == :blue { deeds.push(:read_blue(sign.kind)) }
   }
 
-  stared_at = gaze.lit_for(staring_ticks)
+  was_fined = docket.has_fine(:read_it_anyway, gaze.beams.size - (staring_ticks - reading_ticks))
+  stared_at = if was_fined { List<Sign>() } else { gaze.lit_for(staring_ticks) }
   if (read + stared_at).any(sign => sign.kind == :do_not_read) { deeds.push(:read_it_anyway) }
   deeds
 }
@@ -124,7 +128,7 @@ proof fn the_ban_fines_each_blue_sign(docket: Docket, deeds: [Deed], gaze: Gaze,
   require tick == gaze.beams.size
   claim if docket.in_force(:blue_signs) is some(ban)
       and docket.readings[ban].sign.kind == :no_blue {
-    (deeds + reading_deeds(gaze)).flat_map(deed => docket.fine_due(ban, deed, tick))
+    (deeds + reading_deeds(gaze, docket)).flat_map(deed => docket.fine_due(ban, deed, tick))
       == blue_signs_read(gaze).map(sign => Fine { deed: :read_blue(sign.kind), tick, dollars: 35 })
   }
 

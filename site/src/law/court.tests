@@ -90,6 +90,43 @@ test "the sign that mustn't be read may be read once, but not stared at or read 
   expect court.docket.total == 198
 }
 
+// The ticks of the fines for looks of these lengths, with one dark tick after each.
+fn fines_for_looks(lengths: List<Int>) -> List<Int> {
+  var court = court_of([(:do_not_read, east)])
+  for ticks in lengths {
+    court.look(east, ticks)
+    court.look(north, 1)
+  }
+
+  fines = court.docket.readings.flat_map(reading => reading.fines)
+  expect court.docket.total == 99 * fines.size
+  fines.map(fine => fine.tick)
+}
+
+test fines_for_looks {
+  [20]         => []
+  [20, 40]     => [21 + 15]
+  [40, 40]     => [30, 41 + 15]
+  [14, 40]     => [15 + 30]
+  [15, 15, 99] => [16 + 15, 32 + 15]
+}
+
+test "a look that begins after the sign was lifted is innocent until its 30th tick" {
+  var court = court_of([(:do_not_read, east), (:end_of_all, west)])
+  court.look(east, 40)
+  court.look(west, 15)
+  court.look(east, 29)
+  expect court.docket.total == 99
+  court.look(east, 1)
+  expect court.docket.total == 198
+}
+
+test "a stare is free if the sign has been lifted by its 30th tick" {
+  var court = court_of([(:do_not_read, east), (:end_of_all, east)])
+  court.look(east, 40)
+  expect court.reading_times() == [15, 15] and court.docket.total == 0
+}
+
 test "a single dark tick ends a look, and signs that are read again keep their order" {
   var court = court_of([(:limit_50, east), (:no_left, west), (:limit_30, east)])
   court.look(east, 15)

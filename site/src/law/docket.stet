@@ -81,6 +81,10 @@ fn Docket.term_of(self, index: Int, subject: Subject) -> Term {
   Term { kind, first_reading }
 }
 
+pub fn Docket.has_fine(self, deed: Deed, tick: Int) -> Bool {
+  @readings.any(reading => reading.fines.any(fine => fine.deed == deed and fine.tick == tick))
+}
+
 // Takes down the next tick: what was done in it, and which signs were read.
 pub fn Docket.record(edit self, deeds: [Deed], read: [Sign]) {
   claim @adds_readings(old self, read)

@@ -26,7 +26,7 @@ pub fn price_tag(kind: Kind) -> Text {
     :no_right => price(kind, :turned_right)
     :no_sliding => "{price(kind, :slid)} every 0.5 s"
     :no_blue => price(kind, :read_blue(:parking))
-    :do_not_read => price(kind, :read_it_anyway)
+    :do_not_read => "{price(kind, :read_it_anyway)}, at most once a look"
     else => "None"
   }
 }
