@@ -81,6 +81,16 @@ fn Docket.term_of(self, index: Int, subject: Subject) -> Term {
   Term { kind, first_reading }
 }
 
+// The tick since which a fined reading's kind of sign had been in force, if that's an earlier one.
+pub fn Docket.earlier_warning(self, cited: Int) -> Int? {
+  require 0 <= cited < @readings.size
+
+  reading = @readings[cited]
+  fine = try reading.fines.first()
+  since = @readings[@term_of(cited, fine.deed.subject()).first_reading].tick
+  if since < reading.tick { since } else { none }
+}
+
 pub fn Docket.has_fine(self, deed: Deed, tick: Int) -> Bool {
   @readings.any(reading => reading.fines.any(fine => fine.deed == deed and fine.tick == tick))
 }

@@ -48,3 +48,26 @@ test "each of a tick's deeds goes under its own sign, after the fines that are t
   expect docket.readings.map(reading => reading.fines.map(fine => (fine.tick, fine.dollars)))
     == [[], [(5, 120)], [(4, 20), (5, 60), (5, 11)]]
 }
+
+// Reads each group of signs in a tick of its own, and then speeds.
+fn warning_after(groups: List<List<Kind>>) -> Int? {
+  var docket = Docket()
+  for kinds in groups {
+    docket.record([], kinds.map(kind => Sign { kind, at: Point { x: 0, y: 0 } }))
+  }
+
+  docket.record([:drove(80)], [])
+  expect docket.total > 0
+  docket.earlier_warning(try docket.in_force(:speed))
+}
+
+test warning_after {
+  [[:limit_30]]                                        => none
+  [[:limit_30, :limit_30]]                             => none
+  [[:limit_30], [:limit_30], [:limit_30]]              => 1
+  [[:limit_30], [:no_left], [:limit_30]]               => 1
+  [[:limit_50], [:limit_30]]                           => none
+  [[:limit_30], [:end_of_all], [:limit_30]]            => none
+  [[:limit_30], [:limit_50], [:limit_30], [:limit_30]] => 3
+  [[:limit_30], [:expressway, :limit_30], [:limit_30]] => 2
+}

@@ -40,6 +40,7 @@ figure { display: grid; padding: 0.4rem; background: white; box-shadow: 0 2px 6p
 .exhibit:nth-of-type(2n) figure { rotate: 1.2deg }
 figcaption { margin-top: 0.3rem; color: inherit; font-size: 0.72rem; text-align: center }
 h3 { padding-bottom: 0.3rem; color: var(--red-ink); text-transform: uppercase }
+.since { font-size: 0.85rem; font-weight: 700 }
 ol { padding: 0; font-size: 0.85rem }
 small { color: #655c70; white-space: nowrap }
 li, .sums div { display: flex; justify-content: space-between; gap: 0.75rem; line-height: 1.7 }

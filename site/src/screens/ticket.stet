@@ -61,11 +61,16 @@ view Charges(route: Route, court: Court) {
   }
   for index, reading in court.docket.readings key index {
     if reading.fines.is_empty() { continue }
-    <Exhibit route={route} reading={reading} beam={court.evidence(index)}/>
+    <Exhibit
+      route={route}
+      reading={reading}
+      beam={court.evidence(index)}
+      warning={court.docket.earlier_warning(index)}
+    />
   }
 }
 
-view Exhibit(route: Route, reading: Reading, beam: Beam) {
+view Exhibit(route: Route, reading: Reading, beam: Beam, warning: Int?) {
   <section class="exhibit">
     <figure>
       <Photograph route={route} beam={beam} sign={reading.sign}/>
@@ -73,6 +78,9 @@ view Exhibit(route: Route, reading: Reading, beam: Beam) {
     </figure>
     <div>
       <h3>{reading.sign.kind.title}</h3>
+      if warning is some(tick) {
+        <p class="since">"In force since {seconds(time_of(tick))}"</p>
+      }
       <ol>
         for index, fine in reading.fines key index {
           <li>

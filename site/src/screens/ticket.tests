@@ -16,7 +16,7 @@ test "the ticket cites each offense under its sign, with the moment that it was 
   expect tab.texts(css(".amount")) == ["$60", "$60", "$40", "$40", "$40", "$70", "$70"]
   expect tab.texts(css(".sums dd")) == ["$380", "24.44 s", "38.00 s", "62.44 s"]
   expect tab.texts(css(".rating p")) == ["★☆☆", "62.44 s", "New best", "★★ 40.50 s · ★★★ 27.00 s"]
-  expect tab.count(css(".stamp")) == 0
+  expect tab.count(css(".stamp")) == 0 and not tab.has_text(css(".ticket"), "In force since")
 
   first = ".exhibit:first-of-type"
   expect tab.texts(css("{first} figcaption")) == ["Lit and read at 3.70 s"]
@@ -44,11 +44,24 @@ test "a fine is shown with the reading that it cites, when its sign was read twi
 
   first = ".exhibit:first-of-type"
   expect tab.texts(css("{first} figcaption")) == ["Lit and read at 4.42 s"]
+  expect tab.texts(css(".since")) == ["In force since 3.70 s"]
   expect tab.texts(css("{first} .offense"))
     == ["Drove at 80 km/h at 5.20 s", "Drove at 80 km/h at 6.70 s"]
 
   // That's 36 ticks and 16 m after the first reading.
   expect (tab.attribute(css("{first} .car"), "transform") else "").starts_with("translate(87.4")
+}
+
+test "a fine just after a second reading is shown with the warning that the first gave" {
+  set_time_limit(2m)
+  tab = start_line(route: "The Fine Print")
+  drive(tab, "G61 GSL12 GSR12 G60 G405 GR44 G124 GR43 G448 GL44 G52 GL43 G600")
+
+  first = ".exhibit:first-of-type"
+  expect tab.texts(css("{first} .offense"))[0] == "Drove at 68 km/h at 1.92 s"
+  expect tab.texts(css("{first} .amount"))[0] == "$58"
+  expect tab.texts(css("{first} figcaption")) == ["Lit and read at 1.90 s"]
+  expect tab.texts(css("{first} .since")) == ["In force since 0.30 s"]
 }
 
 test "a driver who keeps looking away has no case to answer" {
