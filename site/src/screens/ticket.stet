@@ -39,8 +39,8 @@ pub view Ticket() {
         <p>"Issued on {game.route.title}"</p>
       </header>
       <Rating route={game.route} time={final_time(game.trip.court.docket)}/>
-      <Charges route={game.route} court={game.trip.court}/>
       <Sums docket={game.trip.court.docket}/>
+      <Charges route={game.route} court={game.trip.court}/>
     </article>
     <footer class.fresh={@is_fresh}>
       <button on.click={game.open_menu()}>"All routes"</button>

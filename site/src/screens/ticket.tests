@@ -36,6 +36,18 @@ test "the ticket cites each offense under its sign, with the moment that it was 
   expect tab.texts(css(".dashboard dd")) == ["0.00 s", "$0"] and tab.count(css(".pile li")) == 0
 }
 
+test "the ticket opens with its sums in sight, above the exhibits" {
+  set_time_limit(5m)
+  tab = start_line()
+  drive(tab, careless_drive)
+  for (width, height) in [(1280, 800), (360, 640)] {
+    tab.resize(width, height)
+    (paper, sums) = (tab.bounding_box(css(".ticket article")), tab.bounding_box(css(".sums")))
+    expect 0.0 <= paper.y < sums.y and sums.y + sums.height < paper.y + paper.height <= F64(height)
+    expect tab.bounding_boxes(css(".exhibit")).all(exhibit => exhibit.y > sums.y)
+  }
+}
+
 test "a fine is shown with the reading that it cites, when its sign was read twice" {
   set_time_limit(2m)
   tab = start_line()
