@@ -36,7 +36,7 @@ main.dark {
 /* A fine is announced under the buttons, where it covers no pedal and catches no press. */
 .toasts { --toasts-inset: 4.5rem auto auto 0.75rem; max-width: min(21rem, 100vw - 1.5rem) }
 .toasts, .toast { pointer-events: none }
-.toast { border-color: var(--sign-red); font-weight: 700 }
+.toast { border-color: var(--sign-red); font-weight: 700; white-space: pre-line }
 .toast button { display: none }
 
 /* On a phone that's held sideways, a wider one would hide the road. */

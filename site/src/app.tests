@@ -94,7 +94,7 @@ test "reading a blue sign is fined once the ban on it has been read" {
   tab.key_down("up")
   wait(4s)
   expect tab.texts(css(".bans")) == ["In force: No reading blue signs"]
-  expect tab.texts(css(".toast")) == ["Fined $35: Read “Parking”"]
+  expect tab.texts(css(".toast")) == ["Fined $35: Read “Parking” (No reading blue signs)"]
 }
 
 test "the controls and the dashboard fit a phone either way up" {

@@ -51,7 +51,7 @@ fn announce(docket: Docket) {
     for fine in reading.fines {
       if fine.tick != docket.now { continue }
       toasts.show(
-        "Fined {money(fine.dollars)}: {charge(fine.deed)}",
+        "Fined {money(fine.dollars)}: {charge(fine.deed)}\n({reading.sign.kind.title})",
         kind: :error,
         duration: 1400ms,
       )

@@ -9,7 +9,7 @@ test "a fine is announced once, as it happens, with the sound on" {
   drive(tab, "G259")
   expect tab.count(css(".toast, .police-lights")) == 0
   drive(tab, "G10")
-  expect tab.texts(css(".toast")) == ["Fined $60: Drove at 80 km/h"]
+  expect tab.texts(css(".toast")) == ["Fined $60: Drove at 80 km/h (Speed limit 30)"]
   expect tab.count(css(".police-lights")) == 1
 }
 
