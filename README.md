@@ -55,9 +55,12 @@ These hold for the trip that the page runs, on any route and with any controls. 
 
 **Fines**
 
-- In each tick, every deed that a sign in force forbids gets one fine, and nothing else gets any. The deeds are this car's turns, its whole stretches of speeding or sliding, and its beam's reading.
-- Speeding is fined in every 75th tick of an unbroken run over one limit, at the speed in that tick, and sliding in every 25th tick of a banned slide. Nobody is fined for either without having broken that limit or ban for the whole stretch.
-- Under "No reading blue signs", each reading of a blue sign costs $35, exactly once. While "Do not read this sign" is in force, a look at it is fined in its 15th and 30th ticks.
+- In each tick, every deed that a sign in force forbids gets one fine, and nothing else gets any. The deeds are this car's turns, its full counts of speeding or sliding, and its beam's reading.
+- Speeding or sliding is fined exactly when its count fills, as the rules above describe, and speeding at the speed in that tick. A sign's term ends, which empties the count, just when a different kind of sign on its subject is read.
+- Nobody is fined for speeding or sliding except while breaking that limit or ban, nor before having broken it for 75 or 25 ticks of its present term.
+- Under "No reading blue signs", each reading of a blue sign costs $35, exactly once.
+- While "Do not read this sign" is in force, a look at it is fined in its 15th tick, and in its 30th if it wasn't in its 15th. In a town with one such sign, it has gone dark between any two fines for it. That no route has two is only tested.
+- The time that's worked out for "In force since" is that of the reading that began the term, and there is one just when that's earlier than the cited reading.
 - Each fine is filed under one reading: the last about its subject before the tick of the offense. Its amount is that sign's penalty, and is above zero. A driver who has read no red sign is never fined.
 - No reading and no fine is ever removed, moved or altered.
 - The total is the sum of the fines, and the final time is the time on the road plus 0.1 seconds for each dollar.

@@ -15,6 +15,7 @@ pub type Tally {
 }
   claim 0 <= @count < @patience and @count == count_left(@history, @patience)
   claim if @history.size > 0 { @history[@history.size - 1].term == @term }
+  claim @count <= breaches(@history, @term)
 
 // What the count reached in the latest tick. A breach adds one, any other tick takes one off, and a
 // new term starts from zero.
@@ -34,9 +35,17 @@ spec fn count_left(history: [Conduct], patience: Int) -> Int {
 
 pub spec fn Tally.has_just_filled(self) -> Bool { count_reached(@history, @patience) == @patience }
 
-// In how many of the ticks this kind of sign was broken.
-pub spec fn breaches(history: [Conduct], kind: Kind) -> Int {
-  history.count(conduct => conduct.is_breach and conduct.term?.kind == kind)
+// In how many of the term's ticks its sign was broken.
+spec fn breaches(history: [Conduct], term: Term?) -> Int {
+  history.count(conduct => conduct.is_breach and conduct.term == term)
+}
+
+// Whether this kind of sign was broken in the tick `until`, and by then in `ticks` of that term.
+pub spec fn was_broken(history: [Conduct], kind: Kind, ticks: Int, until: Int) -> Bool {
+  latest = history.get(until - 1) else return false
+  latest.is_breach
+    and latest.term?.kind == kind
+    and breaches(history[..until], latest.term) >= ticks
 }
 
 pub fn Tally.new(patience: Int) -> Tally {
@@ -49,6 +58,9 @@ pub fn Tally.new(patience: Int) -> Tally {
 pub fn Tally.fills(edit self, conduct: Conduct) -> Bool {
   claim @history == old @history + [conduct] and @patience == old @patience
   claim result == @has_just_filled()
+  claim if result {
+    conduct.is_breach and breaches(@history, conduct.term) >= @patience
+  }
 
   if conduct.term != @term { @count = 0 }
   @term = conduct.term

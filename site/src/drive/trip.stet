@@ -4,7 +4,7 @@ import ../law/docket { Fine }
 import ../law/signs { Deed, Kind }
 import ./car { Car, Controls, Pose }
 import ./patrol { Patrol, turn_through }
-import ./tally { Conduct, breaches }
+import ./tally { Conduct, was_broken }
 import ./town { Tile, Town }
 
 pub type Trip {
@@ -27,8 +27,8 @@ pub type Trip {
 // Whether this kind of sign had been broken for long enough by the time of the fine.
 spec fn gave_time_to_obey(patrol: Patrol, kind: Kind, fine: Fine) -> Bool {
   match fine.deed {
-    :drove(_) => breaches(patrol.speeding.history[..fine.tick], kind) >= 75
-    :slid => breaches(patrol.sliding.history[..fine.tick], kind) >= 25
+    :drove(_) => was_broken(patrol.speeding.history, kind, 75, fine.tick)
+    :slid => was_broken(patrol.sliding.history, kind, 25, fine.tick)
     else => true
   }
 }

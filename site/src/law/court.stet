@@ -25,6 +25,19 @@ pub type Court { pub readonly gaze: Gaze, pub readonly docket: Docket = Docket()
     @gaze.signs.has(reading.sign)
       and not was_lit(@gaze.beams, @gaze.blockers, reading.sign.at, 1, reading.tick - reading_ticks)
   }
+  claim every tick in 0..=@docket.now {
+    if @docket.has_fine(:read_it_anyway, tick) { was_read_anyway(@gaze, @docket, tick) }
+  }
+
+// Whether this was the 15th tick of a look at "Do not read this sign", or the 30th of one that
+// wasn't fined in its 15th.
+spec fn was_read_anyway(gaze: Gaze, docket: Docket, tick: Int) -> Bool {
+  any sign in gaze.signs {
+    is_unfined_stare =
+      gaze.was_lit_for(sign, 30, tick) and not docket.has_fine(:read_it_anyway, tick - 15)
+    sign.kind == :do_not_read and (gaze.was_lit_for(sign, 15, tick) or is_unfined_stare)
+  }
+}
 
 pub fn Court.new(signs: [Sign], blockers: [Blocker]) -> Court {
   claim result.gaze.signs == signs and result.gaze.blockers == blockers
@@ -69,6 +82,23 @@ pub fn Court.hear(edit self, beam: Beam, deeds: [Deed]) {
   read = @gaze.lit_for(reading_ticks)
   proof the_ban_fines_each_blue_sign(@docket, deeds, @gaze, @docket.now + 1)
   @docket.record(deeds + deeds_of_reading(@gaze, @docket, read), read)
+
+  // The past is as it was, so only this tick's fine needs a look to account for it.
+  prove every tick in 0..@docket.now {
+    @docket.has_fine(:read_it_anyway, tick) == (old @docket).has_fine(:read_it_anyway, tick)
+  }
+
+  prove every tick in 0..@docket.now {
+    if was_read_anyway(old @gaze, old @docket, tick) { was_read_anyway(@gaze, @docket, tick) }
+  }
+
+  prove if @docket.has_fine(:read_it_anyway, @docket.now) {
+    reading_deeds(@gaze, old @docket).has(:read_it_anyway)
+  }
+
+  prove if reading_deeds(@gaze, old @docket).has(:read_it_anyway) {
+    was_read_anyway(@gaze, @docket, @docket.now)
+  }
 }
 
 pub spec fn blue_signs_read(gaze: Gaze) -> [Sign] {
@@ -120,6 +150,17 @@ pub proof fn one_look_is_one_reading(court: Court, first: Reading, second: Readi
   require first.sign == second.sign and first.tick < second.tick
   claim any at in first.tick..second.tick - reading_ticks {
     not court.gaze.beams[at].lights(first.sign.at, court.gaze.blockers)
+  }
+}
+
+// However long a look at a town's one "Do not read this sign" lasts, it's never fined twice.
+pub proof fn one_look_is_fined_once(court: Court, sign: Sign, first: Int, second: Int) {
+  require every other in court.gaze.signs { other.kind != :do_not_read or other == sign }
+  require 0 <= first < second
+  require court.docket.has_fine(:read_it_anyway, first)
+    and court.docket.has_fine(:read_it_anyway, second)
+  claim any at in first..second {
+    not court.gaze.beams[at].lights(sign.at, court.gaze.blockers)
   }
 }
 

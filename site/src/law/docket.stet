@@ -70,10 +70,18 @@ pub fn Docket.term(self, subject: Subject) -> Term? { @term_of(try @in_force(sub
 // The term that a reading about the subject belongs to.
 fn Docket.term_of(self, index: Int, subject: Subject) -> Term {
   require 0 <= index < @readings.size
+  claim result.kind == @readings[index].sign.kind
+  claim began_term(@readings, result.first_reading, index, subject)
 
   kind = @readings[index].sign.kind
   var first_reading = index
   for earlier in reverse 0..index {
+    invariant earlier <= first_reading <= index
+      and is_unbroken(@readings, first_reading, index, subject)
+    invariant every at in earlier..first_reading {
+      @readings[at].sign.kind != kind and not governs(@readings[at].sign.kind, subject)
+    }
+
     other = @readings[earlier].sign.kind
     if other == kind { first_reading = earlier } else if governs(other, subject) { break }
   }
@@ -81,9 +89,41 @@ fn Docket.term_of(self, index: Int, subject: Subject) -> Term {
   Term { kind, first_reading }
 }
 
+// Whether two readings are of one kind of sign, with no other kind on the subject between them.
+spec fn is_unbroken(readings: [Reading], first: Int, last: Int, subject: Subject) -> Bool {
+  0 <= first <= last < readings.size
+    and readings[first].sign.kind == readings[last].sign.kind
+    and every at in first..last {
+      readings[at].sign.kind == readings[last].sign.kind
+        or not governs(readings[at].sign.kind, subject)
+    }
+}
+
+spec fn began_term(readings: [Reading], first: Int, last: Int, subject: Subject) -> Bool {
+  is_unbroken(readings, first, last, subject)
+    and every earlier in 0..first { not is_unbroken(readings, earlier, last, subject) }
+}
+
+// A term lasts until a different kind of sign on its subject is read, and no longer.
+pub proof fn only_a_different_sign_ends_a_term(before: Docket, after: Docket, subject: Subject) {
+  require begins_with(after.readings, before.readings)
+  claim (after.term(subject) == before.term(subject))
+    == every at in before.readings.size..after.readings.size {
+      kind = after.readings[at].sign.kind
+      if governs(kind, subject) { before.term(subject)?.kind == kind }
+    }
+}
+
 // The tick since which a fined reading's kind of sign had been in force, if that's an earlier one.
 pub fn Docket.earlier_warning(self, cited: Int) -> Int? {
   require 0 <= cited < @readings.size
+  claim every fine in @readings[cited].fines {
+    any first in 0..=cited {
+      since = @readings[first].tick
+      began_term(@readings, first, cited, fine.deed.subject())
+        and result == if since < @readings[cited].tick { some(since) } else { none }
+    }
+  }
 
   reading = @readings[cited]
   fine = try reading.fines.first()

@@ -36,6 +36,12 @@ pub spec fn Gaze.signs_lit_for(self, ticks: Int) -> [Sign] {
   @signs.filter(sign => is_whole_rest(@beams, @blockers, sign.at, ticks))
 }
 
+// Whether the tick `until` was just this many ticks into a look at the sign.
+pub spec fn Gaze.was_lit_for(self, sign: Sign, ticks: Int, until: Int) -> Bool {
+  was_lit(@beams, @blockers, sign.at, ticks, until)
+    and not was_lit(@beams, @blockers, sign.at, 1, until - ticks)
+}
+
 pub fn Gaze.new(take signs: List<Sign>, take blockers: List<Blocker>) -> Gaze {
   rests = List.filled(signs.size, 0)
   Gaze { signs, blockers, rests }
