@@ -58,8 +58,16 @@ pub fn Tally.new(patience: Int) -> Tally {
 pub fn Tally.fills(edit self, conduct: Conduct) -> Bool {
   claim @history == old @history + [conduct] and @patience == old @patience
   claim result == @has_just_filled()
-  claim if result {
-    conduct.is_breach and breaches(@history, conduct.term) >= @patience
+  claim if result and conduct.term is some(term) {
+    was_broken(@history, term.kind, @patience, @history.size)
+  }
+
+  // A later tick can't take away the grounds for an earlier fine.
+  claim every kind: Kind {
+    every until in 0..@history.size {
+      was_broken(@history, kind, @patience, until)
+        == was_broken(old @history, kind, @patience, until)
+    }
   }
 
   if conduct.term != @term { @count = 0 }

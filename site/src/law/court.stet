@@ -122,10 +122,7 @@ fn deeds_of_reading(gaze: Gaze, docket: Docket, read: [Sign]) -> List<Deed> {
   claim result == reading_deeds(gaze, docket)
 
   var deeds = List<Deed>()
-  for at, sign in read {
-    invariant deeds
-      == read[..at].filter(seen => seen.kind.color == :blue).map(seen => Deed.read_blue(seen.kind))
-
+  for sign in read {
     if sign.kind.color == :blue { deeds.push(:read_blue(sign.kind)) }
   }
 

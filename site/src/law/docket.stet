@@ -76,8 +76,6 @@ fn Docket.term_of(self, index: Int, subject: Subject) -> Term {
   kind = @readings[index].sign.kind
   var first_reading = index
   for earlier in reverse 0..index {
-    invariant earlier <= first_reading <= index
-      and is_unbroken(@readings, first_reading, index, subject)
     invariant every at in earlier..first_reading {
       @readings[at].sign.kind != kind and not governs(@readings[at].sign.kind, subject)
     }
