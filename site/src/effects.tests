@@ -21,3 +21,11 @@ test "sliding past a sign leaves tire marks and an excuse, until the next try" {
   tab.press("r")
   expect tab.count(css(".excuse")) == 0 and tab.attribute(css(".stage > .skids"), "d") == ""
 }
+
+test "a fine's notice goes when the drive is started over" {
+  tab = start_line()
+  drive(tab, "G275")
+  expect tab.texts(css(".toast")) == ["Fined $60: Drove at 80 km/h (Speed limit 30)"]
+  tab.click("Start over")
+  expect tab.texts(css(".fines")) == ["$0"] and tab.count(css(".toast")) == 0
+}
