@@ -1,4 +1,4 @@
-import test_tabs { css }
+import test_tabs { css, wait }
 import ./player { drive, start_line }
 
 with test_tabs
@@ -28,4 +28,27 @@ test "a fine's notice goes when the drive is started over" {
   expect tab.texts(css(".toast")) == ["Fined $60: Drove at 80 km/h (Speed limit 30)"]
   tab.click("Start over")
   expect tab.texts(css(".fines")) == ["$0"] and tab.count(css(".toast")) == 0
+}
+
+test "however a drive is restarted or left, all of its notices go at once" {
+  set_time_limit(3m)
+  tab = start_line(route: "Hearsay Canal")
+  drive(tab, "G380 GSR20 GS70")
+  expect tab.count(css(".toast")) > 1
+  for step in each("R", "Start over", "All routes", "Pause,R", "Pause,Leave this route")
+      .split(',') {
+    if step == "R" { tab.press("r") } else { tab.click(step) }
+  }
+
+  expect tab.count(css(".toast")) == 0
+}
+
+test "a notice goes by itself after 1.4 seconds, and the next drive has its own" {
+  tab = start_line()
+  drive(tab, "G275")
+  tab.press("r")
+  drive(tab, "G329")
+  expect tab.count(css(".toast")) == 1
+  wait(40ms)
+  expect tab.count(css(".toast")) == 0
 }
