@@ -37,7 +37,7 @@ main.dark {
 .toasts { --toasts-inset: 4.5rem auto auto 0.75rem; max-width: min(21rem, 100vw - 1.5rem) }
 .toasts, .toast { pointer-events: none }
 .toast { border-color: var(--sign-red); font-weight: 700; white-space: pre-line }
-.toast button { display: none }
+.toast :is(button, kbd) { display: none }
 
 /* On a phone that's held sideways, a wider one would hide the road. */
 @media (max-height: 32rem) and (min-width: 35rem) {

@@ -3,8 +3,8 @@ import widgets/toasts
 import ./drive/car { Pose }
 import ./drive/plane { Vector }
 import ./drive/trip { Trip }
-import ./law/docket { Docket }
-import ./law/signs { Sign }
+import ./law/docket { Docket, Fine }
+import ./law/signs { Kind, Sign }
 import ./picture/paths { line }
 import ./screens/wording { charge, money }
 
@@ -19,6 +19,7 @@ pub var passed = Set<Sign>()
 pub fn clear() {
   @skids = []
   @passed = Set()
+  show_notice.stop()
 }
 
 pub fn react_to_tick(trip: Trip, last_pose: Pose) {
@@ -49,12 +50,15 @@ fn note_passed_signs(trip: Trip) {
 fn announce(docket: Docket) {
   for reading in docket.readings {
     for fine in reading.fines {
-      if fine.tick != docket.now { continue }
-      toasts.show(
-        "Fined {money(fine.dollars)}: {charge(fine.deed)}\n({reading.sign.kind.title})",
-        kind: :error,
-        duration: 1400ms,
-      )
+      if fine.tick == docket.now { show_notice(fine, reading.sign.kind) }
     }
   }
+}
+
+// Only a toast with a button goes when its caller is stopped. The styles hide that button.
+action show_notice(fine: Fine, sign: Kind) {
+  overlap if running
+
+  text = "Fined {money(fine.dollars)}: {charge(fine.deed)}\n({sign.title})"
+  _ = await toasts.show_with_button(text, "Dismiss", kind: :error, duration: 1400ms)
 }
