@@ -37,3 +37,9 @@ pub fn start_line(route: Str = "Ignorance Avenue", has_sound: Bool = false) -> B
   if not has_sound { tab.click("Turn the sound off") }
   tab
 }
+
+// The numbers in an SVG attribute, such as "translate(8.00 -1.50) scale(2)".
+pub fn numbers_in(attribute: Str) -> List<F64> {
+  spaced = attribute.bytes.map(byte => if byte is '0'..='9' | '.' | '-' { byte } else { ' ' })
+  spaced.utf8_lossy().words().list().filter_map(word => word.to_float())
+}

@@ -1,5 +1,8 @@
 import test_tabs { BrowserTab, css }
-import ../player { drive, start_line }
+import ../drive/lawyer { recording_of }
+import ../drive/plane { Rectangle, Vector }
+import ../drive/routes { Route }
+import ../player { drive, numbers_in, start_line }
 
 with test_tabs
 
@@ -21,4 +24,81 @@ test "the first briefing doesn't hide the car on a phone" {
   tab = start_line()
   tab.resize(360, 640)
   expect is_car_clear_of(tab, ".briefing")
+}
+
+// These are the smallest windows, some of extreme shapes, and one to each side of the styles'
+// breaks.
+const windows: List<(Int, Int)> = [
+  (320, 568), (320, 768), (320, 769), (360, 640), (405, 568), (406, 568), (480, 568), (559, 568),
+  (560, 568), (560, 769), (568, 320), (568, 512), (568, 513), (576, 320), (576, 512), (641, 513),
+  (660, 600), (740, 360), (769, 513), (770, 513), (928, 513), (928, 769), (929, 576), (929, 577),
+  (929, 620), (929, 1301), (1280, 800), (1920, 320), (1920, 1080),
+]
+
+test "in any window, no route's briefing covers the car" {
+  set_time_limit(5m)
+  tab = start_line(route: each(Route.all).title)
+  for (width, height) in windows {
+    tab.resize(width, height)
+    expect is_car_clear_of(tab, ".briefing")
+  }
+}
+
+// In meters, how far the camera can be from the car, and the car's picture from its middle.
+const longest_lead = 27.8
+const car_radius = 4.3
+
+test "the car never strays further from the middle of the stage than the longest lead" {
+  set_time_limit(2m)
+  tab = start_line()
+  for word in recording_of(:avenue).words() {
+    drive(tab, word)
+    car = numbers_in(tab.attribute(css(".stage .car"), "transform") else "")
+    frame = numbers_in(tab.attribute(css(".stage"), "viewBox") else "")
+    middle = Vector { x: frame[0] + frame[2] / 2.0, y: frame[1] + frame[3] / 2.0 }
+    expect (middle - Vector { x: car[0], y: car[1] }).length() <= longest_lead
+  }
+}
+
+// The windows in which a notice covers a control, the map, or any place where the car could be.
+fn crowded_windows(tab: BrowserTab, notices: Str) -> List<(Int, Int)> {
+  frame = numbers_in(tab.attribute(css(".stage"), "viewBox") else "")
+  windows.filter(((width, height)) => {
+    tab.resize(width, height)
+    stage = tab.bounding_box(css(".stage"))
+    middle = Vector { x: stage.x + stage.width / 2.0, y: stage.y + stage.height / 2.0 }
+    range = (longest_lead + car_radius) * min(stage.width / frame[2], stage.height / frame[3])
+    controls = tab.bounding_boxes(css("nav button, .pedals button, .minimap"))
+    tab.bounding_boxes(css(notices)).any(box => {
+      notice = Rectangle {
+        left: box.x,
+        top: box.y,
+        right: box.x + box.width,
+        bottom: box.y + box.height,
+      }
+
+      (notice.nearest_to(middle) - middle).length() < range or controls.any(it => it.overlaps(box))
+    })
+  })
+}
+
+// These give the most notices, the longest one, and one under four bans, which shrink the stage.
+test "in any window, a fine's notice is clear of wherever the car could be" {
+  set_time_limit(10m)
+  (route, recording) = each(
+    ("Hearsay Canal", "G380 GSR20 GS70"),
+    ("Contempt of Court", "G500 GSR14 GS10"),
+    ("Contempt of Court", "G654 GR44 G99 GR44 G130 GL44 G130 GR44 G10"),
+  )
+  tab = start_line(route: route)
+  tab.resize(320, 568)
+  drive(tab, recording)
+  expect crowded_windows(tab, ".toast") == []
+}
+
+test "and so is the notice that the lawyer is driving" {
+  set_time_limit(3m)
+  tab = start_line()
+  tab.click("Watch your lawyer")
+  expect crowded_windows(tab, ".notice") == []
 }
