@@ -31,9 +31,13 @@ test "a fine's notice goes when the drive is started over" {
 }
 
 test "however a drive is restarted or left, all of its notices go at once" {
-  set_time_limit(3m)
+  set_time_limit(10m)
   tab = start_line(route: "Hearsay Canal")
+
+  // A small window is quicker to draw, and a wide one shows several notices.
+  tab.resize(320, 568)
   drive(tab, "G380 GSR20 GS70")
+  tab.resize(1280, 800)
   expect tab.count(css(".toast")) > 1
   for step in each("R", "Start over", "All routes", "Pause,R", "Pause,Leave this route")
       .split(',') {

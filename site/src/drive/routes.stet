@@ -13,7 +13,7 @@ pub table Route | title: Str          | par_seconds: Int {
 pub fn Route.next(self) -> Route? { Route.all.get(Int(self) + 1) }
 
 pub table advice(route: Route) -> Str {
-  :avenue     => "Hold Slide and steer: your nose turns while the car goes straight on. Keep the beam off each red sign, and straighten up before you let go."
+  :avenue     => "Hold Slide and steer: your nose turns while the car goes straight on. Keep the beam off red signs. Straighten up before you let go."
   :shortcuts  => "A turn is legal until you read otherwise. Hug a parked bus, and it shades the sign."
   :fine_print => "Some limits can't be missed. Shine into the side streets for a sign that lifts them."
   :blue_laws  => "Blue signs will cost you, even the harmless ones. A few are worth the fine."

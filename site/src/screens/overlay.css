@@ -1,13 +1,38 @@
 nav { position: absolute; top: 0.75rem; left: 0.75rem; display: flex; gap: 0.4rem }
 
 .minimap, .notice { position: absolute; border: 1px solid var(--edge); border-radius: 0.8rem; background: #0d0e20e8 }
-.minimap { top: 0.75rem; right: 0.75rem; width: clamp(7rem, 17vw, 15rem); aspect-ratio: 1.7; padding: 0.3rem }
+.minimap { top: 0.75rem; right: 0.75rem; width: var(--map-width); aspect-ratio: 1.7; padding: 0.3rem }
 .here { fill: #ff8a4c; stroke: white; stroke-width: 3 }
 
-.notice { top: 0.75rem; left: 50%; translate: -50%; padding: 0.9rem 1.25rem }
 .notice :is(h1, p) { margin: 0 }
-.brief { display: flex; align-items: center; gap: 1rem; padding-block: 0.5rem; white-space: nowrap }
-.briefing { display: grid; gap: 0.4rem; width: min(30rem, 100% - 1.5rem); font-size: 1rem }
+
+/* The lawyer is never fined, so this takes the place of a fine's notice. */
+.brief {
+  inset: var(--notice-inset);
+  display: flex;
+  flex-wrap: wrap;
+  align-items: center;
+  gap: 0.15rem 0.5em;
+  max-width: var(--notice-width);
+  padding: 0.3em 0.5em;
+  font-size: var(--notice-font-size);
+  line-height: 1.15;
+}
+
+.brief button { min-height: 2em; padding: 0 0.5em; font-size: inherit }
+
+/* The car starts halfway down the stage, so the briefing has to end above that. */
+.briefing {
+  inset: 0.75rem 0.75rem auto;
+  display: flex;
+  flex-direction: column;
+  gap: 0.4rem;
+  max-width: 30rem;
+  margin-inline: auto;
+  padding: 0.9rem 1.25rem;
+  font-size: 1rem;
+}
+
 .briefing small { color: var(--dim) }
 .prompt { display: flex; justify-content: space-between; align-items: center; gap: 0.5rem }
 .prompt strong { color: var(--beam) }
@@ -16,20 +41,24 @@ nav { position: absolute; top: 0.75rem; left: 0.75rem; display: flex; gap: 0.4re
 .recess :global(> :not(dialog)) { margin: 0 }
 
 @media (max-width: 58rem) {
-  .briefing { font-size: 0.9rem }
-  .notice { top: calc(1.25rem + clamp(7rem, 17vw, 15rem) / 1.7) }
+  .briefing { top: calc(1.25rem + var(--map-width) / 1.7); font-size: 0.9rem }
 }
 
-@media (max-height: 36rem) {
-  .notice { padding: 0.3rem 0.75rem }
-  .notice button { min-height: 1.75rem; padding-block: 0 }
-  .briefing { gap: 0 }
-  .brief, .briefing { font-size: 0.75rem }
-  .briefing h1 { font-size: 1rem }
+@media (max-height: 38rem), (max-height: 48rem) and (max-width: 58rem) {
+  .briefing { gap: 0.1rem; padding: 0.3rem 0.6rem; font-size: 0.75rem; line-height: 1.15 }
+  .briefing h1 { font-size: 1rem; line-height: inherit }
+  .briefing small { font: inherit }
+  .briefing button { min-height: 1.5rem; padding: 0 0.5rem; font-size: inherit }
 }
 
-/* A phone that's held sideways has room for a notice between the buttons and the map. */
-@media (max-height: 32rem) and (min-width: 35rem) {
-  .notice { top: 0.4rem }
-  .briefing { width: clamp(12.5rem, 100% - 27rem, 30rem) }
+/* A short window that's wide enough has room for it between the buttons and the map. */
+@media (max-height: 38rem) and (min-width: 35rem) {
+  .briefing { inset: 0.25rem var(--before-map) auto var(--after-buttons) }
+}
+
+/* It only just fits the shortest, so if the device's font is a wide one, the advice scrolls. */
+@media (max-height: 23rem) and (min-width: 35rem) {
+  .briefing { gap: 0; max-height: calc(48% - 0.25rem); padding: 0.2rem 0.4rem }
+  .briefing h1 { font-size: 0.85rem }
+  .briefing p { overflow-y: auto }
 }

@@ -30,9 +30,9 @@ test "the first briefing doesn't hide the car on a phone" {
 // breaks.
 const windows: List<(Int, Int)> = [
   (320, 568), (320, 768), (320, 769), (360, 640), (405, 568), (406, 568), (480, 568), (559, 568),
-  (560, 568), (560, 769), (568, 320), (568, 512), (568, 513), (576, 320), (576, 512), (641, 513),
-  (660, 600), (740, 360), (769, 513), (770, 513), (928, 513), (928, 769), (929, 576), (929, 577),
-  (929, 620), (929, 1301), (1280, 800), (1920, 320), (1920, 1080),
+  (560, 568), (560, 769), (568, 320), (568, 512), (568, 513), (576, 320), (576, 369), (576, 512),
+  (641, 513), (660, 600), (740, 360), (769, 513), (770, 513), (928, 513), (928, 769), (929, 608),
+  (929, 609), (928, 609), (929, 1301), (1280, 800), (1920, 320), (1920, 1080),
 ]
 
 test "in any window, no route's briefing covers the car" {
