@@ -1,6 +1,7 @@
 import test_tabs { BrowserTab, css }
-import ../drive/plane { Vector }
+import ../drive/plane { Rectangle, Vector }
 import ../drive/routes { Route }
+import ../drive/town { Ground }
 import ../player { drive, numbers_in, start_line }
 
 with test_tabs
@@ -54,4 +55,28 @@ test "the next street's Parking sign is seen to stand on its pavement" {
   drive(tab, "G330")
   post = Vector.from_point(Route.blue_laws.town().signs[3].at)
   expect fill_at(layers_of(tab), post) == "url(#paving)"
+}
+
+test "on any route, no house is drawn over a sign's post, or any corner of the open ground" {
+  set_time_limit(5m)
+  route = each(Route.all)
+  (tab, town) = (start_line(route: route.title), route.town())
+  grounds: [(Ground, Str); 3] = [
+    (:street, "url(#paving)"), (:park, "url(#lawn)"), (:canal, "url(#water)"),
+  ]
+  for leg in ["G1", "G150", "GR20 GL20 G150"] {
+    drive(tab, leg)
+    layers = layers_of(tab)
+    for sign in town.signs {
+      expect fill_at(layers, Vector.from_point(sign.at)) == "url(#paving)"
+    }
+
+    for (ground, fill) in grounds {
+      for tile in town.tiles(ground) {
+        for corner in Rectangle.around(tile.center(), 15.8, 15.8).corners() {
+          expect fill_at(layers, corner) == fill
+        }
+      }
+    }
+  }
 }
