@@ -1,5 +1,4 @@
-// The houses, in perspective from a point right above the car. They lean away from it, so a roof
-// never hides ground that the beam can reach.
+// The houses, in perspective from a point right above the car. They lean away from it.
 import ../drive/plane { Rectangle, Vector }
 import ../drive/routes { Route }
 import ../drive/town { Town }

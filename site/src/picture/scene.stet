@@ -20,9 +20,10 @@ pub view Paints() {
 
 // The caller draws the signs on top. `children` is whatever lies on the road, under the car.
 pub view Scene(route: Route, pose: Pose, has_lights_on: Bool = true, children: view()) {
+  // The ground goes over the houses, which would otherwise lean across the next street.
+  <Houses route={route} eye={pose.position}/>
   <Streets route={route}/>
   children()
   if has_lights_on { <Headlights route={route} pose={pose}/> }
   <Vehicle pose={pose}/>
-  <Houses route={route} eye={pose.position}/>
 }
