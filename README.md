@@ -33,7 +33,9 @@ The brief left these open:
 - A fine cites the latest reading. If that kind of sign was already in force from an earlier tick, its exhibit also says "In force since", with the time of the reading that began its unbroken term. Reading any different kind of sign on that subject is a break.
 - A blue sign that's read under "No reading blue signs" costs a fine, and applies all the same.
 - The first reading of "Do not read this sign" is innocent, since it wasn't yet in force. The offense is to keep the beam on it for another 0.3 seconds, or to read it again. One look costs $99 at most: it's fined in its 15th tick if the sign is in force, or else in its 30th if the sign is in force then.
-- A fine's notice gives the amount, the deed and the sign. The ticket gives its sums before its exhibits.
+- The ticket gives its sums before its exhibits.
+- A fine's notice gives the amount, the deed and the sign. It goes after 1.4 seconds, or at once if the drive is restarted or left. A wide window shows the newest three, and a phone or a squarish window only the newest.
+- No notice or briefing covers the car, in any window from 320x568 or 568x320 up. No house is drawn over a street.
 - The game pauses when you leave the window, or touch no control for 20 seconds.
 - For its first second, the ticket ignores clicks, touches and the driving keys, so that a late one doesn't dismiss it.
 
@@ -79,6 +81,7 @@ The proofs take these as they find them:
 No proof covers these:
 
 - That every route can be driven for three stars with no fine.
+- That notices keep clear of the car, which is tested in 30 sizes of window.
 - That the page steps the trip fifty times a second with the controls that are held, and enters only the player's own times.
 - What the page shows, including the beam, the dashboard, the ticket and its photographs, and its keys, touch, pausing and saving.
 
@@ -95,4 +98,4 @@ In site/src:
 - **picture/** draws the town, and **screens/** has the rest of the page.
 - **game.stet** has the state and the loop, with input.stet, effects.stet and sound.stet beside it.
 
-Of Stet's own parts, it uses the look, icons, dialog, toasts, shortcuts, and data_table for the highway code. The ticket's offenses are a short list beside each photograph, and not a data_table, since they have no headers and nothing to sort. The driving keys don't go through shortcuts, which reports a press but not a key that's held.
+Of Stet's own parts, it uses the look, icons, dialog, toasts, shortcuts, and data_table for the highway code. The ticket's offenses are a short list beside each photograph, and not a data_table, since they have no headers and nothing to sort. A toast can only be withdrawn if it has a button, so a fine's has one that's hidden. The driving keys don't go through shortcuts, which reports a press but not a key that's held.
