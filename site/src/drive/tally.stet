@@ -62,14 +62,6 @@ pub fn Tally.fills(edit self, conduct: Conduct) -> Bool {
     was_broken(@history, term.kind, @patience, @history.size)
   }
 
-  // A later tick can't take away the grounds for an earlier fine.
-  claim every kind: Kind {
-    every until in 0..@history.size {
-      was_broken(@history, kind, @patience, until)
-        == was_broken(old @history, kind, @patience, until)
-    }
-  }
-
   if conduct.term != @term { @count = 0 }
   @term = conduct.term
   @count = if conduct.is_breach { @count + 1 } else { max(@count - 1, 0) }

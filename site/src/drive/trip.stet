@@ -1,6 +1,6 @@
 // One drive from the start to the finish. The same controls always give the same trip.
 import ../law/court { Court, reading_deeds }
-import ../law/docket { Fine }
+import ../law/docket { Fine, Reading }
 import ../law/signs { Deed, Kind }
 import ./car { Car, Controls, Pose }
 import ./patrol { Patrol, turn_through }
@@ -88,6 +88,7 @@ pub fn Trip.step(edit self, controls: Controls) {
     @patrol.check_turn(tile, @town.value),
   ]
 
+  proof earlier_fines_stand(old @patrol, @patrol, @court.docket.readings)
   @court.hear(@car.pose.beam(), reports.filter_map(report => report))
   @is_finished = tile == @town.finish()
 }
@@ -117,4 +118,17 @@ spec fn Trip.driving_deeds(self, before: Trip) -> [Deed] {
   }
 
   speeding + sliding + turning
+}
+
+// A later tick can't take away the grounds for an earlier fine.
+proof fn earlier_fines_stand(before: Patrol, after: Patrol, readings: [Reading]) {
+  require after.speeding.history.size > 0 and after.sliding.history.size > 0
+  require after.speeding.history[..after.speeding.history.size - 1] == before.speeding.history
+  require after.sliding.history[..after.sliding.history.size - 1] == before.sliding.history
+  claim every reading in readings {
+    kind = reading.sign.kind
+    every fine in reading.fines {
+      if gave_time_to_obey(before, kind, fine) { gave_time_to_obey(after, kind, fine) }
+    }
+  }
 }
