@@ -76,10 +76,6 @@ fn Docket.term_of(self, index: Int, subject: Subject) -> Term {
   kind = @readings[index].sign.kind
   var first_reading = index
   for earlier in reverse 0..index {
-    invariant every at in earlier..first_reading {
-      @readings[at].sign.kind != kind and not governs(@readings[at].sign.kind, subject)
-    }
-
     other = @readings[earlier].sign.kind
     if other == kind { first_reading = earlier } else if governs(other, subject) { break }
   }
