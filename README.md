@@ -15,9 +15,11 @@ Pick one of the six routes, and reach the checkered line.
 - **The arrows or WASD** drive. The brake is also reverse, at up to 20 km/h. On a phone, hold the pedals on the screen.
 - **Hold Space and steer** to slide. The nose turns while the car goes straight on, and when you let go, the car follows its nose.
 - **R** starts over, and **Esc** pauses.
-- **Watch your lawyer** shows a drive with no fines, and the keys that it takes.
+- **Watch your lawyer** replays a drive with no fines, and the keys that it takes. The ticket replays your own, and so does **Watch your best drive**.
+- **In a replay,** Space plays or pauses, the left and right arrows step, R starts a new drive, and Esc goes back.
+- **Choose a ghost** at the start line, and the dashboard shows how far ahead of it or behind you are.
 
-Every $10 of fines adds a second to your time. Your best times are kept in the browser. The page's highway code lists the sixteen signs and their fines.
+Every $10 of fines adds a second to your time. Your best times and drives are kept in the browser. The page's highway code lists the sixteen signs and their fines.
 
 ## The rules
 
@@ -33,11 +35,42 @@ The brief left these open:
 - A fine cites the latest reading. If that kind of sign was already in force from an earlier tick, its exhibit also says "In force since", with the time of the reading that began its unbroken term. Reading any different kind of sign on that subject is a break.
 - A blue sign that's read under "No reading blue signs" costs a fine, and applies all the same.
 - The first reading of "Do not read this sign" is innocent, since it wasn't yet in force. The offense is to keep the beam on it for another 0.3 seconds, or to read it again. One look costs $99 at most: it's fined in its 15th tick if the sign is in force, or else in its 30th if the sign is in force then.
-- The ticket gives its sums before its exhibits.
-- A fine's notice gives the amount, the deed and the sign. It goes after 1.4 seconds, or at once if the drive is restarted or left. A wide window shows the newest three, and a phone or a squarish window only the newest.
-- No notice or briefing covers the car, in any window from 320x568 or 568x320 up. No house is drawn over a street.
+- The ticket gives its sums before its exhibits, and opens with them in sight.
+- A fine's notice gives the amount, the deed and the sign. It goes after 1.4 seconds, or at once if the drive is restarted or left, or the ticket opens. A wide window shows the newest three, and a phone or a squarish window only the newest.
+- No notice, briefing or replay control covers the car or another control, in any window from 320x568 or 568x320 up. No house is drawn over a street.
 - The game pauses when you leave the window, or touch no control for 20 seconds.
 - For its first second, the ticket ignores clicks, touches and the driving keys, so that a late one doesn't dismiss it.
+
+## The dashcam
+
+Two rules always hold:
+
+1. A replay or a ghost is exactly the drive that was driven, with the same readings, fines and final time.
+2. No ghost and no replay changes a drive, its ticket or a best time.
+
+**Replays**
+
+- "Watch the dashcam" replays the ticket's drive. An exhibit's "Watch this" begins 2 seconds before its reading, but never before the start.
+- A replay opens playing at full speed, and holds at the finish, where Play begins it again. It has quarter speed, a step of one tick either way, and a timeline that marks each reading and fine.
+- Stepping pauses it, and so does leaving the window, but idleness never does. It waits while the timeline is held, and then goes on if it was playing.
+- At any tick, however it was reached, the car, beam, signs, dashboard, map and pedals show what they did in that tick. The pedals can't be pressed.
+- Notices, sounds and the police lights come only from playing through a tick. A jump or a step clears any notice, and the tire marks of later ticks.
+- Esc or "Back" returns to the start line, or to the same ticket, which doesn't ignore another first second.
+
+**The kept drive**
+
+- Each route keeps the player's finished drive with the lowest final time. A tie keeps the older.
+- Best times are kept apart from drives. So a route with a best time and no drive keeps the next one, even if it's slower, and the best time doesn't rise.
+- A kept drive that's damaged, or doesn't replay to the finish in its saved final time, counts as absent.
+- If a drive can't be saved, the ticket says so and the older one stays. Neither fault costs a best time or another route's drive.
+
+**The ghost**
+
+- The ghost is the player's best drive, the lawyer or none. The choice holds for all routes, is remembered, and at first is the best drive. Where that's absent there's no ghost.
+- It's settled when the clock starts. It moves tick for tick with the player, and stays at its finish. It lights, shades and hits nothing, and makes no sound or notice.
+- The gap changes only when the car first reaches a tile, other than the start, that the ghost's drive reaches at any time. It's the player's time so far, less the ghost's on first reaching that tile. Both include the time in court for fines up to and including that tick.
+- The ticket gives the final gap, and names the ghost that was raced.
+- Replays, photographs and the menu have no ghost, so a replay's dashboard has no gap.
 
 ## What's proved
 
