@@ -1,12 +1,11 @@
 // The trip that's on the screen, and the loop that moves it on.
 import storage
+import ./dashcam/footage { Footage }
 import ./drive/lawyer { recording_of }
 import ./drive/recording { play_back }
 import ./drive/best_times { BestTimes }
 import ./drive/score { final_time }
-import ./drive/car { Controls, Pose, tick_seconds }
-import ./drive/outing { Outing }
-import ./drive/plane { Vector }
+import ./drive/car { Controls, tick_seconds }
 import ./drive/routes { Route }
 import ./effects
 import ./input
@@ -20,9 +19,12 @@ pub type Phase = ready | driving | paused | finished
 pub var mode = Mode.menu
 pub var phase = Phase.ready
 
-var outing = Outing(:avenue)
-pub live route = @outing.route
-pub live trip = @outing.trip
+var footage = Footage(:avenue)
+pub live route = @footage.outing.route
+pub live trip = @footage.outing.trip
+
+pub live frame = @footage.frames[@footage.last_tick()]
+pub live tire_marks = @footage.tire_marks(@footage.last_tick())
 
 live saved = storage.slot("best-times", BestTimes {})
 pub live best_times = @saved.value
@@ -31,16 +33,12 @@ pub var is_new_best = false
 const longest_idle = 20 * ticks_per_second
 var idle_ticks = 0
 
-// Frames don't line up with ticks, so the car is drawn partway between its last two poses.
-var last_pose: Pose? = none
+// The screen's frames don't line up with ticks, so the car is drawn partway between its last two
+// poses.
 var spare_seconds = 0.0
 
-pub live pose =
-  (@last_pose else @trip.car.pose).toward(@trip.car.pose, @spare_seconds / tick_seconds)
-
-// The camera looks where the car is going, which is often not where it's pointing.
-var camera_lead = Vector {}
-pub live camera = @pose.position + @camera_lead
+pub live pose = @footage.pose_after(@footage.last_tick() - 1, @spare_seconds / tick_seconds)
+pub live camera = @pose.position + @frame.traces.camera_lead
 
 live lawyers_controls = play_back(recording_of(@route))
 
@@ -66,10 +64,8 @@ pub fn watch() {
 
 fn line_up(chosen: Route, new_mode: Mode) {
   @mode = new_mode
-  @outing = Outing(chosen)
-  @last_pose = none
+  @footage = Footage(chosen)
   @spare_seconds = 0.0
-  @camera_lead = @trip.car.pose.forward() * 25.0
   @phase = :ready
   @idle_ticks = 0
   effects.clear()
@@ -125,16 +121,13 @@ fn finish() {
 fn tick() {
   if @trip.is_finished { return }
 
-  before = @trip.car.pose
-  @last_pose = before
-  @outing.step(@controls)
-  effects.react_to_tick(@trip, before)
-  if @mode != :menu { sound.play_tick(@trip) }
-  @camera_lead += (@trip.car.velocity * 1.25 - @camera_lead) * 0.035
+  @footage.step(@controls)
+  effects.announce(@frame.docket)
+  if @mode != :menu { sound.play_tick(@frame) }
   pause_if_abandoned()
 }
 
-// The court keeps every tick's beam, so a trip mustn't run all night with nobody at the wheel.
+// Every tick is kept, so a trip mustn't run all night with nobody at the wheel.
 fn pause_if_abandoned() {
   @idle_ticks = if @controls == Controls {} { @idle_ticks + 1 } else { 0 }
   if @idle_ticks < longest_idle { return }

@@ -1,9 +1,9 @@
 // Every sound is a short note, even the engine's, so that nothing drones on when the ticks stop.
 import browser
 import storage
+import ./dashcam/footage { Frame }
 import ./drive/car { Car }
-import ./drive/trip { Trip }
-import ./law/court { Court, reading_ticks }
+import ./law/court { reading_ticks }
 
 live muted = storage.slot("muted", false)
 pub live is_muted = @muted.value
@@ -13,12 +13,12 @@ pub fn toggle() { @muted.set(not @is_muted) }
 // A browser allows sound only after a click or a key press, so this is made for the first note.
 var audio: AudioContext? = none
 
-pub fn play_tick(trip: Trip) {
+pub fn play_tick(frame: Frame) {
   if @is_muted { return }
 
-  if trip.court.docket.now % 3 == 0 { play_car(trip.car) }
-  play_court(trip.court)
-  if trip.is_finished { play_tune([523.0, 659.0, 784.0, 1047.0]) }
+  if frame.docket.now % 3 == 0 { play_car(frame.car) }
+  play_court(frame)
+  if frame.is_finished { play_tune([523.0, 659.0, 784.0, 1047.0]) }
 }
 
 fn play_car(car: Car) {
@@ -28,16 +28,16 @@ fn play_car(car: Car) {
   }
 }
 
-fn play_court(court: Court) {
+fn play_court(frame: Frame) {
   // A rising chirp warns that a sign is being read.
-  for rest in court.gaze.rests {
+  for rest in frame.rests {
     if rest < reading_ticks and rest % 3 == 1 {
       play_note(500.0 + F64(rest) * 40.0, volume: 0.08, seconds: 0.06)
     }
   }
 
-  now = court.docket.now
-  for reading in court.docket.readings {
+  now = frame.docket.now
+  for reading in frame.docket.readings {
     if reading.fines.last()?.tick == now { play_tune([880.0, 660.0, 880.0, 660.0]) }
     if reading.tick == now {
       play_tune(if reading.sign.kind.color == :red { [311.0, 220.0] } else { [784.0, 1175.0] })

@@ -6,7 +6,7 @@ import ../picture/sign_face { SignIcon }
 import ./wording { money, seconds }
 
 pub view Dashboard() {
-  docket = game.trip.court.docket
+  docket = game.frame.docket
   limit = if docket.in_force(:speed) is some(index) {
     speed_limit(docket.readings[index].sign.kind)
   } else {
@@ -14,7 +14,7 @@ pub view Dashboard() {
   }
 
   <section class="dashboard" aria-label="Dashboard">
-    <Speedometer kmh={game.trip.car.kmh()} limit={limit}/>
+    <Speedometer kmh={game.frame.car.kmh()} limit={limit}/>
     <Pile/>
     <dl>
       <div><dt>"Time"</dt><dd class="clock">{seconds(time_of(docket.now))}</dd></div>
@@ -52,7 +52,7 @@ view Speedometer(kmh: Int, limit: Int?) {
 data PiledSign { kind: Kind, is_in_force: Bool }
 
 fn piled_signs() -> List<PiledSign> {
-  docket = game.trip.court.docket
+  docket = game.frame.docket
   List.filled_by(docket.readings.size, index => PiledSign {
     kind: docket.readings[index].sign.kind,
     is_in_force: docket.is_in_force(index),

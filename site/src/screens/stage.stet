@@ -7,9 +7,7 @@ import ../picture/scene { Scene }
 import ../picture/signpost { Signpost }
 
 pub view Stage() {
-  live skids = effects.skids.join("")
-  live owed = game.trip.court.docket.total
-  live read_signs = game.trip.court.docket.readings.map(reading => reading.sign)
+  live read_signs = game.frame.docket.readings.map(reading => reading.sign)
 
   <svg
     class="stage"
@@ -18,19 +16,19 @@ pub view Stage() {
     aria-label="The town at night"
   >
     <Scene route={game.route} pose={game.pose} has_lights_on={game.phase != :ready}>
-      <path class="skids" d={@skids}/>
+      <path class="skids" d={game.tire_marks}/>
     </Scene>
     for index, sign in game.route.town().signs key index {
       <Signpost
         sign={sign}
-        rest={min(game.trip.court.gaze.rests[index], reading_ticks)}
+        rest={min(game.frame.rests[index], reading_ticks)}
         is_read={@read_signs.has(sign)}
-        is_passed={effects.passed.has(sign)}
+        is_passed={game.frame.traces.passed.has(sign)}
       />
     }
   </svg>
   <div class="darkness"></div>
 
   // A new key makes a new element, so the lights flash again for each fine.
-  if @owed > 0 { <div class="police-lights" key={@owed}></div> }
+  if effects.flash is some(tick) { <div class="police-lights" key={tick}></div> }
 }

@@ -1,0 +1,80 @@
+// A drive, with a frame for each of its ticks. The page only ever draws frames, so it can show an
+// earlier tick as quickly as the latest, and just as it was.
+import ../drive/car { Car, Controls, Pose }
+import ../drive/outing { Outing }
+import ../drive/routes { Route }
+import ../drive/score { final_time }
+import ../drive/trip { Trip }
+import ../law/docket { Docket }
+import ./traces { Traces, skid }
+
+const longest_skid = 150
+
+// How things stood at the end of one tick, and the controls that were held in it.
+pub data Frame {
+  controls: Controls,
+  car: Car,
+  rests: List<Int>,
+  docket: Docket,
+  is_finished: Bool,
+  traces: Traces,
+}
+
+fn Frame.of(trip: Trip, controls: Controls, traces: Traces) -> Frame {
+  Frame {
+    controls,
+    car: trip.car,
+    rests: trip.court.gaze.rests,
+    docket: trip.court.docket,
+    is_finished: trip.is_finished,
+    traces,
+  }
+}
+
+// The first frame is the start line, so a frame's position is its tick.
+pub type Footage {
+  pub readonly outing: Outing,
+  pub readonly frames: List<Frame>,
+  skids: List<Text> = [],
+}
+
+pub fn Footage.new(route: Route) -> Footage {
+  outing = Outing(route)
+  start = Frame.of(outing.trip, Controls {}, Traces(outing.trip.car))
+  Footage { outing, frames: [start] }
+}
+
+// Drives the route with these controls, one for each tick.
+pub fn Footage.of(route: Route, ticks: [Controls]) -> Footage {
+  var footage = Footage(route)
+  for controls in ticks { footage.step(controls) }
+  footage
+}
+
+pub fn Footage.last_tick(self) -> Int { @frames.size - 1 }
+pub fn Footage.final_time(self) -> Int { final_time(@outing.trip.court.docket) }
+
+// Moves the drive on by one tick, unless it's over.
+pub fn Footage.step(edit self, controls: Controls) {
+  if @outing.trip.is_finished { return }
+
+  @outing.step(controls)
+  (before, trip) = (@frames[@frames.size - 1], @outing.trip)
+  if trip.car.is_sideways() { @skids.push(skid(before.car.pose, trip.car.pose)) }
+  frame = Frame.of(trip, controls, before.traces.after(trip.car, trip.court.gaze.signs))
+  @frames.push(frame)
+}
+
+// Where the car was, this far on from a tick toward the next. Before its first tick it's at the
+// start line, and after its last it stays where it is.
+pub fn Footage.pose_after(self, tick: Int, fraction: F64) -> Pose {
+  @frame_near(tick).car.pose.toward(@frame_near(tick + 1).car.pose, fraction)
+}
+
+fn Footage.frame_near(self, tick: Int) -> read Frame { @frames[tick.clamp(0, @last_tick())] }
+
+// The path data for the tire marks that were on the road in a tick.
+pub fn Footage.tire_marks(self, tick: Int) -> Text {
+  count = @frames[tick].traces.skid_count
+  @skids[max(0, count - longest_skid)..count].join("")
+}
