@@ -30,8 +30,10 @@ main.dark {
 
 /* On a phone that's held sideways, the pedals move down beside the dashboard's dials. */
 @media (max-height: 32rem) and (min-width: 36rem) {
-  main:has(.pedals) { --room-for-pedals: 9.75rem }
+  main:has(.pedals:not(.replayed)) { --room-for-pedals: 9.75rem }
 }
+
+main:has(.transport) { --transport-height: 2.75rem }
 
 /* The car moves in a circle round the middle of the stage, and a notice has to keep out of that. In
    a tall window or a wide one, there's room under the buttons. */

@@ -1,6 +1,7 @@
 // A driving game in which a road sign binds you only once your headlights have read it.
 import widgets/toasts
 import ./game
+import ./replay
 import ./screens/keyboard
 import ./screens/overlay { Overlay }
 import ./picture/scene { Paints }
@@ -8,6 +9,7 @@ import ./screens/dashboard { Dashboard }
 import ./screens/menu { Menu }
 import ./screens/stage { Stage }
 import ./screens/ticket { Ticket }
+import ./screens/transport { Transport }
 
 view Page() {
   <main class="dark" on.keydown={keyboard.press(event)} on.keyup={keyboard.release(event)}>
@@ -19,6 +21,7 @@ view Page() {
         if game.mode != :menu { <Overlay/> }
       </div>
       <Dashboard/>
+      if replay.is_open { <Transport/> }
     </div>
     if game.phase == :finished { <Ticket/> }
     <toasts.ToastList/>

@@ -1,6 +1,6 @@
 // The trip that's on the screen, and the loop that moves it on.
 import storage
-import ./dashcam/footage { Footage }
+import ./dashcam/footage { Footage, Instant }
 import ./drive/lawyer { recording_of }
 import ./drive/recording { play_back }
 import ./drive/best_times { BestTimes }
@@ -10,10 +10,11 @@ import ./drive/routes { Route }
 import ./effects
 import ./input
 import ./law/court { ticks_per_second }
+import ./replay
 import ./sound
 
-// The lawyer drives beside the menu, and when the player asks to watch.
-pub type Mode = menu | playing | watching
+// The lawyer drives beside the menu.
+pub type Mode = menu | playing
 pub type Phase = ready | driving | paused | finished
 
 pub var mode = Mode.menu
@@ -23,8 +24,12 @@ var footage = Footage(:avenue)
 pub live route = @footage.outing.route
 pub live trip = @footage.outing.trip
 
-pub live frame = @footage.frames[@footage.last_tick()]
-pub live tire_marks = @footage.tire_marks(@footage.last_tick())
+// A replay takes over the screen, and the trip waits behind it as it was.
+live shown = replay.footage else @footage
+live shown_tick = if replay.is_open { replay.tick } else { @footage.last_tick() }
+pub live frame = @shown.frames[@shown_tick]
+pub live tire_marks = @shown.tire_marks(@shown_tick)
+pub live is_at_start_line = @phase == :ready and not replay.is_open
 
 live saved = storage.slot("best-times", BestTimes {})
 pub live best_times = @saved.value
@@ -37,12 +42,21 @@ var idle_ticks = 0
 // poses.
 var spare_seconds = 0.0
 
-pub live pose = @footage.pose_after(@footage.last_tick() - 1, @spare_seconds / tick_seconds)
-pub live camera = @pose.position + @frame.traces.camera_lead
+live instant = if replay.is_open {
+  Instant { tick: replay.tick, fraction: replay.fraction }
+} else {
+  Instant { tick: @footage.last_tick() - 1, fraction: @spare_seconds / tick_seconds }
+}
+
+pub live pose = @shown.pose_at(@instant)
+pub live camera = @shown.camera_at(@instant)
 
 live lawyers_controls = play_back(recording_of(@route))
+live lawyers_drive = Footage.of(@route, @lawyers_controls)
 
-pub live controls = if @mode == :playing {
+pub live pedals = if replay.is_open { @frame.controls } else { @controls }
+
+live controls = if @mode == :playing {
   input.controls
 } else {
   @lawyers_controls.get(@trip.court.docket.now) else Controls {}
@@ -57,10 +71,7 @@ pub fn open_menu(backdrop: Route = :avenue) {
 
 pub fn play(chosen: Route) { line_up(chosen, :playing) }
 
-pub fn watch() {
-  line_up(@route, :watching)
-  go()
-}
+pub fn watch_lawyer() { replay.open(@lawyers_drive, is_lawyers: true) }
 
 fn line_up(chosen: Route, new_mode: Mode) {
   @mode = new_mode
@@ -68,6 +79,7 @@ fn line_up(chosen: Route, new_mode: Mode) {
   @spare_seconds = 0.0
   @phase = :ready
   @idle_ticks = 0
+  replay.close()
   effects.clear()
   input.release_all()
 }
@@ -78,6 +90,8 @@ pub fn go() {
 
 // The clock starts with the first touch of a pedal.
 pub fn hold(holder: input.Holder, control: input.Control) {
+  if replay.is_open { return }
+
   input.hold(holder, control)
   if @phase == :ready and control is :gas | :brake { go() }
 }
@@ -110,7 +124,6 @@ fn finish() {
   @phase = :finished
   match @mode {
     :menu => open_menu(backdrop: @route.next() else :avenue)
-    :watching => play(@route)
     :playing => {
       (driven, time) = (@route, final_time(@trip.court.docket))
       @is_new_best = @saved.change(it => it.enter(driven, time))
@@ -141,5 +154,6 @@ task pause_when_away {
   loop {
     await Window.wait_for(["blur", "visibilitychange"])
     pause()
+    replay.pause()
   }
 }

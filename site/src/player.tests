@@ -43,3 +43,6 @@ pub fn numbers_in(attribute: Str) -> List<F64> {
   spaced = attribute.bytes.map(byte => if byte is '0'..='9' | '.' | '-' { byte } else { ' ' })
   spaced.utf8_lossy().words().list().filter_map(word => word.to_float())
 }
+
+// The time and the fines on the dashboard.
+pub fn dials(tab: BrowserTab) -> List<Text> { tab.texts(css(".clock, .fines")) }

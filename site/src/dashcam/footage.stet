@@ -2,6 +2,7 @@
 // earlier tick as quickly as the latest, and just as it was.
 import ../drive/car { Car, Controls, Pose }
 import ../drive/outing { Outing }
+import ../drive/plane { Vector }
 import ../drive/routes { Route }
 import ../drive/score { final_time }
 import ../drive/trip { Trip }
@@ -65,12 +66,21 @@ pub fn Footage.step(edit self, controls: Controls) {
   @frames.push(frame)
 }
 
-// Where the car was, this far on from a tick toward the next. Before its first tick it's at the
-// start line, and after its last it stays where it is.
-pub fn Footage.pose_after(self, tick: Int, fraction: F64) -> Pose {
-  @frame_near(tick).car.pose.toward(@frame_near(tick + 1).car.pose, fraction)
+// A time that's partway from a tick to the next.
+pub data Instant { tick: Int, fraction: F64 }
+
+pub fn Footage.pose_at(self, instant: Instant) -> Pose {
+  (from, to) = (@frame_near(instant.tick), @frame_near(instant.tick + 1))
+  from.car.pose.toward(to.car.pose, instant.fraction)
 }
 
+pub fn Footage.camera_at(self, instant: Instant) -> Vector {
+  from = @frame_near(instant.tick).traces.camera_lead
+  to = @frame_near(instant.tick + 1).traces.camera_lead
+  @pose_at(instant).position + from + (to - from) * instant.fraction
+}
+
+// Before its first tick the car is at the start line, and after its last it stays where it is.
 fn Footage.frame_near(self, tick: Int) -> read Frame { @frames[tick.clamp(0, @last_tick())] }
 
 // The path data for the tire marks that were on the road in a tick.

@@ -2,6 +2,7 @@
 import widgets/shortcuts
 import ../game
 import ../input { control_for }
+import ../replay
 
 type Shortcut = start_over | pause
 
@@ -9,12 +10,24 @@ const start_over = shortcuts.Command { id: Shortcut.start_over, label: "Start ov
 const pause = shortcuts.Command { id: Shortcut.pause, label: "Pause or resume", keys: "escape" }
 const commands = [start_over, pause]
 
+type ReplayShortcut = play_or_pause | step_back | step_forward | start_over | back
+
+const replay_commands: List<shortcuts.Command<ReplayShortcut>> = [
+  shortcuts.Command { id: :play_or_pause, label: "Play or pause", keys: "space" },
+  shortcuts.Command { id: :step_back, label: "Step back", keys: "left" },
+  shortcuts.Command { id: :step_forward, label: "Step forward", keys: "right" },
+  shortcuts.Command { id: :start_over, label: "Start a new drive", keys: "r" },
+  shortcuts.Command { id: :back, label: "Back", keys: "escape" },
+]
+
 var listener = shortcuts.Listener()
 
 pub fn press(event: KeyEvent) {
   if game.mode == :menu or event.ctrl or event.alt or event.meta { return }
 
-  if control_for(event.code) is some(control) {
+  if replay.is_open {
+    press_in_replay(event)
+  } else if control_for(event.code) is some(control) {
     event.prevent_default()
     game.hold(:key(event.code), control)
   } else if event.repeat {
@@ -23,6 +36,21 @@ pub fn press(event: KeyEvent) {
     match shortcut {
       :start_over => game.play(game.route)
       :pause => game.pause()
+    }
+  }
+}
+
+// An arrow that's held goes on stepping.
+fn press_in_replay(event: KeyEvent) {
+  if event.repeat and event.key is not "ArrowLeft" | "ArrowRight" {
+    ignore_repeat(event)
+  } else if @listener.press(event, replay_commands) is some(shortcut) {
+    match shortcut {
+      :play_or_pause => replay.play_or_pause()
+      :step_back => replay.step(-1)
+      :step_forward => replay.step(1)
+      :start_over => game.play(game.route)
+      :back => replay.close()
     }
   }
 }

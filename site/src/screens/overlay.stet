@@ -6,6 +6,7 @@ import ../drive/score { time_for_three_stars }
 import ../game
 import ../picture/paths { coordinates }
 import ../picture/route_map { RouteMap }
+import ../replay
 import ../sound
 import ./highway_code { HighwayCode }
 import ./keyboard { ShortcutList, press_in_dialog }
@@ -20,9 +21,16 @@ pub view Overlay() {
     <button class="icon" aria-label="Start over" on.click={game.play(game.route)}>
       <Icon name={icons.rotate_ccw}/>
     </button>
-    <button class="icon" aria-label="Pause" disabled={game.phase == :ready} on.click={game.pause()}>
-      <Icon name={icons.pause}/>
-    </button>
+    if not replay.is_open {
+      <button
+        class="icon"
+        aria-label="Pause"
+        disabled={game.phase == :ready}
+        on.click={game.pause()}
+      >
+        <Icon name={icons.pause}/>
+      </button>
+    }
     <button
       class="icon"
       aria-label={if sound.is_muted { "Turn the sound on" } else { "Turn the sound off" }}
@@ -37,13 +45,13 @@ pub view Overlay() {
     </RouteMap>
   </div>
   <Pedals/>
-  if game.mode == :watching {
+  if replay.is_lawyers {
     <div class="notice brief">
       <p>"Your lawyer is driving."</p>
       <button class="primary" on.click={game.play(game.route)}>"My turn"</button>
     </div>
   }
-  if game.phase == :ready { <Briefing route={game.route}/> }
+  if game.is_at_start_line { <Briefing route={game.route}/> }
   if game.phase == :paused { <Recess/> }
 }
 
@@ -56,7 +64,7 @@ view Briefing(route: Route) {
     <p>{advice(route)}</p>
     <div class="prompt">
       <strong>"Hold the gas to start"</strong>
-      <button on.click={game.watch()}>"Watch your lawyer"</button>
+      <button on.click={game.watch_lawyer()}>"Watch your lawyer"</button>
     </div>
   </div>
 }

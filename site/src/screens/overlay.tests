@@ -91,7 +91,7 @@ test "the gas stays on until both of its keys are let go" {
   expect tab.texts(css(".kmh")) == ["80"]
 }
 
-test "the lawyer hands the car back at the finish" {
+test "the lawyer waits at the finish, until it's the player's turn" {
   set_time_limit(2m)
   tab = start_line()
   tab.set_frame_rate(10)
@@ -99,6 +99,9 @@ test "the lawyer hands the car back at the finish" {
   wait(23s)
   expect tab.is_visible("Your lawyer is driving.") and tab.texts(css(".kmh")) == ["80"]
   wait(2s)
+  expect tab.is_visible("Play") and tab.texts(css(".clock")) == ["24.00 s"]
+  expect tab.count(css(".ticket")) == 0
+  tab.click("My turn")
   expect tab.is_visible("Hold the gas to start") and tab.texts(css(".clock")) == ["0.00 s"]
 
   // The lawyer's time isn't the player's.

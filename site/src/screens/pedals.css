@@ -47,3 +47,14 @@ button.held { background: var(--beam); color: var(--night) }
 @media (max-height: 32rem) and (min-width: 36rem) {
   .pedals { --size: 4rem; position: fixed; bottom: 0.5rem; z-index: 1 }
 }
+
+/* In a replay they only show what was held, so they needn't be large enough for a thumb. */
+@media (pointer: coarse), (max-width: 58rem), (max-height: 32rem) {
+  .pedals.replayed {
+    --size: 2.4rem;
+    position: absolute;
+    bottom: 1.4rem;
+    grid-template: "left right . slide brake gas" var(--size) / var(--size) var(--size) 1fr 3.25rem var(--size) var(--size);
+    gap: 0.25rem;
+  }
+}

@@ -15,7 +15,7 @@ pub view Stage() {
     role="img"
     aria-label="The town at night"
   >
-    <Scene route={game.route} pose={game.pose} has_lights_on={game.phase != :ready}>
+    <Scene route={game.route} pose={game.pose} has_lights_on={not game.is_at_start_line}>
       <path class="skids" d={game.tire_marks}/>
     </Scene>
     for index, sign in game.route.town().signs key index {
