@@ -35,6 +35,11 @@ main.dark {
 
 main:has(.transport) { --transport-height: 2.75rem }
 
+/* On a phone that's upright, a replay's timeline has a row to itself. */
+@media (max-width: 30rem) {
+  main:has(.transport) { --transport-height: 5rem }
+}
+
 /* The car moves in a circle round the middle of the stage, and a notice has to keep out of that. In
    a tall window or a wide one, there's room under the buttons. */
 main {
@@ -48,6 +53,11 @@ main {
 
 @media (min-width: 58.01rem) and (min-height: 38.01rem) {
   main { --notice-width: 17rem; --notice-font-size: 0.9rem }
+}
+
+/* In a short window, a replay's pedals would reach a larger map. */
+@media (max-height: 32rem) {
+  main:has(.transport) { --map-width: min(clamp(7rem, 17vw, 15rem), 40vh) }
 }
 
 /* A squarish window only has room between the buttons and the map. */

@@ -1,5 +1,5 @@
 // Helpers that drive the page with its keys, as a person would.
-import test_tabs { BrowserTab, css, open_tab, wait }
+import test_tabs { BoundingBox, BrowserTab, css, open_tab, wait }
 
 const keys: [(u8, Str); 5] = [
   ('G', "up"), ('B', "down"), ('L', "left"), ('R', "right"), ('S', "space"),
@@ -46,3 +46,15 @@ pub fn numbers_in(attribute: Str) -> List<F64> {
 
 // The time and the fines on the dashboard.
 pub fn dials(tab: BrowserTab) -> List<Text> { tab.texts(css(".clock, .fines")) }
+
+// Moves a replay's timeline to a tick.
+pub fn jump(tab: BrowserTab, tick: Int) { tab.type("Timeline", "{tick}") }
+
+// Whether each of these is whole in the window, and none covers another.
+pub fn are_apart(boxes: [BoundingBox], width: Int, height: Int) -> Bool {
+  boxes.all(box => {
+    fits_across = 0.0 <= box.x and box.x + box.width <= F64(width)
+    fits_down = 0.0 <= box.y and box.y + box.height <= F64(height)
+    fits_across and fits_down and boxes.count(other => other.overlaps(box)) == 1
+  })
+}

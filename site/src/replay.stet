@@ -18,6 +18,9 @@ pub var tick = 0
 pub var is_playing = false
 pub var speed = Speed.full
 
+// It waits while the timeline is held, or it would run out from under the pointer.
+var is_held = false
+
 // How far the picture has got toward the next tick. A still picture is of the tick itself.
 pub var fraction = 0.0
 
@@ -26,7 +29,7 @@ pub fn open(footage: Footage, is_lawyers: Bool = false) {
   @is_lawyers = is_lawyers
   @speed = :full
   jump_to(0)
-  @is_playing = true
+  play()
 }
 
 pub fn close() {
@@ -45,8 +48,15 @@ pub fn play_or_pause() {
   if @is_playing { return pause() }
 
   if @tick == @last_tick { jump_to(0) }
-  @is_playing = true
+  play()
 }
+
+fn play() {
+  @is_playing = true
+  @is_held = false
+}
+
+pub fn set_held(is_held: Bool) { @is_held = is_held }
 
 pub fn set_speed(speed: Speed) { @speed = speed }
 
@@ -64,7 +74,7 @@ pub fn jump_to(tick: Int) {
 }
 
 task roll {
-  run while @is_playing
+  run while @is_playing and not @is_held
 
   var last_frame = await Window.next_frame()
   loop {

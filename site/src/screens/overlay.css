@@ -1,5 +1,8 @@
 nav { position: absolute; top: 0.75rem; left: 0.75rem; display: flex; gap: 0.4rem }
 
+/* The look enlarges these for a touch screen, where they'd then run under the notices and the map. */
+nav button { width: 2rem; min-width: 0; height: 2rem; min-height: 0; padding: 0 }
+
 .minimap, .notice { position: absolute; border: 1px solid var(--edge); border-radius: 0.8rem; background: #0d0e20e8 }
 .minimap { top: 0.75rem; right: 0.75rem; width: var(--map-width); aspect-ratio: 1.7; padding: 0.3rem }
 .here { fill: #ff8a4c; stroke: white; stroke-width: 3 }

@@ -8,7 +8,13 @@ import ../replay
 pub view Pedals() {
   held = game.pedals
 
-  <div class="pedals" class.replayed={replay.is_open} role="group" aria-label="Controls" on.contextmenu={event.prevent_default()}>
+  <div
+    class="pedals"
+    class.replayed={replay.is_open}
+    role="group"
+    aria-label="Controls"
+    on.contextmenu={event.prevent_default()}
+  >
     <Pedal control={:left} label="Left" is_held={held.steering < 0}>
       <Icon name={icons.arrow_left}/>
     </Pedal>

@@ -5,12 +5,14 @@ import ../law/court { reading_ticks }
 import ../picture/paths { view_box }
 import ../picture/scene { Scene }
 import ../picture/signpost { Signpost }
+import ../replay
 
 pub view Stage() {
   live read_signs = game.frame.docket.readings.map(reading => reading.sign)
 
   <svg
     class="stage"
+    class.replayed={replay.is_open}
     viewBox={view_box(game.camera, 88.0, 96.0)}
     role="img"
     aria-label="The town at night"

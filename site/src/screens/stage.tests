@@ -1,8 +1,8 @@
-import test_tabs { BrowserTab, css }
+import test_tabs { BoundingBox, BrowserTab, css, open_blank_tab }
 import ../drive/lawyer { recording_of }
 import ../drive/plane { Rectangle, Vector }
 import ../drive/routes { Route }
-import ../player { drive, numbers_in, start_line }
+import ../player { are_apart, drive, numbers_in, start_line }
 
 with test_tabs
 
@@ -60,25 +60,25 @@ test "the car never strays further from the middle of the stage than the longest
   }
 }
 
+// Whether any of these covers a place where the car could be.
+fn is_in_cars_way(tab: BrowserTab, boxes: [BoundingBox]) -> Bool {
+  frame = numbers_in(tab.attribute(css(".stage"), "viewBox") else "")
+  stage = tab.bounding_box(css(".stage"))
+  middle = Vector { x: stage.x + stage.width / 2.0, y: stage.y + stage.height / 2.0 }
+  range = (longest_lead + car_radius) * min(stage.width / frame[2], stage.height / frame[3])
+  boxes.any(box => {
+    cover = Rectangle { left: box.x, top: box.y, right: box.x + box.width, bottom: box.y + box.height }
+    (cover.nearest_to(middle) - middle).length() < range
+  })
+}
+
 // The windows in which a notice covers a control, the map, or any place where the car could be.
 fn crowded_windows(tab: BrowserTab, notices: Str) -> List<(Int, Int)> {
-  frame = numbers_in(tab.attribute(css(".stage"), "viewBox") else "")
   windows.filter(((width, height)) => {
     tab.resize(width, height)
-    stage = tab.bounding_box(css(".stage"))
-    middle = Vector { x: stage.x + stage.width / 2.0, y: stage.y + stage.height / 2.0 }
-    range = (longest_lead + car_radius) * min(stage.width / frame[2], stage.height / frame[3])
-    controls = tab.bounding_boxes(css("nav button, .pedals button, .minimap"))
-    tab.bounding_boxes(css(notices)).any(box => {
-      notice = Rectangle {
-        left: box.x,
-        top: box.y,
-        right: box.x + box.width,
-        bottom: box.y + box.height,
-      }
-
-      (notice.nearest_to(middle) - middle).length() < range or controls.any(it => it.overlaps(box))
-    })
+    boxes = tab.bounding_boxes(css(notices))
+    controls = tab.bounding_boxes(css("nav button, .pedals button, .minimap, .transport"))
+    is_in_cars_way(tab, boxes) or boxes.any(box => controls.any(it => it.overlaps(box)))
   })
 }
 
@@ -101,4 +101,23 @@ test "and so is the notice that the lawyer is driving" {
   tab = start_line()
   tab.click("Watch your lawyer")
   expect crowded_windows(tab, ".notice") == []
+}
+
+// The windows in which one of a replay's controls is cut off, or covers another or the car.
+fn crowded_replays(tab: BrowserTab) -> List<(Int, Int)> {
+  windows.filter(((width, height)) => {
+    tab.resize(width, height)
+    boxes = tab.bounding_boxes(css("button, input, .minimap, .speedometer, .tray, .dashboard dl"))
+    is_in_cars_way(tab, boxes) or not are_apart(boxes, width, height)
+  })
+}
+
+test "in any window, a replay's controls are clear of the car and of each other" {
+  set_time_limit(5m)
+  tab = open_blank_tab()
+  if each(false, true) { tab.add_touch_screen() }
+  tab.visit("/")
+  tab.click("Drive")
+  tab.click("Watch your lawyer")
+  expect crowded_replays(tab) == []
 }

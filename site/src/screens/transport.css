@@ -18,3 +18,19 @@
 button { min-width: 2.25rem; min-height: 2.25rem; height: 2.25rem; touch-action: manipulation }
 .icon { width: 2.25rem }
 .segmented button { min-height: 2rem; height: 2rem; padding: 0 }
+
+.timeline { --thumb: 16px; position: relative; flex: 1; min-width: 0 }
+input { display: block; width: 100%; height: 2.25rem; margin: 0; touch-action: none }
+
+/* The middle of the thumb stops half its width from each end. */
+.marks { position: absolute; inset: 0 calc(var(--thumb) / 2); pointer-events: none }
+.marks span { position: absolute; translate: -50% }
+.reading { top: 2px; width: 8px; height: 8px; border-radius: 50%; background: white }
+.reading.red { background: #ff4a52 }
+.reading.blue { background: #3d9bff }
+.fine { bottom: 2px; width: 2px; height: 8px; background: var(--alarm) }
+
+@media (max-width: 30rem) {
+  .transport { flex-wrap: wrap; align-content: center }
+  .timeline { order: -1; flex-basis: 100% }
+}
