@@ -56,3 +56,12 @@ test "a notice goes by itself after 1.4 seconds, and the next drive has its own"
   wait(40ms)
   expect tab.count(css(".toast")) == 0
 }
+
+test "a notice goes when the ticket opens" {
+  set_time_limit(2m)
+  tab = start_line(route: "The Fine Print")
+  drive(tab, "G61 GSL12 GSR12 G465 GR44 G124 GR43 G448 GL44 G52 GL43 G468")
+  expect tab.count(css(".toast")) == 1 and tab.count(css(".ticket")) == 0
+  drive(tab, "G1")
+  expect tab.count(css(".toast")) == 0 and tab.count(css(".ticket")) == 1
+}

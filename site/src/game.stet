@@ -73,6 +73,8 @@ pub fn play(chosen: Route) { line_up(chosen, :playing) }
 
 pub fn watch_lawyer() { replay.open(@lawyers_drive, is_lawyers: true) }
 
+pub fn watch_dashcam(from_tick: Int = 0) { replay.open(@footage, from_tick: from_tick) }
+
 fn line_up(chosen: Route, new_mode: Mode) {
   @mode = new_mode
   @footage = Footage(chosen)
@@ -125,6 +127,7 @@ fn finish() {
   match @mode {
     :menu => open_menu(backdrop: @route.next() else :avenue)
     :playing => {
+      effects.clear()
       (driven, time) = (@route, final_time(@trip.court.docket))
       @is_new_best = @saved.change(it => it.enter(driven, time))
     }

@@ -5,6 +5,10 @@ const keys: [(u8, Str); 5] = [
   ('G', "up"), ('B', "down"), ('L', "left"), ('R', "right"), ('S', "space"),
 ]
 
+pub fn keys_for(word: Str) -> List<Text> {
+  keys.filter(key => word.has(key.0)).map(key => Text(key.1))
+}
+
 // Holds the keys for each word of a recording (see drive/recording.stet), from the start line.
 pub fn drive(tab: BrowserTab, recording: Str) {
   // At this rate each frame is one tick.
@@ -24,6 +28,12 @@ pub fn drive(tab: BrowserTab, recording: Str) {
   for (letter, key) in keys {
     if last_word.has(letter) { tab.key_up(key) }
   }
+}
+
+// Drives to the finish, and waits until the ticket's buttons work.
+pub fn finish(tab: BrowserTab, recording: Str) {
+  drive(tab, recording)
+  wait(1s)
 }
 
 // This takes the first route flat out down the middle of the road, and so reads every sign.

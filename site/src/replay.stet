@@ -24,11 +24,11 @@ var is_held = false
 // How far the picture has got toward the next tick. A still picture is of the tick itself.
 pub var fraction = 0.0
 
-pub fn open(footage: Footage, is_lawyers: Bool = false) {
+pub fn open(footage: Footage, from_tick: Int = 0, is_lawyers: Bool = false) {
   @footage = footage
   @is_lawyers = is_lawyers
   @speed = :full
-  jump_to(0)
+  jump_to(from_tick)
   play()
 }
 

@@ -1,5 +1,7 @@
 import test_tabs { BrowserTab, css, wait }
-import ./player { dials, start_line }
+import ./drive/lawyer { recording_of }
+import ./drive/recording { play_back }
+import ./player { careless_drive, dials, drive, finish, jump, keys_for, start_line }
 
 with test_tabs
 
@@ -89,4 +91,176 @@ test "no key or pedal drives the car behind a replay, and each way out leads to 
   wait(1s)
   expect tab.is_visible("Hold the gas to start") and dials(tab) == ["0.00 s", "$0"]
   expect tab.count(css(".transport, .brief, .held, .beam")) == 0
+}
+
+fn careless_ticket() -> BrowserTab {
+  tab = start_line()
+  finish(tab, careless_drive)
+  tab
+}
+
+test "the dashcam marks each reading and fine, and any tick shows what was known then" {
+  set_time_limit(2m)
+  tab = careless_ticket()
+  tab.click("Watch the dashcam")
+  expect dials(tab) == ["0.00 s", "$0"] and tab.count(css(".ticket, .brief")) == 0
+  expect tab.count(css(".marks .reading")) == 5 and tab.count(css(".marks .fine")) == 7
+
+  jump(tab, 184)
+  expect clock(tab) == "3.68 s" and tab.count(css(".pile li")) == 0
+  tab.press("right")
+  expect tab.texts(css(".bans")) == ["In force: Speed limit 30"]
+  jump(tab, 259)
+  expect dials(tab) == ["5.18 s", "$0"]
+  tab.press("right")
+  expect dials(tab) == ["5.20 s", "$60"]
+
+  jump(tab, 1222)
+  expect dials(tab) == ["24.44 s", "$380"] and tab.count(css(".pile li")) == 5
+  expect tab.count(css(".toast, .police-lights")) == 0
+  jump(tab, 184)
+  expect dials(tab) == ["3.68 s", "$0"] and tab.count(css(".pile li, .signpost .tag")) == 0
+
+  tab.click("Quarter speed")
+  tab.click("Play")
+  wait(4s)
+  expect clock(tab) == "4.68 s"
+}
+
+test "a notice comes only from playing through its tick, and a jump or leaving clears it" {
+  set_time_limit(3m)
+  tab = careless_ticket()
+  tab.click("Watch the dashcam")
+  jump(tab, 259)
+  tab.press("right")
+  expect dials(tab)[1] == "$60" and tab.count(css(".toast, .police-lights")) == 0
+  tab.press("space")
+  for way in ["jump", "step", "leave"] {
+    jump(tab, 255)
+    if tab.is_visible("Play") { tab.press("space") }
+    wait(200ms)
+    expect tab.texts(css(".toast")) == ["Fined $60: Drove at 80 km/h (Speed limit 30)"]
+    expect tab.count(css(".police-lights")) == 1
+    match way {
+      "jump" => jump(tab, 270)
+      "step" => tab.press("right")
+      else => tab.press("escape")
+    }
+
+    expect tab.count(css(".toast, .police-lights")) == 0
+  }
+}
+
+test "an exhibit's replay begins two seconds before its reading, and returns to the same ticket" {
+  set_time_limit(2m)
+  tab = careless_ticket()
+  ticket = tab.texts(css(".ticket"))
+  saved = tab.stored(:local, "best-times")
+  expect tab.texts(css(".exhibit figcaption"))[1] == "Lit and read at 12.08 s"
+  tab.click(css(".exhibit:nth-of-type(2) button", text: "Watch this"))
+  expect dials(tab) == ["10.08 s", "$120"] and tab.count(css(".pile li")) == 2
+  expect tab.texts(css(".bans")) == ["Nothing binds you."]
+  tab.key_down("escape")
+  tab.key_repeat("escape")
+  tab.key_up("escape")
+  expect tab.texts(css(".ticket")) == ticket and tab.is_visible("New best")
+
+  // Playing through the finish doesn't enter the time again, which would make it an old best.
+  tab.click("Watch the dashcam")
+  jump(tab, 1200)
+  wait(1s)
+  expect dials(tab) == ["24.44 s", "$380"] and tab.count(css(".ticket")) == 0
+  tab.click("Back")
+  expect tab.texts(css(".ticket")) == ticket and tab.stored(:local, "best-times") == saved
+  expect tab.count(css(".ticket.fresh")) == 0
+
+  tab.click("Watch the dashcam")
+  tab.press("r")
+  expect tab.is_visible("Hold the gas to start") and dials(tab) == ["0.00 s", "$0"]
+}
+
+test "an exhibit's replay never begins before the start" {
+  set_time_limit(2m)
+  tab = start_line(route: "The Fine Print")
+  finish(tab, "G61 GSL12 GSR12 G60 G405 GR44 G124 GR43 G448 GL44 G52 GL43 G600")
+  expect tab.texts(css(".exhibit figcaption"))[0] == "Lit and read at 1.90 s"
+  tab.click(css(".exhibit:first-of-type button"))
+  expect clock(tab) == "0.00 s" and tab.is_visible("Pause")
+}
+
+// All that's drawn of a tick, apart from what moves between ticks.
+fn readings_on(tab: BrowserTab) -> List<Text> {
+  tab.texts(css(".dashboard, .signpost, .signpost.lit, .spent, .held small"))
+    + [tab.attribute(css(".stage > .skids"), "d") else ""]
+}
+
+fn picture_on(tab: BrowserTab) -> List<Text?> {
+  [
+    tab.attribute(css(".stage"), "viewBox"),
+    tab.attribute(css(".stage .car"), "transform"),
+    tab.attribute(css(".stage .beam"), "d"),
+    tab.attribute(css(".here"), "transform"),
+  ]
+}
+
+// The first drive reads a sign twice and is fined, and the second slides past one.
+test "however a tick is reached, it shows what it did in the drive" {
+  set_time_limit(3m)
+  (watched, rest) = each(
+    ("G180 G6 GSL10 GSR10 G100 G204 GR44", "G160 GR43 G500"),
+    ("G174 GSL6 GS132 GSR12 GL18", recording_of(:avenue).cut_text("GL18").1 else ""),
+  )
+  tab = start_line()
+  tab.set_frame_rate(50)
+  var seen = List<(Int, List<Text>, List<Text?>)>(), ticks = 0
+  for word in watched.words() {
+    for key in keys_for(word) { tab.key_down(key) }
+    ticks += play_back(word).size
+    wait(20ms * (play_back(word).size - 1))
+    readings = readings_on(tab)
+
+    // The car is drawn one tick late, since a drive can't know its next.
+    wait(20ms)
+    seen.push((ticks - 1, readings, picture_on(tab)))
+    for key in keys_for(word) { tab.key_up(key) }
+  }
+
+  finish(tab, rest)
+  tab.click("Watch the dashcam")
+  for (at, readings, picture) in seen.reversed() + seen {
+    for way in ["jump", "step back", "step forward", "play"] {
+      jump(tab, match way {
+        "jump" => at
+        "step back" => at + 1
+        else => at - 1
+      })
+
+      match way {
+        "step back" => tab.press("left")
+        "step forward" => tab.press("right")
+        "play" => {
+          tab.press("space")
+          wait(20ms)
+          tab.press("space")
+        }
+        else => {}
+      }
+
+      expect readings_on(tab) == readings and picture_on(tab) == picture
+    }
+  }
+}
+
+test "a replay never pauses for idleness, and has none of the drive's pauses" {
+  set_time_limit(3m)
+  tab = start_line()
+  drive(tab, "G1")
+  tab.set_frame_rate(10)
+  wait(25s)
+  tab.click("Resume")
+  finish(tab, "60 {careless_drive}")
+  tab.click("Watch the dashcam")
+  tab.set_frame_rate(10)
+  wait(22s)
+  expect clock(tab) == "22.00 s" and tab.is_visible("Pause")
 }

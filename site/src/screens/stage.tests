@@ -67,7 +67,13 @@ fn is_in_cars_way(tab: BrowserTab, boxes: [BoundingBox]) -> Bool {
   middle = Vector { x: stage.x + stage.width / 2.0, y: stage.y + stage.height / 2.0 }
   range = (longest_lead + car_radius) * min(stage.width / frame[2], stage.height / frame[3])
   boxes.any(box => {
-    cover = Rectangle { left: box.x, top: box.y, right: box.x + box.width, bottom: box.y + box.height }
+    cover = Rectangle {
+      left: box.x,
+      top: box.y,
+      right: box.x + box.width,
+      bottom: box.y + box.height,
+    }
+
     (cover.nearest_to(middle) - middle).length() < range
   })
 }

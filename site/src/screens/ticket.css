@@ -40,6 +40,8 @@ figure { display: grid; padding: 0.4rem; background: white; box-shadow: 0 2px 6p
 .exhibit:nth-of-type(2n) figure { rotate: 1.2deg }
 figcaption { margin-top: 0.3rem; color: inherit; font-size: 0.72rem; text-align: center }
 h3 { padding-bottom: 0.3rem; color: var(--red-ink); text-transform: uppercase }
+.exhibit button { margin-top: 0.5rem; border: 2px solid; background: none; color: inherit; font-family: inherit; font-weight: 700 }
+.exhibit button:hover { background: #2a243818 }
 .since { font-size: 0.85rem; font-weight: 700 }
 ol { padding: 0; font-size: 0.85rem }
 small { color: #655c70; white-space: nowrap }
@@ -68,7 +70,27 @@ article .stamp {
 .targets { width: 100%; font-size: 0.8rem }
 .stars { color: #b87700; font-size: 2.75rem; line-height: 1.1 }
 footer { display: flex; flex-wrap: wrap; justify-content: center; gap: 0.5rem; margin: 0 }
-footer.fresh { opacity: 0.4; pointer-events: none }
+.fresh button { opacity: 0.4; pointer-events: none }
 
 @keyframes print { from { translate: 0 -100% } }
 @media (max-width: 36rem) { .exhibit { grid-template-columns: 1fr } }
+
+/* A small window has to show the sums as well as the buttons. */
+@media (max-width: 30rem), (max-height: 44rem) {
+  article { padding-block: 0.9rem }
+  header { padding-bottom: 0.4rem; font-size: 0.65rem; line-height: 1.3 }
+  h2 { font-size: 1.2rem; line-height: 1.3 }
+  .rating, .sums { padding: 0.4rem 0 }
+  .stars { font-size: 1.8rem }
+  .final { font-size: 1.3rem }
+  .targets { font-size: 0.7rem }
+  .sums div { font-size: 0.75rem; line-height: 1.5 }
+  .sums .sum { font-size: 0.95rem }
+  footer button { padding-inline: 0.6rem; font-size: 0.85rem }
+}
+
+@media (max-height: 26rem) and (min-width: 35rem) {
+  .ticket { gap: 0.4rem; max-height: calc(100dvh - 0.5rem) }
+  article { display: grid; grid-template-columns: 2fr 3fr; column-gap: 1rem }
+  article :global(> :not(.rating, .sums)) { grid-column: 1 / -1 }
+}

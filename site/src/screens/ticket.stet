@@ -6,12 +6,16 @@ import ../drive/score {
 }
 import ../game
 import ../input { control_for }
-import ../law/court { Court }
+import ../law/court { Court, ticks_per_second }
 import ../law/docket { Docket, Reading }
 import ../law/sight { Beam }
 import ../picture/photograph { Photograph }
+import ../replay
 import ./keyboard { press_in_dialog }
 import ./wording { charge, money, seconds, star_marks }
+
+// A replay of an offense begins this long before its sign was read.
+const lead_in = 2 * ticks_per_second
 
 pub view Ticket() {
   // The driver is still working the keys and pedals at the finish, and mustn't press a button with
@@ -23,8 +27,12 @@ pub view Ticket() {
     @is_fresh = false
   }
 
+  // It's put aside for a replay, and isn't fresh when it comes back.
+  if replay.is_open { return }
+
   <dialog.AlertDialog
     class="ticket"
+    class.fresh={@is_fresh}
     aria-label="Your ticket"
     on.close={game.play(game.route)}
     on.keydown={
@@ -42,8 +50,9 @@ pub view Ticket() {
       <Sums docket={game.trip.court.docket}/>
       <Charges route={game.route} court={game.trip.court}/>
     </article>
-    <footer class.fresh={@is_fresh}>
+    <footer>
       <button on.click={game.open_menu()}>"All routes"</button>
+      <button on.click={game.watch_dashcam()}>"Watch the dashcam"</button>
       <button autofocus on.click={game.play(game.route)}>"Drive again"</button>
       if game.route.next() is some(next) {
         <button class="primary" on.click={game.play(next)}>"Next route"</button>
@@ -91,6 +100,9 @@ view Exhibit(route: Route, reading: Reading, beam: Beam, warning: Int?) {
           </li>
         }
       </ol>
+      <button on.click={game.watch_dashcam(from_tick: max(0, reading.tick - lead_in))}>
+        "Watch this"
+      </button>
     </div>
   </section>
 }

@@ -1,6 +1,6 @@
 import test_tabs { css, open_tab, wait }
 import ../drive/lawyer { recording_of }
-import ../player { careless_drive, drive, start_line }
+import ../player { are_apart, careless_drive, drive, start_line }
 
 with test_tabs
 
@@ -36,15 +36,22 @@ test "the ticket cites each offense under its sign, with the moment that it was 
   expect tab.texts(css(".dashboard dd")) == ["0.00 s", "$0"] and tab.count(css(".pile li")) == 0
 }
 
+// These are the smallest windows, and one to each side of the ticket's breaks.
+const windows: List<(Int, Int)> = [
+  (1280, 800), (320, 568), (360, 640), (481, 568), (481, 705), (568, 320), (568, 416), (568, 417),
+  (1920, 320), (1280, 705),
+]
+
 test "the ticket opens with its sums in sight, above the exhibits" {
   set_time_limit(5m)
   tab = start_line()
   drive(tab, careless_drive)
-  for (width, height) in [(1280, 800), (360, 640)] {
+  for (width, height) in windows {
     tab.resize(width, height)
     (paper, sums) = (tab.bounding_box(css(".ticket article")), tab.bounding_box(css(".sums")))
     expect 0.0 <= paper.y < sums.y and sums.y + sums.height < paper.y + paper.height <= F64(height)
     expect tab.bounding_boxes(css(".exhibit")).all(exhibit => exhibit.y > sums.y)
+    expect are_apart(tab.bounding_boxes(css(".ticket :is(article, footer button)")), width, height)
   }
 }
 
@@ -123,6 +130,8 @@ test "no driving key or touch dismisses a ticket in its first second, and after 
     wait(100ms)
     tab.press("space")
   } else {
+    // This is tall enough to show the exhibits' buttons too.
+    tab.resize(700, 1500)
     ticket = tab.bounding_box(css(".ticket"))
     for button in tab.bounding_boxes(css(".ticket button")) {
       tab.point_at(css(".ticket"), button.x - ticket.x + 10.0, button.y - ticket.y + 10.0)
@@ -161,5 +170,6 @@ test "the last route's ticket cites the sign that said not to read it" {
   drive(tab, "{before_last_swerve} G360")
   expect tab.texts(css(".exhibit h3")) == ["Do not read this sign"]
   expect tab.has_text(css(".offense"), "Read it anyway") and tab.texts(css(".amount")) == ["$99"]
-  expect tab.texts(css(".ticket footer button")) == ["All routes", "Drive again"]
+  expect tab.texts(css(".ticket footer button"))
+    == ["All routes", "Watch the dashcam", "Drive again"]
 }
