@@ -9,6 +9,7 @@ import ./drive/car { Controls, tick_seconds }
 import ./drive/routes { Route }
 import ./effects
 import ./input
+import ./kept
 import ./law/court { ticks_per_second }
 import ./replay
 import ./sound
@@ -73,6 +74,8 @@ pub fn play(chosen: Route) { line_up(chosen, :playing) }
 
 pub fn watch_lawyer() { replay.open(@lawyers_drive, is_lawyers: true) }
 
+pub fn watch_best_drive() { replay.open(kept.drive else return) }
+
 pub fn watch_dashcam(from_tick: Int = 0) { replay.open(@footage, from_tick: from_tick) }
 
 fn line_up(chosen: Route, new_mode: Mode) {
@@ -130,6 +133,9 @@ fn finish() {
       effects.clear()
       (driven, time) = (@route, final_time(@trip.court.docket))
       @is_new_best = @saved.change(it => it.enter(driven, time))
+
+      // The time is saved first, so that the drive can't take its room.
+      kept.offer(@footage)
     }
   }
 }

@@ -1,5 +1,10 @@
 // Helpers that drive the page with its keys, as a person would.
+import json
 import test_tabs { BoundingBox, BrowserTab, css, open_tab, wait }
+import ./dashcam/footage { Footage }
+import ./dashcam/kept_drive { KeptDrive }
+import ./drive/recording { play_back }
+import ./drive/routes { Route }
 
 const keys: [(u8, Str); 5] = [
   ('G', "up"), ('B', "down"), ('L', "left"), ('R', "right"), ('S', "space"),
@@ -46,6 +51,12 @@ pub fn start_line(route: Str = "Ignorance Avenue", has_sound: Bool = false) -> B
   tab.click(css(".routes strong", text: route))
   if not has_sound { tab.click("Turn the sound off") }
   tab
+}
+
+// Saves a drive as another tab would, which is much quicker than driving it.
+pub fn keep_drive(tab: BrowserTab, route: Route, recording: Str, is_heard: Bool = true) {
+  saved = json.encode(KeptDrive.of(Footage.of(route, play_back(recording))))
+  tab.store(:local, "best-drive/{route.name}", saved, is_heard: is_heard)
 }
 
 // The numbers in an SVG attribute, such as "translate(8.00 -1.50) scale(2)".

@@ -16,8 +16,15 @@ const reverse_speed: F64 = 20.0 / 3.6
 const radius = 2.0
 const lamp_offset = 1.8
 
-// `steering` is -1 for left, 1 for right, and 0 for straight on.
-pub data Controls { steering: Int = 0, gas: Bool = false, brake: Bool = false, slide: Bool = false }
+// This is -1 for left, 1 for right, and 0 for straight on.
+pub type Steering = Int where -1 <= it <= 1
+
+pub data Controls {
+  steering: Steering = 0,
+  gas: Bool = false,
+  brake: Bool = false,
+  slide: Bool = false,
+}
 
 pub data Pose { position: Vector, heading: F64 }
 

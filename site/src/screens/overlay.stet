@@ -11,6 +11,7 @@ import ../sound
 import ./highway_code { HighwayCode }
 import ./keyboard { ShortcutList, press_in_dialog }
 import ./pedals { Pedals }
+import ./rivals { Rivals }
 import ./wording { seconds }
 
 pub view Overlay() {
@@ -67,6 +68,7 @@ view Briefing(route: Route) {
       <button on.click={game.watch_lawyer()}>"Watch your lawyer"</button>
     </div>
   </div>
+  <Rivals/>
 }
 
 view Recess() {

@@ -67,6 +67,7 @@ article .stamp {
 .rating { display: flex; flex-wrap: wrap; justify-content: center; align-items: center; gap: 0 1rem }
 .final { font-size: 1.8rem; font-weight: 700 }
 .new-best { padding: 0 0.4rem; border: 2px solid; color: var(--red-ink); font-weight: 700; text-transform: uppercase; rotate: -6deg }
+.unkept { padding-bottom: 0.4rem; color: var(--red-ink); font-size: 0.8rem; text-align: center }
 .targets { width: 100%; font-size: 0.8rem }
 .stars { color: #b87700; font-size: 2.75rem; line-height: 1.1 }
 footer { display: flex; flex-wrap: wrap; justify-content: center; gap: 0.5rem; margin: 0 }

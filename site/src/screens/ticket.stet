@@ -6,6 +6,7 @@ import ../drive/score {
 }
 import ../game
 import ../input { control_for }
+import ../kept
 import ../law/court { Court, ticks_per_second }
 import ../law/docket { Docket, Reading }
 import ../law/sight { Beam }
@@ -48,6 +49,9 @@ pub view Ticket() {
       </header>
       <Rating route={game.route} time={final_time(game.trip.court.docket)}/>
       <Sums docket={game.trip.court.docket}/>
+      if kept.has_failed {
+        <p class="unkept">"This browser couldn't keep the drive."</p>
+      }
       <Charges route={game.route} court={game.trip.court}/>
     </article>
     <footer>

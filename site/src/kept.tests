@@ -1,0 +1,112 @@
+import test_tabs { BrowserTab, css, open_tab, wait }
+import ./drive/lawyer { recording_of }
+import ./player { careless_drive, dials, drive, finish, jump, keep_drive, start_line }
+
+with test_tabs
+
+// Watches the best drive from the start line, and gives the time and the fines at its end.
+fn best_drive(tab: BrowserTab) -> List<Text> {
+  tab.click("Watch your best drive")
+  jump(tab, (tab.attribute("Timeline", "max") else "").to_int() else panic("no last tick"))
+  last = dials(tab)
+  tab.click("Back")
+  last
+}
+
+fn choose(tab: BrowserTab, route: Str) {
+  if not tab.is_visible("Highway code") { tab.click("All routes") }
+  tab.click(css(".routes strong", text: route))
+}
+
+fn best_times(tab: BrowserTab) -> List<Text> {
+  tab.reload()
+  tab.texts(css(".best"))[..2]
+}
+
+test "a finished drive outlasts a reload, and watching it enters no time" {
+  set_time_limit(2m)
+  tab = start_line()
+  expect not tab.is_visible("Watch your best drive")
+  drive(tab, careless_drive)
+  tab.store(:local, "best-times", none)
+  tab.reload()
+  choose(tab, "Ignorance Avenue")
+  expect best_drive(tab) == ["24.44 s", "$380"]
+
+  tab.click("Watch your best drive")
+  jump(tab, 1210)
+  wait(1s)
+  expect dials(tab) == ["24.44 s", "$380"] and tab.stored(:local, "best-times") is none
+  tab.press("escape")
+  expect tab.is_visible("Hold the gas to start")
+}
+
+test "a tie or a slower drive leaves the kept one, even if another tab has only just kept it" {
+  set_time_limit(3m)
+  tab = start_line()
+  older = each("G510 GR44 G160 GR43 G464 GL1", recording_of(:avenue))
+  keep_drive(tab, :avenue, older, is_heard: false)
+  saved = tab.stored(:local, "best-drive/avenue")
+  drive(tab, careless_drive)
+  expect tab.is_visible("Traffic ticket") and tab.stored(:local, "best-drive/avenue") == saved
+}
+
+test "a drive that another tab keeps is offered at once" {
+  tab = start_line()
+  keep_drive(tab, :avenue, careless_drive)
+  expect best_drive(tab) == ["24.44 s", "$380"]
+}
+
+test "an old best time has no drive, and stays when a slower one is kept" {
+  set_time_limit(3m)
+  tab = start_line()
+  tab.store(:local, "best-times", `{"hundredths":{"avenue":3000}}`)
+  expect not tab.is_visible("Watch your best drive")
+  drive(tab, careless_drive)
+  expect tab.is_visible("Traffic ticket") and not tab.is_visible("New best")
+  expect best_times(tab)[0] == "★★☆ 30.00 s"
+  choose(tab, "Ignorance Avenue")
+  expect best_drive(tab) == ["24.44 s", "$380"]
+
+  drive(tab, recording_of(:avenue))
+  expect best_times(tab)[0] == "★★★ 24.00 s"
+  choose(tab, "Ignorance Avenue")
+  expect best_drive(tab) == ["24.00 s", "$0"]
+}
+
+test "a damaged drive is absent, costs nothing else, and gives way to the next" {
+  set_time_limit(3m)
+  tab = start_line()
+  tab.store(:local, "best-times", `{"hundredths":{"avenue":2400,"shortcuts":2392}}`)
+  keep_drive(tab, :avenue, recording_of(:avenue))
+  keep_drive(tab, :shortcuts, recording_of(:shortcuts))
+  expect tab.is_visible("Watch your best drive")
+  saved = tab.stored(:local, "best-drive/avenue") else ""
+  tab.store(:local, "best-drive/avenue", each(saved[..600], saved.replace("mmmm", "m"), "nonsense"))
+
+  expect best_times(tab) == ["★★★ 24.00 s", "★★★ 23.92 s"]
+  choose(tab, "The Shortcuts")
+  expect best_drive(tab) == ["23.92 s", "$0"]
+  choose(tab, "Ignorance Avenue")
+  expect not tab.is_visible("Watch your best drive")
+  drive(tab, careless_drive)
+  tab.press("r")
+  expect best_drive(tab) == ["24.44 s", "$380"]
+}
+
+test "a drive that can't be saved is owned up to, and costs no time and no other drive" {
+  set_time_limit(2m)
+  tab = start_line()
+  tab.store(:local, "best-times", `{"hundredths":{"avenue":2000,"shortcuts":2392}}`)
+  keep_drive(tab, :avenue, careless_drive)
+  keep_drive(tab, :shortcuts, recording_of(:shortcuts))
+  tab.set_storage_full(true)
+  drive(tab, recording_of(:avenue))
+  expect tab.is_visible("This browser couldn't keep the drive.")
+
+  expect best_times(tab) == ["★★★ 20.00 s", "★★★ 23.92 s"]
+  choose(tab, "The Shortcuts")
+  expect best_drive(tab) == ["23.92 s", "$0"]
+  choose(tab, "Ignorance Avenue")
+  expect best_drive(tab) == ["24.44 s", "$380"]
+}
