@@ -9,6 +9,7 @@
   --edge: #2e3260;
   --dim: #a3a8cf;
   --beam: #ffd772;
+  --ghost: #8fe3ff;
   --alarm: #ff7a80;
   --sign-red: #e5282f;
   --sign-blue: #1667e0;

@@ -8,6 +8,7 @@ import ./drive/score { final_time }
 import ./drive/car { Controls, tick_seconds }
 import ./drive/routes { Route }
 import ./effects
+import ./ghost
 import ./input
 import ./kept
 import ./law/court { ticks_per_second }
@@ -43,7 +44,7 @@ var idle_ticks = 0
 // poses.
 var spare_seconds = 0.0
 
-live instant = if replay.is_open {
+pub live instant = if replay.is_open {
   Instant { tick: replay.tick, fraction: replay.fraction }
 } else {
   Instant { tick: @footage.last_tick() - 1, fraction: @spare_seconds / tick_seconds }
@@ -53,7 +54,7 @@ pub live pose = @shown.pose_at(@instant)
 pub live camera = @shown.camera_at(@instant)
 
 live lawyers_controls = play_back(recording_of(@route))
-live lawyers_drive = Footage.of(@route, @lawyers_controls)
+pub live lawyers_drive = Footage.of(@route, @lawyers_controls)
 
 pub live pedals = if replay.is_open { @frame.controls } else { @controls }
 
@@ -90,6 +91,7 @@ fn line_up(chosen: Route, new_mode: Mode) {
 }
 
 pub fn go() {
+  if @phase == :ready { ghost.start() }
   if @phase is :ready | :paused { @phase = :driving }
 }
 

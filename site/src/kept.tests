@@ -1,6 +1,6 @@
-import test_tabs { BrowserTab, css, open_tab, wait }
+import test_tabs { BrowserTab, css, wait }
 import ./drive/lawyer { recording_of }
-import ./player { careless_drive, dials, drive, finish, jump, keep_drive, start_line }
+import ./player { careless_drive, dials, drive, jump, keep_drive, start_line }
 
 with test_tabs
 

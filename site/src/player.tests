@@ -53,6 +53,8 @@ pub fn start_line(route: Str = "Ignorance Avenue", has_sound: Bool = false) -> B
   tab
 }
 
+pub fn choose_ghost(tab: BrowserTab, rival: Str) { tab.click(css(".options span", text: rival)) }
+
 // Saves a drive as another tab would, which is much quicker than driving it.
 pub fn keep_drive(tab: BrowserTab, route: Route, recording: Str, is_heard: Bool = true) {
   saved = json.encode(KeptDrive.of(Footage.of(route, play_back(recording))))

@@ -5,6 +5,7 @@ nav button { width: 2rem; min-width: 0; height: 2rem; min-height: 0; padding: 0 
 
 .minimap, .notice { position: absolute; border: 1px solid var(--edge); border-radius: 0.8rem; background: #0d0e20e8 }
 .minimap { top: 0.75rem; right: 0.75rem; width: var(--map-width); aspect-ratio: 1.7; padding: 0.3rem }
+.ghost-here { fill: var(--ghost); fill-opacity: 0.3; stroke: var(--ghost); stroke-width: 3 }
 .here { fill: #ff8a4c; stroke: white; stroke-width: 3 }
 
 .notice :is(h1, p) { margin: 0 }

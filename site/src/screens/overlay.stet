@@ -4,6 +4,7 @@ import widgets/dialog
 import ../drive/routes { Route, advice }
 import ../drive/score { time_for_three_stars }
 import ../game
+import ../ghost
 import ../picture/paths { coordinates }
 import ../picture/route_map { RouteMap }
 import ../replay
@@ -42,6 +43,9 @@ pub view Overlay() {
   </nav>
   <div class="minimap">
     <RouteMap route={game.route}>
+      if ghost.pose is some(pose) {
+        <circle class="ghost-here" r="8" transform="translate({coordinates(pose.position)})"/>
+      }
       <circle class="here" r="8" transform="translate({coordinates(game.pose.position)})"/>
     </RouteMap>
   </div>

@@ -1,10 +1,12 @@
 // The live view of the town, which follows the car.
 import ../effects
 import ../game
+import ../ghost
 import ../law/court { reading_ticks }
 import ../picture/paths { view_box }
 import ../picture/scene { Scene }
 import ../picture/signpost { Signpost }
+import ../picture/vehicle { Ghost }
 import ../replay
 
 pub view Stage() {
@@ -19,6 +21,9 @@ pub view Stage() {
   >
     <Scene route={game.route} pose={game.pose} has_lights_on={not game.is_at_start_line}>
       <path class="skids" d={game.tire_marks}/>
+      if ghost.pose is some(pose) {
+        <Ghost route={game.route} pose={pose} has_lights_on={not game.is_at_start_line}/>
+      }
     </Scene>
     for index, sign in game.route.town().signs key index {
       <Signpost

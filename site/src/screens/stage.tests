@@ -2,7 +2,7 @@ import test_tabs { BoundingBox, BrowserTab, css, open_blank_tab }
 import ../drive/lawyer { recording_of }
 import ../drive/plane { Rectangle, Vector }
 import ../drive/routes { Route }
-import ../player { are_apart, drive, numbers_in, start_line }
+import ../player { are_apart, drive, keep_drive, numbers_in, start_line }
 
 with test_tabs
 
@@ -118,12 +118,36 @@ fn crowded_replays(tab: BrowserTab) -> List<(Int, Int)> {
   })
 }
 
-test "in any window, a replay's controls are clear of the car and of each other" {
-  set_time_limit(5m)
+// A touch screen has larger pedals.
+fn start_line_with_or_without_touch() -> BrowserTab {
   tab = open_blank_tab()
   if each(false, true) { tab.add_touch_screen() }
   tab.visit("/")
   tab.click("Drive")
+  tab
+}
+
+test "in any window, a replay's controls are clear of the car and of each other" {
+  set_time_limit(5m)
+  tab = start_line_with_or_without_touch()
   tab.click("Watch your lawyer")
   expect crowded_replays(tab) == []
+}
+
+test "in any window, the choice of a ghost holds its buttons, and covers no other nor the car" {
+  set_time_limit(5m)
+  tab = start_line_with_or_without_touch()
+  keep_drive(tab, :avenue, "9000 {recording_of(:avenue)}")
+  expect tab.is_visible("204.00 s")
+  crowded = windows.filter(((width, height)) => {
+    tab.resize(width, height)
+    panel = tab.bounding_box(css(".rivals"))
+    others =
+      tab.bounding_boxes(css("nav, .pedals button, .briefing, .minimap, .dashboard, .stage .car"))
+    others.any(other => other.overlaps(panel))
+      or tab.overflows_horizontally(css(".rivals"))
+      or not are_apart(tab.bounding_boxes(css(".rivals button")), width, height)
+  })
+
+  expect crowded == []
 }

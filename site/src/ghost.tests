@@ -1,0 +1,90 @@
+import test_tabs { BrowserTab, css, wait }
+import ./drive/lawyer { recording_of }
+import ./drive/recording { play_back }
+import ./picture/paths { coordinates }
+import ./player { careless_drive, choose_ghost, dials, drive, keep_drive, start_line }
+
+with test_tabs
+
+fn options(tab: BrowserTab) -> List<Text> { tab.texts(css(".options button")) }
+fn chosen(tab: BrowserTab) -> List<Text> { tab.texts(css(".options [aria-pressed=true] span")) }
+fn ghost_parts(tab: BrowserTab) -> Int { tab.count(css(".ghost-car, .ghost-beam, .ghost-here")) }
+fn place(tab: BrowserTab, part: Str) -> Text? { tab.attribute(css(part), "transform") }
+
+test "the ghost is at first the best drive, and where there's none there's no ghost" {
+  tab = start_line()
+  expect options(tab) == ["Your best none yet", "Lawyer 24.00 s", "None"]
+  expect chosen(tab) == ["Your best"]
+  drive(tab, "G10")
+  expect ghost_parts(tab) == 0
+
+  tab.press("r")
+  keep_drive(tab, :avenue, careless_drive)
+  expect options(tab)[0] == "Your best 62.44 s"
+  drive(tab, "G10")
+  expect ghost_parts(tab) == 3
+
+  tab.press("r")
+  choose_ghost(tab, "None")
+  drive(tab, "G10")
+  expect ghost_parts(tab) == 0
+}
+
+test "the choice holds for every route and after a reload, but the menu has no ghost" {
+  tab = start_line()
+  choose_ghost(tab, "Lawyer")
+  drive(tab, "G10")
+  expect ghost_parts(tab) == 3
+  tab.click("All routes")
+  wait(200ms)
+  expect ghost_parts(tab) == 0
+
+  tab.reload()
+  tab.click(css(".routes strong", text: "The Fine Print"))
+  expect chosen(tab) == ["Lawyer"] and options(tab)[1] == "Lawyer 36.90 s"
+  tab.click("Watch your lawyer")
+  wait(200ms)
+  expect ghost_parts(tab) == 0
+}
+
+test "the ghost waits for the clock, moves tick for tick, and pauses with it" {
+  set_time_limit(2m)
+  tab = start_line()
+  choose_ghost(tab, "Lawyer")
+  wait(2s)
+  expect place(tab, ".ghost-car") == place(tab, ".stage .car")
+    and tab.count(css(".ghost-beam")) == 0
+  for word in recording_of(:avenue).words().list()[..6] {
+    drive(tab, word)
+    tab.press("escape")
+    wait(1s)
+    expect place(tab, ".ghost-car") == place(tab, ".stage .car")
+    expect place(tab, ".ghost-here") == place(tab, ".here")
+    tab.click("Resume")
+  }
+
+  // What comes first is drawn underneath.
+  expect tab.count(css(".ghost-car ~ .car")) == 1 and tab.count(css(".ghost-beam ~ .beam")) == 1
+}
+
+test "the ghost reads nothing, announces nothing, and stays at its finish" {
+  set_time_limit(2m)
+  tab = start_line()
+  keep_drive(tab, :avenue, careless_drive)
+  drive(tab, "B265")
+  expect place(tab, ".ghost-car") == "translate(106.56 24.00) rotate(0.0)"
+  expect tab.count(css(".signpost.lit, .signpost .tag, .excuse, .pile li, .toast, .police-lights"))
+    == 0
+
+  // Another tab's drive and choice are for the next start.
+  keep_drive(tab, :avenue, recording_of(:avenue))
+  tab.store(:local, "ghost", `"nobody"`)
+  drive(tab, "B958")
+  at_finish = Footage.of(:avenue, play_back(careless_drive)).frames[1222].car.pose
+  expect place(tab, ".ghost-here") == "translate({coordinates(at_finish.position)})"
+  drive(tab, "B50")
+  expect place(tab, ".ghost-here") == "translate({coordinates(at_finish.position)})"
+  expect dials(tab) == ["25.46 s", "$0"]
+  tab.press("r")
+  expect chosen(tab) == ["None"] and options(tab)[0] == "Your best 24.00 s"
+}
