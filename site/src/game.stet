@@ -146,6 +146,7 @@ fn tick() {
   if @trip.is_finished { return }
 
   @footage.step(@controls)
+  ghost.follow(@footage)
   effects.announce(@frame.docket)
   if @mode != :menu { sound.play_tick(@frame) }
   pause_if_abandoned()

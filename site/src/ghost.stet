@@ -2,6 +2,7 @@
 import json { Json }
 import storage
 import ./dashcam/footage { Footage }
+import ./dashcam/race { new_gap }
 import ./game
 import ./kept
 import ./replay
@@ -27,17 +28,27 @@ pub fn drive_of(rival: Rival) -> Footage? {
   }
 }
 
-// Once the clock has started, a new best drive or another tab's choice doesn't change the ghost.
-var raced: Footage? = none
+// The gap is in hundredths of a second, and above zero if the player is behind.
+pub data Race { rival: Rival, footage: Footage, gap: Int = 0 }
 
-live drive = if game.mode == :menu or replay.is_open {
+// Once the clock has started, a new best drive or another tab's choice doesn't change the ghost.
+var started: Race? = none
+
+pub live race = if game.mode == :menu or replay.is_open {
   none
 } else if game.phase == :ready {
-  drive_of(@choice)
+  drive_of(@choice).map(footage => Race { rival: @choice, footage })
 } else {
-  @raced
+  @started
 }
 
-pub live pose = @drive.map(footage => footage.pose_at(game.instant))
+pub live pose = @race?.footage.pose_at(game.instant)
 
-pub fn start() { @raced = @drive }
+pub fn start() { @started = @race }
+
+// Brings the gap up to date with the player's latest tick.
+pub fn follow(player: Footage) {
+  if edit @started is some(race) and new_gap(player.frames, race.footage.frames) is some(gap) {
+    race.gap = gap
+  }
+}

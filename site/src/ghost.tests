@@ -2,7 +2,7 @@ import test_tabs { BrowserTab, css, wait }
 import ./drive/lawyer { recording_of }
 import ./drive/recording { play_back }
 import ./picture/paths { coordinates }
-import ./player { careless_drive, choose_ghost, dials, drive, keep_drive, start_line }
+import ./player { careless_drive, choose_ghost, dials, drive, finish, jump, keep_drive, start_line }
 
 with test_tabs
 
@@ -87,4 +87,62 @@ test "the ghost reads nothing, announces nothing, and stays at its finish" {
   expect dials(tab) == ["25.46 s", "$0"]
   tab.press("r")
   expect chosen(tab) == ["None"] and options(tab)[0] == "Your best 24.00 s"
+}
+
+fn gap(tab: BrowserTab) -> List<Text> { tab.texts(css(".gap b")) }
+
+test "beating the best drive shows on the dashboard and the ticket, and makes the next ghost" {
+  set_time_limit(3m)
+  tab = start_line()
+  expect gap(tab).is_empty()
+  drive(tab, careless_drive)
+  expect tab.is_visible("Traffic ticket") and tab.count(css(".race")) == 0
+  tab.reload()
+  tab.click(css(".routes strong", text: "Ignorance Avenue"))
+  expect gap(tab) == ["0.00 s"]
+
+  drive(tab, "G174 GSL6 GS5")
+  expect dials(tab)[0] == "3.70 s" and tab.count(css(".pile li, .signpost .tag")) == 0
+  drive(tab, "GS91")
+  expect gap(tab) == ["0.00 s"]
+  drive(tab, "GS1")
+  expect gap(tab) == ["−6.00 s"]
+  finish(tab, "GS35 {recording_of(:avenue).cut_text("GS132").1 else ""}")
+  expect tab.texts(css(".sums dd")) == ["$0", "24.00 s", "0.00 s", "24.00 s"]
+  expect tab.texts(css(".new-best, .race")) == ["New best", "−38.44 s against your 62.44 s drive"]
+
+  tab.click("Drive again")
+  expect options(tab)[0] == "Your best 24.00 s" and gap(tab) == ["0.00 s"]
+  drive(tab, "G277")
+  expect gap(tab) == ["+6.00 s"]
+}
+
+test "neither a ghost nor a pause changes a drive or its ticket, and its replay has neither" {
+  set_time_limit(3m)
+  tab = start_line()
+  drive(tab, careless_drive)
+  alone = tab.texts(css(".sums, .exhibit, .pile li"))
+  tab.press("r")
+  choose_ghost(tab, "Lawyer")
+  for (leg, then) in [
+    ("G276", "0.00 s"), ("G1", "+6.00 s"), ("G71", "+6.00 s"), ("G1", "+12.00 s"),
+    ("G161 GR41", "+11.98 s"), ("GR1", "+12.26 s"),
+  ] {
+    drive(tab, leg)
+    expect gap(tab) == [then]
+  }
+
+  tab.press("escape")
+  wait(10s)
+  tab.click("Resume")
+  finish(tab, "GR2 G160 GR43 G500")
+  expect tab.texts(css(".sums, .exhibit, .pile li")) == alone
+  expect tab.count(css(".photograph :is(.ghost-car, .ghost-beam)")) == 0
+
+  tab.click("Watch the dashcam")
+  jump(tab, 550)
+  wait(1s)
+  expect dials(tab)[0] == "12.00 s" and ghost_parts(tab) == 0 and gap(tab).is_empty()
+  tab.click("Back")
+  expect tab.texts(css(".race")) == ["+38.44 s against your lawyer's 24.00 s drive"]
 }

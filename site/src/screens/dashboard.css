@@ -47,9 +47,31 @@
 .pile .spent { filter: grayscale(0.7) brightness(0.45) }
 
 dl { display: grid; gap: 0.3rem; margin: 0 }
-dt { color: var(--dim); font-size: 0.65rem; letter-spacing: 0.15em; text-transform: uppercase }
+dt, .gap small { color: var(--dim); font-size: 0.65rem; letter-spacing: 0.15em; text-transform: uppercase }
 dd { margin: 0; color: var(--beam); font: 700 1.5rem/1.1 var(--typewriter); white-space: nowrap }
 .owing { color: var(--alarm) }
+
+/* It sits on the dashboard's rim, since another row would take room from the stage. */
+.gap {
+  position: absolute;
+  bottom: calc(100% - 0.45rem);
+  left: 50%;
+  margin: 0;
+  padding: 0 0.6em;
+  border: 1px solid var(--edge);
+  border-radius: 1em;
+  background: var(--night);
+  color: var(--ghost);
+  font-size: 1.25rem;
+  line-height: 1.15;
+  white-space: nowrap;
+  translate: -50%;
+}
+
+.gap b { font-family: var(--typewriter); font-weight: 700 }
+.gap small { line-height: 1 }
+.behind { color: var(--alarm) }
+.ahead { color: #6dffb8 }
 
 @keyframes land {
   from { translate: 5rem -14rem; scale: 2.4; opacity: 0 }
@@ -61,4 +83,5 @@ dd { margin: 0; color: var(--beam); font: 700 1.5rem/1.1 var(--typewriter); whit
   .pile { --sign-size: 2rem }
   .bans { min-height: 2.3em; font-size: 0.7rem }
   dd { font-size: 1rem }
+  .gap { font-size: 0.85rem; line-height: 1 }
 }

@@ -1,9 +1,10 @@
-// The speedometer, the pile of everything that's been read, the clock and the fines.
+// The speedometer, the pile of everything that's been read, the clock, the fines and the gap.
 import ../drive/score { time_of }
 import ../game
+import ../ghost
 import ../law/signs { Kind, speed_limit }
 import ../picture/sign_face { SignIcon }
-import ./wording { money, seconds }
+import ./wording { money, seconds, signed_seconds }
 
 pub view Dashboard() {
   docket = game.frame.docket
@@ -22,6 +23,11 @@ pub view Dashboard() {
         <dt>"Fines"</dt><dd class="fines" class.owing={docket.total > 0}>{money(docket.total)}</dd>
       </div>
     </dl>
+    if ghost.race?.gap is some(gap) {
+      <p class="gap" class.behind={gap > 0} class.ahead={gap < 0}>
+        <small>"Gap"</small> " " <b>{signed_seconds(gap)}</b>
+      </p>
+    }
   </section>
 }
 

@@ -2,7 +2,7 @@ import test_tabs { BoundingBox, BrowserTab, css, open_blank_tab }
 import ../drive/lawyer { recording_of }
 import ../drive/plane { Rectangle, Vector }
 import ../drive/routes { Route }
-import ../player { are_apart, drive, keep_drive, numbers_in, start_line }
+import ../player { are_apart, choose_ghost, drive, keep_drive, numbers_in, start_line }
 
 with test_tabs
 
@@ -83,13 +83,13 @@ fn crowded_windows(tab: BrowserTab, notices: Str) -> List<(Int, Int)> {
   windows.filter(((width, height)) => {
     tab.resize(width, height)
     boxes = tab.bounding_boxes(css(notices))
-    controls = tab.bounding_boxes(css("nav button, .pedals button, .minimap, .transport"))
+    controls = tab.bounding_boxes(css("nav button, .pedals button, .minimap, .transport, .pile"))
     is_in_cars_way(tab, boxes) or boxes.any(box => controls.any(it => it.overlaps(box)))
   })
 }
 
 // These give the most notices, the longest one, and one under four bans, which shrink the stage.
-test "in any window, a fine's notice is clear of wherever the car could be" {
+test "in any window, a fine's notice and the gap are clear of wherever the car could be" {
   set_time_limit(10m)
   (route, recording) = each(
     ("Hearsay Canal", "G380 GSR20 GS70"),
@@ -98,8 +98,9 @@ test "in any window, a fine's notice is clear of wherever the car could be" {
   )
   tab = start_line(route: route)
   tab.resize(320, 568)
+  choose_ghost(tab, "Lawyer")
   drive(tab, recording)
-  expect crowded_windows(tab, ".toast") == []
+  expect crowded_windows(tab, ".toast, .gap") == []
 }
 
 test "and so is the notice that the lawyer is driving" {

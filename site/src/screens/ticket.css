@@ -68,7 +68,7 @@ article .stamp {
 .final { font-size: 1.8rem; font-weight: 700 }
 .new-best { padding: 0 0.4rem; border: 2px solid; color: var(--red-ink); font-weight: 700; text-transform: uppercase; rotate: -6deg }
 .unkept { padding-bottom: 0.4rem; color: var(--red-ink); font-size: 0.8rem; text-align: center }
-.targets { width: 100%; font-size: 0.8rem }
+.targets, .race { width: 100%; font-size: 0.8rem }
 .stars { color: #b87700; font-size: 2.75rem; line-height: 1.1 }
 footer { display: flex; flex-wrap: wrap; justify-content: center; gap: 0.5rem; margin: 0 }
 .fresh button { opacity: 0.4; pointer-events: none }
@@ -84,7 +84,7 @@ footer { display: flex; flex-wrap: wrap; justify-content: center; gap: 0.5rem; m
   .rating, .sums { padding: 0.4rem 0 }
   .stars { font-size: 1.8rem }
   .final { font-size: 1.3rem }
-  .targets { font-size: 0.7rem }
+  .targets, .race { font-size: 0.7rem }
   .sums div { font-size: 0.75rem; line-height: 1.5 }
   .sums .sum { font-size: 0.95rem }
   footer button { padding-inline: 0.6rem; font-size: 0.85rem }

@@ -5,6 +5,7 @@ import ../drive/score {
   final_time, stars_for, time_for_three_stars, time_for_two_stars, time_in_court, time_of,
 }
 import ../game
+import ../ghost
 import ../input { control_for }
 import ../kept
 import ../law/court { Court, ticks_per_second }
@@ -13,7 +14,7 @@ import ../law/sight { Beam }
 import ../picture/photograph { Photograph }
 import ../replay
 import ./keyboard { press_in_dialog }
-import ./wording { charge, money, seconds, star_marks }
+import ./wording { charge, money, seconds, signed_seconds, star_marks }
 
 // A replay of an offense begins this long before its sign was read.
 const lead_in = 2 * ticks_per_second
@@ -132,5 +133,12 @@ view Rating(route: Route, time: Int) {
     <p class="targets">
       "★★ {seconds(time_for_two_stars(route))} · ★★★ {seconds(time_for_three_stars(route))}"
     </p>
+    if ghost.race is some(race) {
+      whose = if race.rival == :lawyer { "your lawyer's" } else { "your" }
+      <p class="race">
+        <b>{signed_seconds(race.gap)}</b>
+        " against {whose} {seconds(race.footage.final_time())} drive"
+      </p>
+    }
   </div>
 }

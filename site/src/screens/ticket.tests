@@ -1,6 +1,6 @@
 import test_tabs { css, open_tab, wait }
 import ../drive/lawyer { recording_of }
-import ../player { are_apart, careless_drive, drive, start_line }
+import ../player { are_apart, careless_drive, choose_ghost, drive, start_line }
 
 with test_tabs
 
@@ -45,6 +45,7 @@ const windows: List<(Int, Int)> = [
 test "the ticket opens with its sums in sight, above the exhibits" {
   set_time_limit(5m)
   tab = start_line()
+  choose_ghost(tab, "Lawyer")
   drive(tab, careless_drive)
   for (width, height) in windows {
     tab.resize(width, height)

@@ -41,6 +41,13 @@ pub fn seconds(hundredths: Int) -> Text { "{hundredths / 100}.{(hundredths % 100
 
 expect seconds(2405) == "24.05 s" and money(1200) == "$1,200"
 
+pub fn signed_seconds(hundredths: Int) -> Text {
+  sign = if hundredths > 0 { "+" } else if hundredths < 0 { "−" } else { "" }
+  "{sign}{seconds(hundredths.abs())}"
+}
+
+expect [600, -4, 0].map(signed_seconds) == ["+6.00 s", "−0.04 s", "0.00 s"]
+
 pub fn charge(deed: Deed) -> Text {
   match deed {
     :drove(kmh) => "Drove at {kmh} km/h"
