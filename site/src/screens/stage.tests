@@ -1,8 +1,8 @@
-import test_tabs { BoundingBox, BrowserTab, css, open_blank_tab }
+import test_tabs { BoundingBox, BrowserTab, css, open_blank_tab, wait }
 import ../drive/lawyer { recording_of }
 import ../drive/plane { Rectangle, Vector }
 import ../drive/routes { Route }
-import ../player { are_apart, choose_ghost, drive, keep_drive, numbers_in, start_line }
+import ../player { are_apart, choose_ghost, drive, jump, keep_drive, numbers_in, start_line }
 
 with test_tabs
 
@@ -133,6 +133,37 @@ test "in any window, a replay's controls are clear of the car and of each other"
   tab = start_line_with_or_without_touch()
   tab.click("Watch your lawyer")
   expect crowded_replays(tab) == []
+}
+
+// The first of these has the longest notice, and the second has one under four bans.
+const fined_drives: List<(Int, Text)> = [
+  (
+    524,
+    """
+      G500 GSR14 GS10 GSL12 G96 GL12 GR54 G216 GSR6 GR36 GL6 G102 GL42 GR48 GL6 G114 GR60 GL18 G120
+      GL48 GR18 GL12 G114 GL42 G222 GL60 GR18 G270 GL6 G156 GR24 GL36 GR18 G72
+      """,
+  ),
+  (
+    1199,
+    """
+      G654 GR44 G99 GR44 G130 GL44 G130 GR44 G10 GR42 GL60 GR42 GL18 GR12 GL12 GR54 G30 GL18 G96 GL42
+      G162 GSL12 GL18 G222 GL60 GR18 G378 GR12 GSL12 GL12 GR30 GL24 GR12 G126
+      """,
+  ),
+]
+
+test "in any window, a replay's notices are clear of the car and the controls too" {
+  set_time_limit(5m)
+  (tick, recording) = each(fined_drives)
+  tab = start_line(route: "Contempt of Court")
+  keep_drive(tab, :courthouse, recording)
+  tab.resize(320, 568)
+  tab.click("Watch your best drive")
+  jump(tab, tick - 65)
+  wait(1300ms)
+  expect tab.count(css(".toast")) > 0
+  expect crowded_windows(tab, ".toast") == [] and crowded_replays(tab) == []
 }
 
 test "in any window, the choice of a ghost holds its buttons, and covers no other nor the car" {
