@@ -69,6 +69,7 @@ article .stamp {
 .new-best { padding: 0 0.4rem; border: 2px solid; color: var(--red-ink); font-weight: 700; text-transform: uppercase; rotate: -6deg }
 .unkept { padding-bottom: 0.4rem; color: var(--red-ink); font-size: 0.8rem; text-align: center }
 .targets, .race { width: 100%; font-size: 0.8rem }
+.race span { white-space: nowrap }
 .stars { color: #b87700; font-size: 2.75rem; line-height: 1.1 }
 footer { display: flex; flex-wrap: wrap; justify-content: center; gap: 0.5rem; margin: 0 }
 .fresh button { opacity: 0.4; pointer-events: none }

@@ -136,8 +136,8 @@ view Rating(route: Route, time: Int) {
     if ghost.race is some(race) {
       whose = if race.rival == :lawyer { "your lawyer's" } else { "your" }
       <p class="race">
-        <b>{signed_seconds(race.gap)}</b>
-        " against {whose} {seconds(race.footage.final_time())} drive"
+        <b>{signed_seconds(race.gap)}</b> " against {whose} "
+        <span>"{seconds(race.footage.final_time())} drive"</span>
       </p>
     }
   </div>
