@@ -22,14 +22,14 @@ pub type Phase = ready | driving | paused | finished
 pub var mode = Mode.menu
 pub var phase = Phase.ready
 
-var footage = Footage(:avenue)
+pub var footage = Footage(:avenue)
 pub live route = @footage.outing.route
 pub live trip = @footage.outing.trip
 
 // A replay takes over the screen, and the trip waits behind it as it was.
 live shown = replay.footage else @footage
 live shown_tick = if replay.is_open { replay.tick } else { @footage.last_tick() }
-pub live frame = @shown.frames[@shown_tick]
+pub live frame = @shown.frames[@shown_tick].value
 pub live tire_marks = @shown.tire_marks(@shown_tick)
 pub live is_at_start_line = @phase == :ready and not replay.is_open
 
@@ -146,7 +146,7 @@ fn tick() {
   if @trip.is_finished { return }
 
   @footage.step(@controls)
-  ghost.follow(@footage)
+  ghost.follow()
   effects.announce(@frame.docket)
   if @mode != :menu { sound.play_tick(@frame) }
   pause_if_abandoned()

@@ -46,9 +46,11 @@ pub live pose = @race?.footage.pose_at(game.instant)
 
 pub fn start() { @started = @race }
 
-// Brings the gap up to date with the player's latest tick.
-pub fn follow(player: Footage) {
-  if edit @started is some(race) and new_gap(player.frames, race.footage.frames) is some(gap) {
+// Brings the gap up to date with the player's latest tick. Their footage isn't a parameter, since
+// the page would then copy all of it in every tick.
+pub fn follow() {
+  if edit @started is some(race)
+      and new_gap(game.footage.frames, race.footage.frames) is some(gap) {
     race.gap = gap
   }
 }

@@ -92,7 +92,7 @@ task roll {
 
 fn play_tick() {
   @tick += 1
-  frame = @footage?.frames[@tick] else panic("no replay is open")
+  frame = @footage?.frames[@tick].value else panic("no replay is open")
   effects.announce(frame.docket)
   sound.play_tick(frame)
   if @tick == @last_tick { pause() }

@@ -32,17 +32,18 @@ fn Frame.of(trip: Trip, controls: Controls, traces: Traces) -> Frame {
   }
 }
 
-// The first frame is the start line, so a frame's position is its tick.
+// The first frame is the start line, so a frame's position is its tick. The frames are frozen, or
+// else the page would copy them all in every tick.
 pub type Footage {
   pub readonly outing: Outing,
-  pub readonly frames: List<Frame>,
+  pub readonly frames: List<Frozen<Frame>>,
   skids: List<Text> = [],
 }
 
 pub fn Footage.new(route: Route) -> Footage {
   outing = Outing(route)
   start = Frame.of(outing.trip, Controls {}, Traces(outing.trip.car))
-  Footage { outing, frames: [start] }
+  Footage { outing, frames: [Frozen.of(start)] }
 }
 
 // Drives the route with these controls, one for each tick.
@@ -63,7 +64,7 @@ pub fn Footage.step(edit self, controls: Controls) {
   (before, trip) = (@frames[@frames.size - 1], @outing.trip)
   if trip.car.is_sideways() { @skids.push(skid(before.car.pose, trip.car.pose)) }
   frame = Frame.of(trip, controls, before.traces.after(trip.car, trip.court.gaze.signs))
-  @frames.push(frame)
+  @frames.push(Frozen.of(frame))
 }
 
 // A time that's partway from a tick to the next.
@@ -81,7 +82,7 @@ pub fn Footage.camera_at(self, instant: Instant) -> Vector {
 }
 
 // Before its first tick the car is at the start line, and after its last it stays where it is.
-fn Footage.frame_near(self, tick: Int) -> read Frame { @frames[tick.clamp(0, @last_tick())] }
+fn Footage.frame_near(self, tick: Int) -> read Frame { @frames[tick.clamp(0, @last_tick())].value }
 
 // The path data for the tire marks that were on the road in a tick.
 pub fn Footage.tire_marks(self, tick: Int) -> Text {

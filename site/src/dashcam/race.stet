@@ -5,7 +5,7 @@ import ./footage { Footage, Frame }
 
 // The gap that the player's latest tick sets, in hundredths of a second and above zero if they're
 // behind. There's none unless the tick brought them to a new tile, which the ghost reaches too.
-pub fn new_gap(player: [Frame], ghost: [Frame]) -> Int? {
+pub fn new_gap(player: [Frozen<Frame>], ghost: [Frozen<Frame>]) -> Int? {
   latest = player[player.size - 1]
   tile = tile_in(latest)
 
@@ -19,4 +19,4 @@ pub fn new_gap(player: [Frame], ghost: [Frame]) -> Int? {
   final_time(latest.docket) - final_time(arrival.docket)
 }
 
-fn tile_in(frame: Frame) -> Tile { Tile.under(frame.car.pose.position) }
+fn tile_in(frame: Frozen<Frame>) -> Tile { Tile.under(frame.car.pose.position) }
