@@ -1,7 +1,9 @@
 // A driving game in which a road sign binds you only once your headlights have read it.
 import widgets/toasts
 import ./game
+import ./ghost
 import ./replay
+import ./sound
 import ./screens/keyboard
 import ./screens/overlay { Overlay }
 import ./picture/scene { Paints }
@@ -10,6 +12,9 @@ import ./screens/menu { Menu }
 import ./screens/stage { Stage }
 import ./screens/ticket { Ticket }
 import ./screens/transport { Transport }
+
+// Only finishing a drive saves a time or a drive, so no replay and no ghost can.
+claim never uses Storage.set except [game.finish, ghost.choose, sound.toggle]
 
 view Page() {
   <main class="dark" on.keydown={keyboard.press(event)} on.keyup={keyboard.release(event)}>

@@ -127,7 +127,7 @@ task drive {
   }
 }
 
-fn finish() {
+pub fn finish() {
   @phase = :finished
   match @mode {
     :menu => open_menu(backdrop: @route.next() else :avenue)

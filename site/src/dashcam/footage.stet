@@ -1,7 +1,7 @@
 // A drive, with a frame for each of its ticks. The page only ever draws frames, so it can show an
 // earlier tick as quickly as the latest, and just as it was.
 import ../drive/car { Car, Controls, Pose }
-import ../drive/outing { Outing }
+import ../drive/outing { Outing, stepped }
 import ../drive/plane { Vector }
 import ../drive/routes { Route }
 import ../drive/score { final_time }
@@ -39,8 +39,40 @@ pub type Footage {
   pub readonly frames: List<Frozen<Frame>>,
   skids: List<Text> = [],
 }
+  claim @frames.size == @outing.trip.court.docket.now + 1
+  // The trip comes from its route and its controls, and from nothing else.
+  claim identical(some(@outing.trip), driven(@outing.route, controls_in(@frames)))
+  // Each frame shows the trip as it stood in that tick.
+  claim every tick, frame in @frames {
+    driven(@outing.route, controls_in(@frames)[..tick]) is some(trip) and frame.value.shows(trip)
+  }
+  // Nothing is filmed after the finish.
+  claim every tick in 0..@frames.size - 1 { not @frames[tick].is_finished }
+
+pub spec fn controls_in(frames: [Frozen<Frame>]) -> [Controls] {
+  frames[1..].map(frame => frame.controls)
+}
+
+// The trip that these controls make from the start line.
+pub spec fn driven(route: Route, ticks: [Controls]) -> Trip? {
+  latest = ticks.last() else return lined_up(route)
+  moved_on(try driven(route, ticks[..ticks.size - 1]), latest)
+}
+
+// These are optional so that a proof can read a call that panics as none.
+fn lined_up(route: Route) -> Trip? { Trip(route.town()) }
+fn moved_on(trip: Trip, controls: Controls) -> Trip? { stepped(trip, controls) }
+
+pub spec fn Frame.shows(self, trip: Trip) -> Bool {
+  identical(@car, trip.car)
+    and @rests == trip.court.gaze.rests
+    and identical(@docket, trip.court.docket)
+    and @is_finished == trip.is_finished
+}
 
 pub fn Footage.new(route: Route) -> Footage {
+  claim result.outing.route == route and result.frames.size == 1
+
   outing = Outing(route)
   start = Frame.of(outing.trip, Controls {}, Traces(outing.trip.car))
   Footage { outing, frames: [Frozen.of(start)] }
@@ -48,9 +80,27 @@ pub fn Footage.new(route: Route) -> Footage {
 
 // Drives the route with these controls, one for each tick.
 pub fn Footage.of(route: Route, ticks: [Controls]) -> Footage {
+  claim result.outing.route == route
+  claim result.last_tick() <= ticks.size
+  claim controls_in(result.frames) == ticks[..result.last_tick()]
+  claim result.outing.trip.is_finished or result.last_tick() == ticks.size
+
   var footage = Footage(route)
   for controls in ticks { footage.step(controls) }
   footage
+}
+
+// Driving a footage's controls again gives the same trip, and the same frames on the way.
+pub proof fn the_same_controls_film_the_same_drive(first: Footage, second: Footage) {
+  require first.outing.route == second.outing.route
+  require controls_in(first.frames) == controls_in(second.frames)
+  claim identical(first.outing.trip, second.outing.trip)
+  claim every tick, frame in first.frames {
+    again = second.frames[tick]
+    identical(again.car, frame.car)
+      and again.rests == frame.rests
+      and identical(again.docket, frame.docket)
+  }
 }
 
 pub fn Footage.last_tick(self) -> Int { @frames.size - 1 }
@@ -58,6 +108,14 @@ pub fn Footage.final_time(self) -> Int { final_time(@outing.trip.court.docket) }
 
 // Moves the drive on by one tick, unless it's over.
 pub fn Footage.step(edit self, controls: Controls) {
+  claim @outing.route == old @outing.route
+  claim if old @outing.trip.is_finished {
+    identical(self, old self)
+  } else {
+    controls_in(@frames) == controls_in(old @frames) + [controls]
+      and identical(@frames[..@frames.size - 1], old @frames)
+  }
+
   if @outing.trip.is_finished { return }
 
   @outing.step(controls)
@@ -65,6 +123,13 @@ pub fn Footage.step(edit self, controls: Controls) {
   if trip.car.is_sideways() { @skids.push(skid(before.car.pose, trip.car.pose)) }
   frame = Frame.of(trip, controls, before.traces.after(trip.car, trip.court.gaze.signs))
   @frames.push(Frozen.of(frame))
+
+  spec ticks = controls_in(@frames)
+  prove ticks == controls_in(old @frames) + [controls]
+  prove identical(ticks[..ticks.size - 1], controls_in(old @frames))
+  prove identical(some(@outing.trip), moved_on(old @outing.trip, controls))
+  prove identical(some(@outing.trip), driven(@outing.route, ticks))
+  prove every tick in 0..ticks.size { identical(ticks[..tick], controls_in(old @frames)[..tick]) }
 }
 
 // A time that's partway from a tick to the next.

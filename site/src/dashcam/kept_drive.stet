@@ -3,7 +3,7 @@ import crc { crc32 }
 import json { Json }
 import ../drive/car { Controls }
 import ../drive/routes { Route }
-import ./footage { Footage }
+import ./footage { Footage, controls_in, the_same_controls_film_the_same_drive }
 
 // `keys` has a letter for each tick. With counts, as in a recording, a few damaged digits could ask
 // for a drive that takes years to check. A wrong key needn't change the final time, and so there's
@@ -12,6 +12,9 @@ pub data KeptDrive { keys: Text, checksum: u32, hundredths: Int }
 pub KeptDrive is Json { is_saved = true }
 
 pub fn KeptDrive.of(footage: Footage) -> KeptDrive {
+  claim result.keys.bytes == controls_in(footage.frames).map(letter_for)
+  claim result.checksum == crc32(0, result.keys) and result.hundredths == footage.final_time()
+
   var keys = ""
   for frame in footage.frames[1..] { keys.push(letter_for(frame.controls)) }
   KeptDrive { keys, checksum: crc32(0, keys), hundredths: footage.final_time() }
@@ -19,12 +22,45 @@ pub fn KeptDrive.of(footage: Footage) -> KeptDrive {
 
 // Gives none unless it's whole, and reaches the finish with its last key and in its final time.
 pub fn KeptDrive.footage_on(self, route: Route) -> Footage? {
+  claim if result is some(footage) {
+    footage.outing.route == route
+      and footage.outing.trip.is_finished
+      and footage.final_time() == @hundredths
+      and controls_in(footage.frames).map(letter_for) == @keys.bytes
+  }
+
   ticks = @keys.bytes.filter_map(controls_for)
   if crc32(0, @keys) != @checksum { return none }
 
   footage = Footage.of(route, ticks)
   is_whole = footage.outing.trip.is_finished and footage.last_tick() == @keys.size
   if is_whole and footage.final_time() == @hundredths { footage } else { none }
+}
+
+// A finished drive that's kept comes back with the same controls, and so with the same frames.
+pub proof fn a_kept_drive_comes_back(footage: Footage) {
+  require footage.outing.trip.is_finished
+  claim if KeptDrive.of(footage).footage_on(footage.outing.route) returns found {
+    found is some(restored) and controls_in(restored.frames) == controls_in(footage.frames)
+  }
+
+  ticks = controls_in(footage.frames)
+  letters_read_back(ticks)
+  if Footage.of(
+    footage.outing.route,
+    KeptDrive.of(footage).keys.bytes.filter_map(controls_for),
+  ) returns again {
+    prove controls_in(again.frames) == ticks[..again.last_tick()]
+    prove footage.frames[again.last_tick()].value.shows(again.outing.trip)
+    prove again.last_tick() == footage.last_tick()
+    the_same_controls_film_the_same_drive(footage, again)
+  }
+}
+
+proof fn letters_read_back(ticks: [Controls]) {
+  claim ticks.map(letter_for).filter_map(controls_for) == ticks
+
+  if ticks.size > 0 { letters_read_back(ticks[..ticks.size - 1]) }
 }
 
 pub fn restore(saved: Str, route: Route) -> Footage? {

@@ -19,7 +19,7 @@ pub fn Outing.step(edit self, controls: Controls) {
 }
 
 // A claim can't make a call that edits, so it names the trip's next step by this.
-fn stepped(trip: Trip, controls: Controls) -> Trip {
+pub fn stepped(trip: Trip, controls: Controls) -> Trip {
   var next = trip
   next.step(controls)
   next
