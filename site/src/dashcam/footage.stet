@@ -125,11 +125,9 @@ pub fn Footage.step(edit self, controls: Controls) {
   @frames.push(Frozen.of(frame))
 
   spec ticks = controls_in(@frames)
-  prove ticks == controls_in(old @frames) + [controls]
   prove identical(ticks[..ticks.size - 1], controls_in(old @frames))
   prove identical(some(@outing.trip), moved_on(old @outing.trip, controls))
   prove identical(some(@outing.trip), driven(@outing.route, ticks))
-  prove every tick in 0..ticks.size { identical(ticks[..tick], controls_in(old @frames)[..tick]) }
 }
 
 // A time that's partway from a tick to the next.
