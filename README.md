@@ -62,10 +62,12 @@ Two rules always hold:
 - Each route keeps the player's finished drive with the lowest final time. A tie keeps the older.
 - Best times are kept apart from drives. So a route with a best time and no drive keeps the next one, even if it's slower, and the best time doesn't rise.
 - A kept drive that's damaged, or doesn't replay to the finish in its saved final time, counts as absent.
+- It's checked by driving it again when its route is opened, which takes about a second for a five-minute drive.
 - If a drive can't be saved, the ticket says so and the older one stays. Neither fault costs a best time or another route's drive.
 
 **The ghost**
 
+- The lower part of the briefing, under the car, has the choice of ghost and "Watch your best drive".
 - The ghost is the player's best drive, the lawyer or none. The choice holds for all routes, is remembered, and at first is the best drive. Where that's absent there's no ghost.
 - It's settled when the clock starts. It moves tick for tick with the player, and stays at its finish. It lights, shades and hits nothing, and makes no sound or notice.
 - The gap changes only when the car first reaches a tile, other than the start, that the ghost's drive reaches at any time. It's the player's time so far, less the ghost's on first reaching that tile. Both include the time in court for fines up to and including that tick.
@@ -101,6 +103,14 @@ These hold for the trip that the page runs, on any route and with any controls. 
 - The total is the sum of the fines, and the final time is the time on the road plus 0.1 seconds for each dollar.
 - Entering a time never loses or worsens a best one, and touches no other route's.
 
+**The dashcam**
+
+- Every drive is filmed, a frame to a tick. A frame has the car, the readings, the fines and how long each sign had been lit, just as the trip had them after that tick. They come from the route and the controls, and from nothing else. Nothing is filmed after the finish.
+- A finished drive that's put in the form for keeping comes back from it with the same controls, and so with the same car, readings, fines and final time. Writing that as text and storing it are only tested.
+- A kept drive is only accepted if it reaches the finish with its last key, in its saved final time.
+- A new gap is worked out in just those ticks in which the car first reaches a tile, other than the start, that the ghost reaches. It's the difference that the rules above describe.
+- The page saves nothing except on finishing a drive, choosing a ghost, or turning the sound on or off. That a replay never finishes a drive is only tested.
+
 ## What's only tested
 
 The proofs take these as they find them:
@@ -114,7 +124,8 @@ The proofs take these as they find them:
 No proof covers these:
 
 - That every route can be driven for three stars with no fine.
-- That notices keep clear of the car, which is tested in 30 sizes of window.
+- That notices, a replay's controls, the choice of ghost and the gap keep clear of the car and the other controls, which is tested in 30 sizes of window. The ticket's sums are tested in 10.
+- Which frame a replay or a ghost shows, and its tire marks, excuses and camera. That the gap stays between tiles, and which drive is kept.
 - That the page steps the trip fifty times a second with the controls that are held, and enters only the player's own times.
 - What the page shows, including the beam, the dashboard, the ticket and its photographs, and its keys, touch, pausing and saving.
 
@@ -128,7 +139,8 @@ In site/src:
 
 - **law/** has the rules and their proofs. Start with court.stet.
 - **drive/** has the town, the routes, the car and a trip. The claims in trip.stet and outing.stet carry the law's proofs to the page. Neither folder has vars or views. If you change a route or the car, line_search.stet makes a new recording for the lawyer.
+- **dashcam/** has a drive's footage, the form that it's kept in, and the gap. It has no vars or views either.
 - **picture/** draws the town, and **screens/** has the rest of the page.
-- **game.stet** has the state and the loop, with input.stet, effects.stet and sound.stet beside it.
+- **game.stet** has the state and the loop, with input.stet, effects.stet and sound.stet beside it. replay.stet, ghost.stet and kept.stet have the dashcam's state, and none of them can step the game's trip.
 
-Of Stet's own parts, it uses the look, icons, dialog, toasts, shortcuts, and data_table for the highway code. The ticket's offenses are a short list beside each photograph, and not a data_table, since they have no headers and nothing to sort. A toast can only be withdrawn if it has a button, so a fine's has one that's hidden. The driving keys don't go through shortcuts, which reports a press but not a key that's held.
+Of Stet's own parts, it uses the look, icons, dialog, toasts, shortcuts, and data_table for the highway code. The ticket's offenses are a short list beside each photograph, and not a data_table, since they have no headers and nothing to sort. A toast can only be withdrawn if it has a button, so a fine's has one that's hidden. The driving keys don't go through shortcuts, which reports a press but not a key that's held. The timeline is the browser's own slider, since range_slider has two thumbs.
