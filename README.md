@@ -141,6 +141,6 @@ In site/src:
 - **drive/** has the town, the routes, the car and a trip. The claims in trip.stet and outing.stet carry the law's proofs to the page. Neither folder has vars or views. If you change a route or the car, line_search.stet makes a new recording for the lawyer.
 - **dashcam/** has a drive's footage, the form that it's kept in, and the gap. It has no vars or views either.
 - **picture/** draws the town, and **screens/** has the rest of the page.
-- **game.stet** has the state and the loop, with input.stet, effects.stet and sound.stet beside it. replay.stet, ghost.stet and kept.stet have the dashcam's state, and none of them can step the game's trip.
+- **game.stet** has the state and the loop, with input.stet, effects.stet and sound.stet beside it. replay.stet, ghost.stet and kept.stet have the dashcam's state, apart from the trip that's being driven.
 
 Of Stet's own parts, it uses the look, icons, dialog, toasts, shortcuts, and data_table for the highway code. The ticket's offenses are a short list beside each photograph, and not a data_table, since they have no headers and nothing to sort. A toast can only be withdrawn if it has a button, so a fine's has one that's hidden. The driving keys don't go through shortcuts, which reports a press but not a key that's held. The timeline is the browser's own slider, since range_slider has two thumbs.
