@@ -8,6 +8,10 @@ It's written in Stet, whose pages are experimental. It has only been tried in Ch
     stet test
     stet prove
 
+## An open question
+
+Should a drive that's picked up from a replay set a best time? It's meant to be "a drive like any other", but no replay may change a best time, and one tick of gas at the end of the lawyer's would earn three stars. So for now it counts only if the player drove every tick of it. That does let a player piece a best time together from several tries of their own.
+
 ## How to play
 
 Pick one of the six routes, and reach the checkered line.
@@ -17,6 +21,7 @@ Pick one of the six routes, and reach the checkered line.
 - **R** starts over, and **Esc** pauses.
 - **Watch your lawyer** replays a drive with no fines, and the keys that it takes. The ticket replays your own, and so does **Watch your best drive**.
 - **In a replay,** Space plays or pauses, the left and right arrows step, R starts a new drive, and Esc goes back.
+- **Take the wheel,** or T, picks up the drive from any tick of a replay. R then goes back there for another try.
 - **Choose a ghost** at the start line, and the dashboard shows how far ahead of it or behind you are.
 
 Every $10 of fines adds a second to your time. Your best times and drives are kept in the browser. The page's highway code lists the sixteen signs and their fines.
@@ -35,18 +40,20 @@ The brief left these open:
 - A fine cites the latest reading. If that kind of sign was already in force from an earlier tick, its exhibit also says "In force since", with the time of the reading that began its unbroken term. Reading any different kind of sign on that subject is a break.
 - A blue sign that's read under "No reading blue signs" costs a fine, and applies all the same.
 - The first reading of "Do not read this sign" is innocent, since it wasn't yet in force. The offense is to keep the beam on it for another 0.3 seconds, or to read it again. One look costs $99 at most: it's fined in its 15th tick if the sign is in force, or else in its 30th if the sign is in force then.
-- The ticket gives its sums before its exhibits, and opens with them in sight.
+- The ticket gives its sums before its exhibits, and opens with them in sight. Each photograph can be scrolled wholly into view, with its caption.
 - A fine's notice gives the amount, the deed and the sign. It goes after 1.4 seconds, or at once if the drive is restarted or left, or the ticket opens. A wide window shows the newest three, and a phone or a squarish window only the newest.
-- No notice, briefing or replay control covers the car or another control, in any window from 320x568 or 568x320 up. No house is drawn over a street.
+- No notice, briefing, prompt or replay control covers the car or another control, in any window from 320x568 or 568x320 up. No house is drawn over a street.
 - The game pauses when you leave the window, or touch no control for 20 seconds.
 - For its first second, the ticket ignores clicks, touches and the driving keys, so that a late one doesn't dismiss it.
 
 ## The dashcam
 
-Two rules always hold:
+Four rules always hold:
 
 1. A replay or a ghost is exactly the drive that was driven, with the same readings, fines and final time.
 2. No ghost and no replay changes a drive, its ticket or a best time.
+3. After taking the wheel, everything goes just as it would have if the same keys had been pressed from that tick of the original drive.
+4. However long the car waits, nothing moves, is read or is fined.
 
 **Replays**
 
@@ -56,6 +63,14 @@ Two rules always hold:
 - At any tick, however it was reached, the car, beam, signs, dashboard, map and pedals show what they did in that tick. The pedals can't be pressed.
 - Notices, sounds and the police lights come only from playing through a tick. A jump or a step clears any notice, and the tire marks of later ticks.
 - Esc or "Back" returns to the start line, or to the same ticket, which doesn't ignore another first second.
+
+**Taking the wheel**
+
+- "Take the wheel" and T work in every replay, playing or paused, but not at the finish. At 0.00 s they go to the start line.
+- The replay closes, and the car waits in the tick that was shown, with its lights on and only "Hold the gas to go on". The gas or the brake starts the clock, and Slide and steering can be held beforehand.
+- The drive has no ghost and no gap. Its ticket and its dashcam cover the whole way from the start line, and earlier fines give no new notice or sound.
+- While driving or paused, R and "Start over" go back to where the wheel was last taken, and wait again. The pause has its own "Start over" for that. While waiting, on the ticket or in a replay, they go to the start line, where the ghost is as it was chosen.
+- A drive with any of the lawyer's ticks in it sets no best time and isn't kept, and its ticket says so. That holds however often the wheel is taken again in its dashcam. One that's picked up from the player's own drive counts like any other.
 
 **The kept drive**
 
