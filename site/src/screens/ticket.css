@@ -75,7 +75,9 @@ footer { display: flex; flex-wrap: wrap; justify-content: center; gap: 0.5rem; m
 .fresh button { opacity: 0.4; pointer-events: none }
 
 @keyframes print { from { translate: 0 -100% } }
-@media (max-width: 36rem) { .exhibit { grid-template-columns: 1fr } }
+
+/* A phone that's held sideways is wider than this, and too short for a photograph of its full width. */
+@media (max-width: 35rem) { .exhibit { grid-template-columns: 1fr } }
 
 /* A small window has to show the sums as well as the buttons. */
 @media (max-width: 30rem), (max-height: 44rem) {

@@ -56,6 +56,26 @@ test "the ticket opens with its sums in sight, above the exhibits" {
   }
 }
 
+// These are to each side of where an exhibit's words move under its photograph.
+const narrow_windows: List<(Int, Int)> = [(560, 568), (561, 568), (576, 320)]
+
+test "each photograph can be scrolled wholly into view, with its caption" {
+  set_time_limit(5m)
+  tab = start_line()
+  drive(tab, careless_drive)
+  for (width, height) in windows + narrow_windows {
+    tab.resize(width, height)
+    paper = tab.bounding_box(css(".ticket article"))
+    for number in 1..=3 {
+      figure = css(".exhibit:nth-of-type({number}) figure")
+      tab.scroll_by(css(".ticket article"), 0.0, tab.bounding_box(figure).y - paper.y - 10.0)
+      box = tab.bounding_box(figure)
+      expect paper.y < box.y and box.y + box.height < paper.y + paper.height
+      expect paper.x < box.x and box.x + box.width < paper.x + paper.width
+    }
+  }
+}
+
 test "a fine is shown with the reading that it cites, when its sign was read twice" {
   set_time_limit(2m)
   tab = start_line()
