@@ -90,6 +90,14 @@ pub fn Footage.of(route: Route, ticks: [Controls]) -> Footage {
   footage
 }
 
+// The drive as it stood in a tick, ready to go on. A frame doesn't hold all of a trip, such as its
+// count of speeding, so the drive is driven again up to there.
+pub fn Footage.until(self, tick: Int) -> Footage {
+  require 0 <= tick <= @last_tick()
+
+  Footage.of(@outing.route, @frames[1..tick + 1].map(frame => frame.controls))
+}
+
 // Driving a footage's controls again gives the same trip, and the same frames on the way.
 pub proof fn the_same_controls_film_the_same_drive(first: Footage, second: Footage) {
   require first.outing.route == second.outing.route

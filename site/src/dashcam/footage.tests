@@ -31,3 +31,24 @@ test "a tick has the tire marks that it had when it was the latest, which are th
   expect whole.tire_marks(tick).bytes.count(byte => byte == 'M') == 2 * min(sideways, 150)
   expect whole.frames.count(frame => frame.car.is_sideways()) > 150
 }
+
+// The cuts fall in a look, a count of speeding, a turn and a slide, and at both ends.
+test "a drive that's cut short goes on as it would have with the same keys" {
+  (route, recording, tick) = each(
+    (Route.avenue, careless_drive, 0),
+    (Route.avenue, careless_drive, 184),
+    (Route.avenue, careless_drive, 259),
+    (Route.avenue, careless_drive, 1221),
+    (Route.canal, "G380 GSR20 GS70", 408),
+    (Route.courthouse, "G654 GR44 G99 GR44 G130", 830),
+  )
+  ticks = play_back(recording)
+  other_keys = play_back("B20 GSL15 GS70 G100")
+  keys = each(ticks[tick..], other_keys[..])
+  var resumed = Footage.of(route, ticks).until(tick)
+  expect resumed.last_tick() == tick
+  for controls in keys { resumed.step(controls) }
+  unbroken = Footage.of(route, ticks[..tick] + keys)
+  expect resumed.frames.map(frame => frame.value) == unbroken.frames.map(frame => frame.value)
+  expect resumed.skids == unbroken.skids
+}
