@@ -14,7 +14,7 @@ import ./screens/ticket { Ticket }
 import ./screens/transport { Transport }
 
 // Only finishing a drive saves a time or a drive, so no replay and no ghost can.
-claim never uses Storage.set except [game.finish, ghost.choose, sound.toggle]
+claim never uses Storage.set except [game.enter_records, ghost.choose, sound.toggle]
 
 view Page() {
   <main class="dark" on.keydown={keyboard.press(event)} on.keyup={keyboard.release(event)}>

@@ -4,7 +4,6 @@ import ./dashcam/footage { Footage, Instant }
 import ./drive/lawyer { recording_of }
 import ./drive/recording { play_back }
 import ./drive/best_times { BestTimes }
-import ./drive/score { final_time }
 import ./drive/car { Controls, tick_seconds }
 import ./drive/routes { Route }
 import ./effects
@@ -26,12 +25,17 @@ pub var footage = Footage(:avenue)
 pub live route = @footage.outing.route
 pub live trip = @footage.outing.trip
 
+// The drive as it stood where the wheel was last taken. A drive from the start line has none.
+var takeover: Footage? = none
+pub live is_taken_over = @takeover is not none
+pub live is_waiting = @phase == :ready and @is_taken_over
+
 // A replay takes over the screen, and the trip waits behind it as it was.
 live shown = replay.footage else @footage
 live shown_tick = if replay.is_open { replay.tick } else { @footage.last_tick() }
 pub live frame = @shown.frames[@shown_tick].value
 pub live tire_marks = @shown.tire_marks(@shown_tick)
-pub live is_at_start_line = @phase == :ready and not replay.is_open
+pub live is_at_start_line = @phase == :ready and not @is_taken_over and not replay.is_open
 
 live saved = storage.slot("best-times", BestTimes {})
 pub live best_times = @saved.value
@@ -46,6 +50,9 @@ var spare_seconds = 0.0
 
 pub live instant = if replay.is_open {
   Instant { tick: replay.tick, fraction: replay.fraction }
+} else if @footage.last_tick() == @takeover?.last_tick() {
+  // It would otherwise hop back from where the replay showed it.
+  Instant { tick: @footage.last_tick(), fraction: 0.0 }
 } else {
   Instant { tick: @footage.last_tick() - 1, fraction: @spare_seconds / tick_seconds }
 }
@@ -54,7 +61,7 @@ pub live pose = @shown.pose_at(@instant)
 pub live camera = @shown.camera_at(@instant)
 
 live lawyers_controls = play_back(recording_of(@route))
-pub live lawyers_drive = Footage.of(@route, @lawyers_controls)
+pub live lawyers_drive = Footage.of(@route, @lawyers_controls, has_lawyers_keys: true)
 
 pub live pedals = if replay.is_open { @frame.controls } else { @controls }
 
@@ -79,9 +86,25 @@ pub fn watch_best_drive() { replay.open(kept.drive else return) }
 
 pub fn watch_dashcam(from_tick: Int = 0) { replay.open(@footage, from_tick: from_tick) }
 
+pub fn take_wheel() {
+  watched = replay.footage else return
+  if replay.is_at_finish { return }
+  if replay.tick == 0 { return play(@route) }
+
+  so_far = watched.until(replay.tick)
+  @takeover = so_far
+  wait_at(so_far)
+}
+
 fn line_up(chosen: Route, new_mode: Mode) {
   @mode = new_mode
-  @footage = Footage(chosen)
+  @takeover = none
+  wait_at(Footage(chosen))
+}
+
+// The car stands at the end of this footage until the clock is started.
+fn wait_at(take so_far: Footage) {
+  @footage = so_far
   @spare_seconds = 0.0
   @phase = :ready
   @idle_ticks = 0
@@ -127,19 +150,23 @@ task drive {
   }
 }
 
-pub fn finish() {
+fn finish() {
   @phase = :finished
   match @mode {
     :menu => open_menu(backdrop: @route.next() else :avenue)
     :playing => {
       effects.clear()
-      (driven, time) = (@route, final_time(@trip.court.docket))
-      @is_new_best = @saved.change(it => it.enter(driven, time))
-
-      // The time is saved first, so that the drive can't take its room.
-      kept.offer(@footage)
+      @is_new_best = false
+      if not @footage.has_lawyers_keys { enter_records(@footage) }
     }
   }
+}
+
+pub fn enter_records(driven: Footage) {
+  @is_new_best = @saved.change(it => it.enter(driven.outing.route, driven.final_time()))
+
+  // The time is saved first, so that the drive can't take its room.
+  kept.offer(driven)
 }
 
 fn tick() {

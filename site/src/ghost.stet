@@ -34,7 +34,7 @@ pub data Race { rival: Rival, footage: Footage, gap: Int = 0 }
 // Once the clock has started, a new best drive or another tab's choice doesn't change the ghost.
 var started: Race? = none
 
-pub live race = if game.mode == :menu or replay.is_open {
+pub live race = if game.mode == :menu or replay.is_open or game.is_taken_over {
   none
 } else if game.phase == :ready {
   drive_of(@choice).map(footage => Race { rival: @choice, footage })

@@ -15,6 +15,7 @@ pub live last_tick = @footage?.last_tick() else 0
 pub var is_lawyers = false
 
 pub var tick = 0
+pub live is_at_finish = @tick == @last_tick
 pub var is_playing = false
 pub var speed = Speed.full
 
@@ -47,7 +48,7 @@ pub fn pause() {
 pub fn play_or_pause() {
   if @is_playing { return pause() }
 
-  if @tick == @last_tick { jump_to(0) }
+  if @is_at_finish { jump_to(0) }
   play()
 }
 
@@ -70,7 +71,7 @@ pub fn jump_to(tick: Int) {
   @tick = tick.clamp(0, @last_tick)
   @fraction = 0.0
   effects.clear()
-  if @tick == @last_tick { pause() }
+  if @is_at_finish { pause() }
 }
 
 task roll {
@@ -95,5 +96,5 @@ fn play_tick() {
   frame = @footage?.frames[@tick].value else panic("no replay is open")
   effects.announce(frame.docket)
   sound.play_tick(frame)
-  if @tick == @last_tick { pause() }
+  if @is_at_finish { pause() }
 }

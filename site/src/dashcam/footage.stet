@@ -37,6 +37,8 @@ fn Frame.of(trip: Trip, controls: Controls, traces: Traces) -> Frame {
 pub type Footage {
   pub readonly outing: Outing,
   pub readonly frames: List<Frozen<Frame>>,
+  // Whether the lawyer drove it, or the part before the player took the wheel.
+  pub readonly has_lawyers_keys: Bool,
   skids: List<Text> = [],
 }
   claim @frames.size == @outing.trip.court.docket.now + 1
@@ -70,22 +72,22 @@ pub spec fn Frame.shows(self, trip: Trip) -> Bool {
     and @is_finished == trip.is_finished
 }
 
-pub fn Footage.new(route: Route) -> Footage {
+pub fn Footage.new(route: Route, has_lawyers_keys: Bool = false) -> Footage {
   claim result.outing.route == route and result.frames.size == 1
 
   outing = Outing(route)
   start = Frame.of(outing.trip, Controls {}, Traces(outing.trip.car))
-  Footage { outing, frames: [Frozen.of(start)] }
+  Footage { outing, frames: [Frozen.of(start)], has_lawyers_keys }
 }
 
 // Drives the route with these controls, one for each tick.
-pub fn Footage.of(route: Route, ticks: [Controls]) -> Footage {
+pub fn Footage.of(route: Route, ticks: [Controls], has_lawyers_keys: Bool = false) -> Footage {
   claim result.outing.route == route
   claim result.last_tick() <= ticks.size
   claim controls_in(result.frames) == ticks[..result.last_tick()]
   claim result.outing.trip.is_finished or result.last_tick() == ticks.size
 
-  var footage = Footage(route)
+  var footage = Footage(route, has_lawyers_keys: has_lawyers_keys)
   for controls in ticks { footage.step(controls) }
   footage
 }
@@ -95,7 +97,8 @@ pub fn Footage.of(route: Route, ticks: [Controls]) -> Footage {
 pub fn Footage.until(self, tick: Int) -> Footage {
   require 0 <= tick <= @last_tick()
 
-  Footage.of(@outing.route, @frames[1..tick + 1].map(frame => frame.controls))
+  ticks = @frames[1..tick + 1].map(frame => frame.controls)
+  Footage.of(@outing.route, ticks, has_lawyers_keys: @has_lawyers_keys)
 }
 
 // Driving a footage's controls again gives the same trip, and the same frames on the way.

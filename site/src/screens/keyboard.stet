@@ -10,12 +10,13 @@ const start_over = shortcuts.Command { id: Shortcut.start_over, label: "Start ov
 const pause = shortcuts.Command { id: Shortcut.pause, label: "Pause or resume", keys: "escape" }
 const commands = [start_over, pause]
 
-type ReplayShortcut = play_or_pause | step_back | step_forward | start_over | back
+type ReplayShortcut = play_or_pause | step_back | step_forward | take_wheel | start_over | back
 
 const replay_commands: List<shortcuts.Command<ReplayShortcut>> = [
   shortcuts.Command { id: :play_or_pause, label: "Play or pause", keys: "space" },
   shortcuts.Command { id: :step_back, label: "Step back", keys: "left" },
   shortcuts.Command { id: :step_forward, label: "Step forward", keys: "right" },
+  shortcuts.Command { id: :take_wheel, label: "Take the wheel", keys: "t" },
   shortcuts.Command { id: :start_over, label: "Start a new drive", keys: "r" },
   shortcuts.Command { id: :back, label: "Back", keys: "escape" },
 ]
@@ -49,6 +50,7 @@ fn press_in_replay(event: KeyEvent) {
       :play_or_pause => replay.play_or_pause()
       :step_back => replay.step(-1)
       :step_forward => replay.step(1)
+      :take_wheel => game.take_wheel()
       :start_over => game.play(game.route)
       :back => replay.close()
     }

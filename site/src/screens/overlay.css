@@ -10,7 +10,7 @@ nav button { width: 2rem; min-width: 0; height: 2rem; min-height: 0; padding: 0 
 
 .notice :is(h1, p) { margin: 0 }
 
-/* The lawyer is never fined, so this takes the place of a fine's notice. */
+/* Neither the lawyer nor a waiting car is ever fined, so this takes the place of a fine's notice. */
 .brief {
   inset: var(--notice-inset);
   display: flex;

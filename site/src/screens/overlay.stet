@@ -56,6 +56,9 @@ pub view Overlay() {
       <button class="primary" on.click={game.play(game.route)}>"My turn"</button>
     </div>
   }
+  if game.is_waiting {
+    <div class="notice brief prompt"><strong>"Hold the gas to go on"</strong></div>
+  }
   if game.is_at_start_line { <Briefing route={game.route}/> }
   if game.phase == :paused { <Recess/> }
 }

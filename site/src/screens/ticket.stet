@@ -50,7 +50,9 @@ pub view Ticket() {
       </header>
       <Rating route={game.route} time={final_time(game.trip.court.docket)}/>
       <Sums docket={game.trip.court.docket}/>
-      if kept.has_failed {
+      if game.footage.has_lawyers_keys {
+        <p class="unkept">"Your lawyer drove part of the way, so this sets no best time."</p>
+      } else if kept.has_failed {
         <p class="unkept">"This browser couldn't keep the drive."</p>
       }
       <Charges route={game.route} court={game.trip.court}/>

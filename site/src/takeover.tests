@@ -1,0 +1,242 @@
+// Taking the wheel in a replay.
+import test_tabs { BrowserTab, css, wait }
+import ./drive/lawyer { recording_of }
+import ./player { careless_drive, dials, drive, finish, jump, keep_drive, start_line }
+
+with test_tabs
+
+const prompt = "Hold the gas to go on"
+
+// The careless drive's dashcam, in a browser whose player has already matched the lawyer.
+fn careless_dashcam() -> BrowserTab {
+  tab = start_line()
+  tab.store(:local, "best-times", `{"hundredths":{"avenue":2400}}`)
+  keep_drive(tab, :avenue, recording_of(:avenue))
+  finish(tab, careless_drive)
+  tab.click("Watch the dashcam")
+  tab
+}
+
+fn lawyers_replay() -> BrowserTab {
+  tab = start_line()
+  tab.click("Watch your lawyer")
+  tab
+}
+
+fn take_wheel_at(tab: BrowserTab, tick: Int) {
+  jump(tab, tick)
+  tab.press("t")
+}
+
+fn is_at_start_line(tab: BrowserTab) -> Bool {
+  tab.is_visible("Hold the gas to start")
+    and not tab.is_visible(prompt)
+    and dials(tab) == ["0.00 s", "$0"]
+}
+
+fn ghost_parts(tab: BrowserTab) -> Int { tab.count(css(".ghost-car, .ghost-here, .gap, .race")) }
+fn notices(tab: BrowserTab) -> Int { tab.count(css(".toast, .police-lights")) }
+
+fn records(tab: BrowserTab) -> List<Text?> {
+  [tab.stored(:local, "best-times"), tab.stored(:local, "best-drive/avenue")]
+}
+
+fn picture(tab: BrowserTab) -> List<Text?> {
+  [
+    tab.attribute(css(".stage"), "viewBox"),
+    tab.attribute(css(".stage .car"), "transform"),
+    tab.attribute(css(".stage .beam"), "d"),
+    tab.attribute(css(".stage > .skids"), "d"),
+    tab.attribute(css(".here"), "transform"),
+    tab.texts(css(".dashboard, .signpost, .signpost.lit")).join("|"),
+  ]
+}
+
+test "the car waits as long as it's left, and then goes on with its count of speeding" {
+  set_time_limit(3m)
+  tab = careless_dashcam()
+  take_wheel_at(tab, 259)
+  for pause in [0s, 30s] {
+    wait(pause)
+    expect dials(tab) == ["5.18 s", "$0"] and tab.texts(css(".kmh")) == ["80"]
+    expect tab.texts(css(".bans")) == ["In force: Speed limit 30"]
+    expect tab.texts(css(".notice")) == [prompt]
+    expect tab.count(css("dialog, .transport, .rivals, .held")) == 0
+  }
+
+  drive(tab, "G1")
+  expect dials(tab) == ["5.20 s", "$60"] and not tab.is_visible(prompt)
+  expect tab.texts(css(".toast")) == ["Fined $60: Drove at 80 km/h (Speed limit 30)"]
+}
+
+test "a look that was under way reads nothing while the car waits, and goes on from there" {
+  set_time_limit(3m)
+  tab = careless_dashcam()
+  take_wheel_at(tab, 184)
+  drive(tab, "SL50")
+  tab.press("escape")
+  tab.hide()
+  tab.show()
+  expect dials(tab)[0] == "3.68 s" and tab.count(css(".pile li, dialog")) == 0
+  expect tab.attribute(css(".ring"), "stroke-dasharray") == "14 15"
+  drive(tab, "G1")
+  expect dials(tab)[0] == "3.70 s" and tab.texts(css(".pile li")) == ["30"]
+}
+
+test "the car stands just as the replay showed it, and doesn't hop back as the clock starts" {
+  tab = lawyers_replay()
+  tab.set_frame_rate(50)
+  jump(tab, 240)
+  wait(200ms)
+  if each(false, true) { tab.click("Pause") }
+  shown = picture(tab)
+  tab.press("t")
+  wait(1s)
+  expect picture(tab) == shown and dials(tab)[0] == "5.00 s"
+  tab.key_down("up")
+  expect picture(tab) == shown and not tab.is_visible(prompt)
+}
+
+test "Slide and steering that are held beforehand count from the first tick" {
+  tab = lawyers_replay()
+  jump(tab, 179)
+  tab.press("right")
+  expected = picture(tab)
+  take_wheel_at(tab, 174)
+  tab.key_down("space")
+  tab.key_down("left")
+  wait(1s)
+  expect tab.texts(css(".held small")) == ["Left", "Slide"] and dials(tab)[0] == "3.48 s"
+
+  // The car is drawn one tick late.
+  drive(tab, "G7")
+  expect picture(tab)[..3] == expected[..3]
+}
+
+test "the ticket and the dashcam cover the whole way, with no ghost and no old notice" {
+  set_time_limit(3m)
+  tab = careless_dashcam()
+  tab.click("Back")
+  ticket = tab.texts(css(".sums, .exhibit"))
+  expect ghost_parts(tab) > 0
+  tab.click("Watch the dashcam")
+  take_wheel_at(tab, 600)
+  expect dials(tab) == ["12.00 s", "$120"] and tab.count(css(".pile li")) == 2
+  expect notices(tab) == 0 and ghost_parts(tab) == 0
+  drive(tab, "G14")
+  expect notices(tab) == 0 and ghost_parts(tab) == 0
+
+  finish(tab, "G100 GR43 G500")
+  expect tab.texts(css(".sums dd")) == ["$380", "24.44 s", "38.00 s", "62.44 s"]
+  expect tab.texts(css(".exhibit figcaption"))[0] == "Lit and read at 3.70 s"
+  expect tab.texts(css(".sums, .exhibit")) == ticket and ghost_parts(tab) == 0
+  tab.click("Watch the dashcam")
+  expect dials(tab)[0] == "0.00 s"
+  expect tab.count(css(".marks .reading")) == 5 and tab.count(css(".marks .fine")) == 7
+  tab.click("Back")
+  tab.click("Drive again")
+  expect is_at_start_line(tab) and ghost_parts(tab) == 3
+}
+
+test "taking the wheel clears the replay's notice, and doesn't give it again" {
+  tab = start_line()
+  tab.set_frame_rate(50)
+  keep_drive(tab, :avenue, careless_drive)
+  tab.click("Watch your best drive")
+  jump(tab, 259)
+  wait(20ms)
+  expect notices(tab) == 2
+  tab.press("t")
+  drive(tab, "G1")
+  expect dials(tab) == ["5.22 s", "$60"] and notices(tab) == 0
+}
+
+test "a drive that's taken from the lawyer has the lawyer's keys, and then the player's" {
+  set_time_limit(2m)
+  tab = lawyers_replay()
+  take_wheel_at(tab, 900)
+  finish(tab, "B50 G600")
+  expect tab.texts(css(".sums dd")) == ["$0", "25.58 s", "0.00 s", "25.58 s"]
+  tab.click("Watch the dashcam")
+  for (tick, held) in [(250, "Slide Gas"), (850, "Slide Gas"), (900, "Gas"), (901, "Brake")] {
+    jump(tab, tick)
+    expect tab.texts(css(".held small")).join(" ") == held
+  }
+}
+
+const no_best_time = "Your lawyer drove part of the way, so this sets no best time."
+
+test "no drive with a tick of the lawyer's is entered or kept, however often it's taken over" {
+  set_time_limit(3m)
+  tab = start_line()
+  finish(tab, careless_drive)
+  expect tab.is_visible("New best")
+  before = records(tab)
+  tab.click("Drive again")
+  tab.click("Watch your lawyer")
+  for (tick, rest) in [
+    (1199, "G1"),
+    (1190, "G10"),
+    (1, recording_of(:avenue).replace("G174", "G173")),
+  ] {
+    take_wheel_at(tab, tick)
+    finish(tab, rest)
+    expect tab.texts(css(".final")) == ["24.00 s"] and tab.is_visible(no_best_time)
+    expect not tab.is_visible("New best") and records(tab) == before
+    tab.click("Watch the dashcam")
+  }
+
+  take_wheel_at(tab, 0)
+  finish(tab, recording_of(:avenue))
+  expect tab.is_visible("New best") and not tab.is_visible(no_best_time)
+}
+
+test "a drive that's taken from the player's own is entered and kept like any other" {
+  set_time_limit(2m)
+  tab = start_line()
+  keep_drive(tab, :avenue, careless_drive)
+  tab.click("Watch your best drive")
+  take_wheel_at(tab, 174)
+  finish(tab, recording_of(:avenue).replace("G174", ""))
+  expect tab.is_visible("New best") and not tab.is_visible(no_best_time)
+  tab.reload()
+  expect tab.texts(css(".best"))[0] == "★★★ 24.00 s"
+  tab.click(css(".routes strong", text: "Ignorance Avenue"))
+  expect tab.is_visible("Your best 24.00 s")
+}
+
+test "the wheel can't be taken at the finish, and at 0.00 s it gives the start line" {
+  tab = lawyers_replay()
+  take_wheel_at(tab, 1200)
+  expect tab.is_visible("Play") and dials(tab)[0] == "24.00 s" and not tab.is_visible(prompt)
+  tab.press("left")
+  tab.press("t")
+  expect tab.is_visible(prompt) and dials(tab)[0] == "23.98 s"
+
+  tab.press("r")
+  tab.click("Watch your lawyer")
+  take_wheel_at(tab, 0)
+  expect is_at_start_line(tab)
+}
+
+test "T does nothing outside a replay" {
+  tab = lawyers_replay()
+  take_wheel_at(tab, 1190)
+  for step in ["wait", "drive", "pause", "ticket", "start line", "menu"] {
+    match step {
+      "drive" => drive(tab, "G5")
+      "pause" => tab.click("Pause")
+      "ticket" => {
+        tab.click("Resume")
+        finish(tab, "G5")
+      }
+      "start line" => tab.click("Drive again")
+      "menu" => tab.click("All routes")
+      else => {}
+    }
+
+    before = tab.screen()
+    tab.press("t")
+    expect tab.screen() == before
+  }
+}
