@@ -96,6 +96,15 @@ pub fn take_wheel() {
   wait_at(so_far)
 }
 
+// A drive that's under way goes back to where it began, which may be where the wheel was taken.
+pub fn start_over() {
+  if @phase is :driving | :paused and @takeover is some(so_far) {
+    wait_at(so_far)
+  } else {
+    play(@route)
+  }
+}
+
 fn line_up(chosen: Route, new_mode: Mode) {
   @mode = new_mode
   @takeover = none

@@ -67,6 +67,11 @@ test "the car waits as long as it's left, and then goes on with its count of spe
   drive(tab, "G1")
   expect dials(tab) == ["5.20 s", "$60"] and not tab.is_visible(prompt)
   expect tab.texts(css(".toast")) == ["Fined $60: Drove at 80 km/h (Speed limit 30)"]
+
+  tab.press("r")
+  expect dials(tab) == ["5.18 s", "$0"] and notices(tab) == 0 and tab.is_visible(prompt)
+  drive(tab, "B1")
+  expect tab.texts(css(".toast")) == ["Fined $58: Drove at 78 km/h (Speed limit 30)"]
 }
 
 test "a look that was under way reads nothing while the car waits, and goes on from there" {
@@ -239,4 +244,78 @@ test "T does nothing outside a replay" {
     tab.press("t")
     expect tab.screen() == before
   }
+}
+
+test "R tries again from where the wheel was taken, and a second R goes to the start line" {
+  set_time_limit(3m)
+  tab = careless_dashcam()
+  take_wheel_at(tab, 150)
+  drive(tab, "GSL15 GS70")
+  expect dials(tab)[0] == "4.70 s" and tab.count(css(".pile li")) == 0
+  tab.press("r")
+  drive(tab, "G34")
+  expect tab.count(css(".pile li")) == 0
+  drive(tab, "G1")
+  expect dials(tab)[0] == "3.70 s" and tab.texts(css(".pile li")) == ["30"]
+  tab.press("r")
+  tab.press("r")
+  expect is_at_start_line(tab) and ghost_parts(tab) == 3
+
+  // The start line has forgotten where the wheel was taken.
+  drive(tab, "G10")
+  expect ghost_parts(tab) == 3
+  tab.press("r")
+  expect is_at_start_line(tab)
+}
+
+test "each way of starting over waits there again, paused or not, and a held R goes no further" {
+  tab = lawyers_replay()
+  take_wheel_at(tab, 200)
+  waiting = picture(tab)
+  drive(tab, "GSR40")
+  tab.key_down("left")
+  way = each("R", "button", "paused R", "paused button")
+  if way.starts_with("paused") { tab.click("Pause") }
+  match way {
+    "button" => tab.click("Start over")
+    "paused button" => tab.click(css(".recess button", text: "Start over"))
+    else => {
+      tab.key_down("r")
+      tab.key_repeat("r")
+      tab.key_up("r")
+    }
+  }
+
+  wait(1s)
+  expect picture(tab) == waiting and tab.is_visible(prompt) and tab.count(css("dialog, .held")) == 0
+  if way.ends_with("R") { tab.press("r") } else { tab.click("Start over") }
+  expect is_at_start_line(tab)
+}
+
+test "R goes to where the wheel was last taken, but from a ticket or its dashcam to the start line" {
+  tab = lawyers_replay()
+  take_wheel_at(tab, 1190)
+  finish(tab, "G10")
+  tab.click("Watch the dashcam")
+  take_wheel_at(tab, 1195)
+  drive(tab, "G2")
+  tab.press("r")
+  expect dials(tab)[0] == "23.90 s"
+
+  finish(tab, "G5")
+  expect tab.is_visible(no_best_time) and records(tab) == [none, none]
+  way = each("ticket", "dashcam", "dashcam's button")
+  if way != "ticket" { tab.click("Watch the dashcam") }
+  if way == "dashcam's button" { tab.click("Start over") } else { tab.press("r") }
+  expect is_at_start_line(tab)
+}
+
+test "leaving the route forgets where the wheel was taken" {
+  tab = lawyers_replay()
+  take_wheel_at(tab, 200)
+  tab.click("All routes")
+  tab.click(css(".routes strong", text: "The Shortcuts"))
+  drive(tab, "G10")
+  tab.press("r")
+  expect is_at_start_line(tab) and tab.texts(css("h1")) == ["The Shortcuts"]
 }

@@ -35,7 +35,7 @@ pub fn press(event: KeyEvent) {
     ignore_repeat(event)
   } else if @listener.press(event, commands) is some(shortcut) {
     match shortcut {
-      :start_over => game.play(game.route)
+      :start_over => game.start_over()
       :pause => game.pause()
     }
   }
@@ -61,7 +61,7 @@ pub fn press_in_dialog(event: KeyEvent) {
   if event.repeat {
     ignore_repeat(event)
   } else if @listener.press(event, [start_over]) is not none {
-    game.play(game.route)
+    game.start_over()
   }
 }
 

@@ -20,7 +20,7 @@ pub view Overlay() {
     <button class="icon" aria-label="All routes" on.click={game.open_menu()}>
       <Icon name={icons.layout_grid}/>
     </button>
-    <button class="icon" aria-label="Start over" on.click={game.play(game.route)}>
+    <button class="icon" aria-label="Start over" on.click={game.start_over()}>
       <Icon name={icons.rotate_ccw}/>
     </button>
     if not replay.is_open {
@@ -87,6 +87,7 @@ view Recess() {
   >
     <h2>"Court is in recess"</h2>
     <button class="primary" autofocus on.click={game.go()}>"Resume"</button>
+    if game.is_taken_over { <button on.click={game.start_over()}>"Start over"</button> }
     <HighwayCode/>
     <button on.click={game.open_menu()}>"Leave this route"</button>
     <ShortcutList/>
