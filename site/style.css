@@ -36,7 +36,7 @@ main.dark {
 
 main:has(.transport) { --transport-height: 2.75rem }
 
-/* On a phone that's upright, a replay's timeline has a row to itself. */
+/* On a phone that's upright, a replay's controls take two rows. */
 @media (max-width: 30rem) {
   main:has(.transport) { --transport-height: 5rem }
 }

@@ -1,5 +1,5 @@
 // Taking the wheel in a replay.
-import test_tabs { BrowserTab, css, wait }
+import test_tabs { BrowserTab, css, open_blank_tab, wait }
 import ./drive/lawyer { recording_of }
 import ./player { careless_drive, dials, drive, finish, jump, keep_drive, start_line }
 
@@ -212,15 +212,17 @@ test "a drive that's taken from the player's own is entered and kept like any ot
 
 test "the wheel can't be taken at the finish, and at 0.00 s it gives the start line" {
   tab = lawyers_replay()
+  uses_button = each(false, true)
   take_wheel_at(tab, 1200)
+  expect tab.is_disabled("Take the wheel")
   expect tab.is_visible("Play") and dials(tab)[0] == "24.00 s" and not tab.is_visible(prompt)
   tab.press("left")
-  tab.press("t")
+  if uses_button { tab.click("Take the wheel") } else { tab.press("t") }
   expect tab.is_visible(prompt) and dials(tab)[0] == "23.98 s"
 
   tab.press("r")
   tab.click("Watch your lawyer")
-  take_wheel_at(tab, 0)
+  if uses_button { tab.click("Take the wheel") } else { tab.press("t") }
   expect is_at_start_line(tab)
 }
 
@@ -318,4 +320,23 @@ test "leaving the route forgets where the wheel was taken" {
   drive(tab, "G10")
   tab.press("r")
   expect is_at_start_line(tab) and tab.texts(css("h1")) == ["The Shortcuts"]
+}
+
+test "a finger takes the wheel on a small phone, and drives on with the pedals" {
+  set_time_limit(2m)
+  (width, height) = each((320, 568), (568, 320))
+  tab = open_blank_tab()
+  tab.add_touch_screen()
+  tab.visit("/")
+  tab.resize(width, height)
+  tab.set_frame_rate(50)
+  tab.tap("Drive")
+  tab.tap("Watch your lawyer")
+  wait(1s)
+  tab.tap("Take the wheel")
+  wait(1s)
+  expect tab.is_visible(prompt) and dials(tab)[0] == "1.00 s" and tab.texts(css(".kmh")) == ["47"]
+  tab.finger_down("Gas", 10.0, 10.0)
+  wait(1s)
+  expect dials(tab)[0] == "2.00 s" and tab.texts(css(".kmh")) == ["80"]
 }

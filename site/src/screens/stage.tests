@@ -29,10 +29,11 @@ test "the first briefing doesn't hide the car on a phone" {
 // These are the smallest windows, some of extreme shapes, and one to each side of the styles'
 // breaks.
 const windows: List<(Int, Int)> = [
-  (320, 568), (320, 768), (320, 769), (360, 640), (405, 568), (406, 568), (480, 568), (559, 568),
-  (560, 568), (560, 769), (568, 320), (568, 512), (568, 513), (576, 320), (576, 369), (576, 512),
-  (641, 513), (660, 600), (740, 360), (769, 513), (770, 513), (928, 513), (928, 769), (929, 608),
-  (929, 609), (928, 609), (929, 1301), (1280, 800), (1920, 320), (1920, 1080),
+  (320, 568), (320, 768), (320, 769), (360, 640), (405, 568), (406, 568), (480, 568), (481, 568),
+  (559, 568), (560, 568), (560, 769), (568, 320), (568, 512), (568, 513), (576, 320), (576, 369),
+  (576, 512), (641, 513), (660, 600), (740, 360), (768, 513), (769, 513), (770, 513), (928, 513),
+  (928, 769), (929, 608), (929, 609), (928, 609), (929, 1301), (1280, 800), (1920, 320),
+  (1920, 1080),
 ]
 
 test "in any window, no route's briefing covers the car" {
@@ -182,4 +183,19 @@ test "in any window, the choice of a ghost holds its buttons, and covers no othe
   })
 
   expect crowded == []
+}
+
+// The wheel is taken under four bans, which shrink the stage.
+test "in any window, the prompt to go on is clear of the car and the controls" {
+  set_time_limit(5m)
+  tab = start_line_with_or_without_touch()
+  (tick, recording) = fined_drives[1]
+  tab.click("All routes")
+  tab.click(css(".routes strong", text: "Contempt of Court"))
+  keep_drive(tab, :courthouse, recording)
+  tab.click("Watch your best drive")
+  jump(tab, tick)
+  tab.click("Take the wheel")
+  expect tab.texts(css(".notice")) == ["Hold the gas to go on"]
+  expect crowded_windows(tab, ".notice") == []
 }

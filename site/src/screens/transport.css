@@ -17,6 +17,7 @@
 /* Quick taps on a step button mustn't zoom the page. */
 button { min-width: 2.25rem; min-height: 2.25rem; height: 2.25rem; touch-action: manipulation }
 .icon { width: 2.25rem }
+.wheel { flex: none; color: var(--beam) }
 .segmented button { min-height: 2rem; height: 2rem; padding: 0 }
 
 .timeline { --thumb: 16px; position: relative; flex: 1; min-width: 0 }
@@ -30,7 +31,13 @@ input { display: block; width: 100%; height: 2.25rem; margin: 0; touch-action: n
 .reading.blue { background: #3d9bff }
 .fine { bottom: 2px; width: 2px; height: 8px; background: var(--alarm) }
 
+/* Its words go on two lines, to leave the timeline room. */
+@media (max-width: 48rem) {
+  .wheel { width: 4rem; padding: 0; font-size: 0.75rem; line-height: 1.1; white-space: normal }
+}
+
 @media (max-width: 30rem) {
-  .transport { flex-wrap: wrap; align-content: center }
-  .timeline { order: -1; flex-basis: 100% }
+  .transport { flex-wrap: wrap; align-content: center; row-gap: 0.2rem }
+  .wheel, .timeline { order: -1 }
+  .timeline { flex-basis: calc(100% - 5rem) }
 }

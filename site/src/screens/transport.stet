@@ -1,6 +1,7 @@
 // A replay's controls.
 import icons { Icon }
 import ../drive/score { time_of }
+import ../game
 import ../law/docket { Docket }
 import ../replay { Speed }
 import ./wording { seconds }
@@ -8,6 +9,9 @@ import ./wording { seconds }
 pub view Transport() {
   <section class="transport" aria-label="Replay">
     <button on.click={replay.close()}>"Back"</button>
+    <button class="wheel" disabled={replay.is_at_finish} on.click={game.take_wheel()}>
+      "Take the wheel"
+    </button>
     <div class="keys">
       <button class="icon" aria-label="Step back" on.click={replay.step(-1)}>
         <Icon name={icons.step_back}/>

@@ -90,3 +90,17 @@ test "a finger drags the timeline, and works every button" {
   tab.tap("Back")
   expect tab.is_visible("Hold the gas to start")
 }
+
+test "the keys still work when the finish disables the button that has the focus" {
+  set_time_limit(2m)
+  tab = start_line()
+  tab.resize(568, 320)
+  tab.click("Watch your lawyer")
+  jump(tab, 1190)
+  tab.focus("Take the wheel")
+  wait(1s)
+  expect tab.is_disabled("Take the wheel") and tab.bounding_box("Take the wheel").width >= 36.0
+  tab.press("left")
+  tab.press("t")
+  expect tab.is_visible("Hold the gas to go on") and dials(tab)[0] == "23.98 s"
+}
