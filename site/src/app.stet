@@ -16,6 +16,9 @@ import ./screens/transport { Transport }
 // Only finishing a drive saves a time or a drive, so no replay and no ghost can.
 claim never uses Storage.set except [game.enter_records, ghost.choose, sound.toggle]
 
+// Nor can the lawyer, by handing over the wheel.
+claim before game.enter_records(driven) { not driven.has_lawyers_keys }
+
 view Page() {
   <main class="dark" on.keydown={keyboard.press(event)} on.keyup={keyboard.release(event)}>
     <Paints/>

@@ -74,6 +74,7 @@ pub spec fn Frame.shows(self, trip: Trip) -> Bool {
 
 pub fn Footage.new(route: Route, has_lawyers_keys: Bool = false) -> Footage {
   claim result.outing.route == route and result.frames.size == 1
+  claim result.has_lawyers_keys == has_lawyers_keys
 
   outing = Outing(route)
   start = Frame.of(outing.trip, Controls {}, Traces(outing.trip.car))
@@ -82,7 +83,7 @@ pub fn Footage.new(route: Route, has_lawyers_keys: Bool = false) -> Footage {
 
 // Drives the route with these controls, one for each tick.
 pub fn Footage.of(route: Route, ticks: [Controls], has_lawyers_keys: Bool = false) -> Footage {
-  claim result.outing.route == route
+  claim result.outing.route == route and result.has_lawyers_keys == has_lawyers_keys
   claim result.last_tick() <= ticks.size
   claim controls_in(result.frames) == ticks[..result.last_tick()]
   claim result.outing.trip.is_finished or result.last_tick() == ticks.size
@@ -96,9 +97,24 @@ pub fn Footage.of(route: Route, ticks: [Controls], has_lawyers_keys: Bool = fals
 // count of speeding, so the drive is driven again up to there.
 pub fn Footage.until(self, tick: Int) -> Footage {
   require 0 <= tick <= @last_tick()
+  claim result.outing.route == @outing.route and result.last_tick() == tick
+  claim controls_in(result.frames) == controls_in(@frames)[..tick]
+
+  // It's the whole trip of that tick, so the same keys go on to do just what they would have.
+  claim identical(some(result.outing.trip), driven(@outing.route, controls_in(@frames)[..tick]))
+
+  // Taking the wheel sheds no fine, sign or time, and can't pass off the lawyer's driving.
+  claim @frames[tick].value.shows(result.outing.trip)
+  claim result.has_lawyers_keys == @has_lawyers_keys
 
   ticks = @frames[1..tick + 1].map(frame => frame.controls)
-  Footage.of(@outing.route, ticks, has_lawyers_keys: @has_lawyers_keys)
+  again = Footage.of(@outing.route, ticks, has_lawyers_keys: @has_lawyers_keys)
+
+  // It can't finish any sooner the second time, since no earlier frame was at the finish.
+  prove identical(ticks, controls_in(@frames)[..tick])
+  prove identical(controls_in(again.frames), controls_in(@frames)[..again.last_tick()])
+  prove @frames[again.last_tick()].value.shows(again.outing.trip)
+  again
 }
 
 // Driving a footage's controls again gives the same trip, and the same frames on the way.
@@ -119,7 +135,7 @@ pub fn Footage.final_time(self) -> Int { final_time(@outing.trip.court.docket) }
 
 // Moves the drive on by one tick, unless it's over.
 pub fn Footage.step(edit self, controls: Controls) {
-  claim @outing.route == old @outing.route
+  claim @outing.route == old @outing.route and @has_lawyers_keys == old @has_lawyers_keys
   claim if old @outing.trip.is_finished {
     identical(self, old self)
   } else {
