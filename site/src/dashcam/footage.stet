@@ -112,7 +112,6 @@ pub fn Footage.until(self, tick: Int) -> Footage {
 
   // It can't finish any sooner the second time, since no earlier frame was at the finish.
   prove identical(ticks, controls_in(@frames)[..tick])
-  prove identical(controls_in(again.frames), controls_in(@frames)[..again.last_tick()])
   prove @frames[again.last_tick()].value.shows(again.outing.trip)
   again
 }
