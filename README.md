@@ -70,11 +70,12 @@ Four rules always hold:
 - The replay closes, and the car waits in the tick that was shown, with its lights on and only "Hold the gas to go on". The gas or the brake starts the clock, and Slide and steering can be held beforehand.
 - The drive has no ghost and no gap. Its ticket and its dashcam cover the whole way from the start line, and earlier fines give no new notice or sound.
 - While driving or paused, R and "Start over" go back to where the wheel was last taken, and wait again. The pause has its own "Start over" for that. While waiting, on the ticket or in a replay, they go to the start line, where the ghost is as it was chosen.
+- Taking the wheel drives the replay again up to that tick, which takes about half a second five minutes in. Starting over from there doesn't.
 - A drive with any of the lawyer's ticks in it sets no best time and isn't kept, and its ticket says so. That holds however often the wheel is taken again in its dashcam. One that's picked up from the player's own drive counts like any other.
 
 **The kept drive**
 
-- Each route keeps the player's finished drive with the lowest final time. A tie keeps the older.
+- Each route keeps the player's own finished drive with the lowest final time. A tie keeps the older.
 - Best times are kept apart from drives. So a route with a best time and no drive keeps the next one, even if it's slower, and the best time doesn't rise.
 - A kept drive that's damaged, or doesn't replay to the finish in its saved final time, counts as absent.
 - It's checked by driving it again when its route is opened, which takes about a second for a five-minute drive.
@@ -124,7 +125,9 @@ These hold for the trip that the page runs, on any route and with any controls. 
 - A finished drive that's put in the form for keeping comes back from it with the same controls, and so with the same car, readings, fines and final time. Writing that as text and storing it are only tested.
 - A kept drive is only accepted if it reaches the finish with its last key, in its saved final time.
 - A new gap is worked out in just those ticks in which the car first reaches a tile, other than the start, that the ghost reaches. It's the difference that the rules above describe.
-- The page saves nothing except on finishing a drive, choosing a ghost, or turning the sound on or off. That a replay never finishes a drive is only tested.
+- A drive that's cut short at a tick is the very trip that its controls had made by then, with that frame's car, readings, fines and looks. So the same keys go on to do just what they would have. That the page cuts it at the tick that was shown is only tested.
+- A drive that's marked as having the lawyer's keys keeps the mark when it's cut short or driven on, and is never entered for a best time or kept. That the lawyer's drive is given the mark is only tested.
+- The page saves nothing except on entering a drive, choosing a ghost, or turning the sound on or off. That only a finish enters a drive, and that a replay never finishes one, are only tested.
 
 ## What's only tested
 
@@ -139,8 +142,9 @@ The proofs take these as they find them:
 No proof covers these:
 
 - That every route can be driven for three stars with no fine.
-- That notices, a replay's controls, the choice of ghost and the gap keep clear of the car and the other controls, which is tested in 30 sizes of window. The ticket's sums are tested in 10.
+- That notices, the prompt to go on, a replay's controls, the choice of ghost and the gap keep clear of the car and the other controls, which is tested in 32 sizes of window. The ticket's sums are tested in 10, and its photographs in 13.
 - Which frame a replay or a ghost shows, and its tire marks, excuses and camera. That the gap stays between tiles, and which drive is kept.
+- That nothing happens while the car waits, and where starting over leads.
 - That the page steps the trip fifty times a second with the controls that are held, and enters only the player's own times.
 - What the page shows, including the beam, the dashboard, the ticket and its photographs, and its keys, touch, pausing and saving.
 
