@@ -92,42 +92,43 @@ Four rules always hold:
 
 ## What's proved
 
-These hold for the trip that the page runs, on any route and with any controls. A proof says nothing about a call that panics.
+A proof says nothing about a call that panics. Below, a *look* is an unbroken run of ticks with the beam on a sign.
 
-**The trip**
+**Driving and reading**
 
-- The court has the signs of the route that's being played. It has each of that route's buses and every house beside open ground, and nothing but houses and buses, to stop the light.
-- Until the car reaches the finish, the court hears one beam a tick, cast from where the car has just got to. After that, nothing in the trip changes.
+These and the fines hold for the drive that the page runs, on any route and with any controls.
 
-**Reading**
-
-- When a sign is lit, no point on the line from the lamp to it is inside one of those houses or buses. A sign in the beam stays dark only if some point is, provided that no house or bus has a negative size.
-- A sign goes on the record in the 15th tick of an unbroken look, and at no other time, so one look is one reading. Signs that are read in one tick go on in the order of the town's list.
-- A sign that's read takes over every subject that it's about, and no other.
+- A drive is judged by its own route's signs. The route's buses stop light, and so does every house beside open ground. Nothing but a house or a bus does.
+- The beam is cast once a tick, from where the car has just got to. After the finish, nothing in the drive changes.
+- A sign is never lit through one of those houses or buses. A sign in the beam stays dark only if one of them is in the way.
+- A sign is read in the 15th tick of a look, and at no other time, so one look is one reading. Signs that are read in the same tick count in the order that they're listed.
+- A sign that's read overrules earlier ones on every subject that it's about, and on no other.
 - The beam that's given as evidence for a reading is the one from that tick, and it does light the sign.
 
 **Fines**
 
-- In each tick, every deed that a sign in force forbids gets one fine, and nothing else gets any. The deeds are this car's turns, its full counts of speeding or sliding, and its beam's reading.
-- Speeding or sliding is fined exactly when its count fills, as the rules above describe, and speeding at the speed in that tick. A sign's term ends, which empties the count, just when a different kind of sign on its subject is read.
-- Nobody is fined for speeding or sliding except while breaking that limit or ban, nor before having broken it for 75 or 25 ticks of its present term.
+- Each turn, full count of speeding or sliding, and reading gets one fine if a sign in force forbids it. Nothing else is fined.
+- The counts go up, go down and empty just as the rules above say. A speeding fine goes by the speed in the tick that fills the count.
+- A speeding fine comes only while the driver is over the limit, and has been for at least 75 ticks in all since it came into force. The same goes for sliding, with 25 ticks.
 - Under "No reading blue signs", each reading of a blue sign costs $35, exactly once.
-- While "Do not read this sign" is in force, a look at it is fined in its 15th tick, and in its 30th if it wasn't in its 15th. In a town with one such sign, it has gone dark between any two fines for it. That no route has two is only tested.
-- The time that's worked out for "In force since" is that of the reading that began the term, and there is one just when that's earlier than the cited reading.
-- Each fine is filed under one reading: the last about its subject before the tick of the offense. Its amount is that sign's penalty, and is above zero. A driver who has read no red sign is never fined.
+- While "Do not read this sign" is in force, a look at it is fined in its 15th tick, or else in its 30th. One look is never fined twice.
+- "In force since" is worked out as the rules above say: from the reading that brought that kind of sign into force, and only if that was before the cited one.
+- Each fine cites one reading: the last on its subject before the tick of the offense. Its amount is that sign's penalty, and is above zero. A driver who has read no red sign is never fined.
 - No reading and no fine is ever removed, moved or altered.
 - The total is the sum of the fines, and the final time is the time on the road plus 0.1 seconds for each dollar.
-- Entering a time never loses or worsens a best one, and touches no other route's.
 
-**The dashcam**
+**The dashcam and best times**
 
-- Every drive is filmed, a frame to a tick. A frame has the car, the readings, the fines and how long each sign had been lit, just as the trip had them after that tick. They come from the route and the controls, and from nothing else. Nothing is filmed after the finish.
-- A finished drive that's put in the form for keeping comes back from it with the same controls, and so with the same car, readings, fines and final time. Writing that as text and storing it are only tested.
+Here the proofs cover the working out. That the page hands over the right drive, tick, time and ghost is only tested, and so is saving the result in the browser and reading it back.
+
+- Each tick up to the finish is filmed as it was: the car, the readings, the fines and how long each sign had been lit. They depend on the route and the controls, and on nothing else.
+- Taking the wheel at a tick gives the very drive of that tick, so the same keys go on to do just what they would have.
+- A drive that's packed for keeping unpacks to the same controls, and so to the same car, readings, fines and final time.
 - A kept drive is only accepted if it reaches the finish with its last key, in its saved final time.
-- A new gap is worked out in just those ticks in which the car first reaches a tile, other than the start, that the ghost reaches. It's the difference that the rules above describe.
-- A drive that's cut short at a tick is the very trip that its controls had made by then, with that frame's car, readings, fines and looks. So the same keys go on to do just what they would have. That the page cuts it at the tick that was shown is only tested.
-- A drive that's marked as having the lawyer's keys keeps the mark when it's cut short or driven on, and is never entered for a best time or kept. That the lawyer's drive is given the mark is only tested.
-- The page saves nothing except on entering a drive, choosing a ghost, or turning the sound on or off. That only a finish enters a drive, and that a replay never finishes one, are only tested.
+- The gap is the difference that the rules above describe. There's a new one just when the car first reaches a tile, other than the start, that the ghost reaches.
+- A new time replaces a route's best only if it's faster, and touches no other route's. If the saved times are damaged, though, all six count as absent.
+- A drive that's marked as the lawyer's stays marked when the wheel is taken, and the step that saves a best time and a drive is never run for it. That the lawyer's drive gets the mark, and what that step saves, are only tested.
+- The page saves only in that step, on choosing a ghost, and on turning the sound on or off. That the step runs only at the finish of a drive, and never in a replay, is only tested.
 
 ## What's only tested
 
@@ -136,6 +137,7 @@ The proofs take these as they find them:
 - The beam's reach and width, and where the lamp sits on the car.
 - Each sign's color and subject, which deeds it forbids, and the size of each fine but the $35.
 - Where a map puts its houses, buses and signs, how large they are, and that the town lists its signs in the route's order.
+- That no house or bus has a negative size, and that no route has two of "Do not read this sign".
 - How the car handles, its speed in km/h, when it counts as sideways, and which tile it's on. That includes that the brake can meet any limit in the time allowed.
 - What's a junction, which way is left, and that the car can't skip a junction by cutting its corner.
 
