@@ -166,6 +166,23 @@ test "a banned turn is fined" {
   expect trip.is_finished and trip.offenses().map(offense => offense.0) == [:turned_left]
 }
 
+// The car's center strays 5 cm into the side street.
+test "a swerve on the way straight through a junction isn't a turn" {
+  trip = replay(Route.shortcuts.town(), "G100 GL10 G20 GR10 G80 GL20 GR44 G60")
+  expect trip.court.docket.readings.map(it => (it.sign.kind, it.tick)) == [(:no_left, 161)]
+  expect trip.court.docket.now == 344 and trip.court.docket.total == 0
+}
+
+// The second junction is overshot by more than 4 m, so its right turn has become a left.
+test "a turn is fined 2 m out of the junction, and backing in can run into a ban" {
+  trip = replay(
+    Route.shortcuts.town(),
+    "G100 GL10 G20 GR10 G80 GR8 G8 BL16 GL44 G16 GR4 G36 GR4 G60 B70 GR80 G70",
+  )
+  expect trip.offenses().map(offense => offense.0) == [:turned_left, :turned_left]
+  expect trip.fines_for(Deed.turned_left.subject()) == [(287, 120), (629, 120)]
+}
+
 test "glancing off a wall costs no more where two houses meet" {
   town = Town("F..........S", [])
   expect [120, 126].map(ticks => replay(town, "G{ticks} GR14 G30").car.kmh()) == [56, 56]
