@@ -29,6 +29,11 @@ pub fn Tile.center(self) -> Vector {
 
 pub fn Tile.bounds(self) -> Rectangle { Rectangle.around(@center(), tile_size, tile_size) }
 
+// How far a point is past the tile's edge, which is zero if it's inside.
+pub fn Tile.distance_to(self, point: Vector) -> F64 {
+  (@bounds().nearest_to(point) - point).length()
+}
+
 pub fn Tile.shifted(self, east: Int, south: Int) -> Tile {
   Tile { column: @column + east, row: @row + south }
 }

@@ -75,6 +75,14 @@ pub fn Trip.step(edit self, controls: Controls) {
     )
   }
 
+  // A turn is fined only once the car is 2 m out of the junction.
+  claim every turn in [Deed.turned_left, Deed.turned_right] {
+    if not old @is_finished and @court.docket.has_fine(turn, @court.docket.now) {
+      @town.is_junction(old @patrol.tile)
+        and (old @patrol.tile).distance_to(@car.pose.position) >= 2.0
+    }
+  }
+
   if @is_finished { return }
 
   @car.drive(controls)

@@ -166,6 +166,43 @@ test "a banned turn is fined" {
   expect trip.is_finished and trip.offenses().map(offense => offense.0) == [:turned_left]
 }
 
+// These are west, north, east and south, so each is on the left of a car that comes by the last.
+type Arm = Int where 0 <= it < 4
+type Centimeters = Int where 0 <= it <= 400
+
+// The car is set down in the middle of the crossroads before each visit, so it never cuts a corner.
+test "however the car dips in and out of a crossroads, its turns are between visits of 2 m or more" (
+  visits: List<(Arm, Centimeters)>,
+) {
+  town = Town("##.##\nSa...\n##.##\n#####\nF####", [
+    :sign('a', :west, :no_left), :sign('a', :middle, :no_right),
+  ])
+  middle = Vector { x: 40.0, y: 24.0 }
+  ways = [(-1.0, 0.0), (0.0, -1.0), (1.0, 0.0), (0.0, 1.0)].map(((x, y)) => Vector { x, y })
+  turns: List<Deed?> = [none, :turned_left, none, :turned_right]
+  var trip = replay(town, "20").set_down_at(Vector { x: 24.0, y: 24.0 })
+  var came_by = 0, expected = List<(Deed, Int)>()
+  for (arm, depth) in visits {
+    trip = trip.set_down_at(middle).set_down_at(middle + ways[arm] * (8.0 + F64(depth) / 100.0))
+    if depth < 200 { continue }
+    if turns[(arm - came_by).floor_mod(4)] is some(turn) {
+      expected.push((turn, trip.court.docket.now))
+    }
+
+    came_by = arm
+  }
+
+  fines = trip.court.docket.readings.flat_map(reading => reading.fines)
+  expect fines.sorted_by(fine => fine.tick).map(fine => (fine.deed, fine.tick)) == expected
+}
+
+// The trip after a tick in which the car stands here.
+fn Trip.set_down_at(self, position: Vector) -> Trip {
+  var trip = Trip { ..self, car: Car { pose: Pose { position, heading: 0.0 } } }
+  trip.step(Controls {})
+  trip
+}
+
 // The car's center strays 5 cm into the side street.
 test "a swerve on the way straight through a junction isn't a turn" {
   trip = replay(Route.shortcuts.town(), "G100 GL10 G20 GR10 G80 GL20 GR44 G60")
