@@ -34,7 +34,9 @@ Every $10 of fines adds a second to your time. Your best times and drives are ke
 
 The brief left these open:
 
-- A sign stays in force until the finish or until it's overruled, so a turn ban covers every junction. A turn goes by the streets that the car takes, and not by its nose. Bends and turning back aren't turns. Overshooting a junction and backing in is a lawful way round a turn ban.
+- A sign stays in force until the finish or until it's overruled, so a turn ban covers every junction. A turn goes by the streets that the car takes, and not by its nose. Bends and turning back aren't turns.
+- A car has left a junction only once its center is at least 2 m past the junction's edge. The turn is made in that tick, and is judged by the signs in force before it. A shallower dip into any street counts for nothing: the car is still in the junction, from the street that it came by.
+- After a deeper overshoot, the car comes back into the junction from that street. So backing in can dodge a turn ban, or run into one.
 - Speeding and sliding each keep a count, so there's time to obey a sign that you've just read. A tick that breaks the sign in force adds one, and any other takes one off, down to zero. At 75 for speeding (1.5 seconds), or 25 for sliding (0.5), the driver is fined and the count returns to zero.
 - Reading a different kind of sign on that subject empties the count, even one that lifts the limit or ban, or is overruled in the same tick. Reading the same limit or ban again doesn't, whether on the same post or another.
 - A fine cites the latest reading. If that kind of sign was already in force from an earlier tick, its exhibit also says "In force since", with the time of the reading that began its unbroken term. Reading any different kind of sign on that subject is a break.
@@ -77,7 +79,7 @@ Four rules always hold:
 
 - Each route keeps the player's own finished drive with the lowest final time. A tie keeps the older.
 - Best times are kept apart from drives. So a route with a best time and no drive keeps the next one, even if it's slower, and the best time doesn't rise.
-- A kept drive that's damaged, or doesn't replay to the finish in its saved final time, counts as absent.
+- A kept drive that's damaged, or doesn't replay to the finish in its saved final time, counts as absent. That includes one that an older version fined differently for its turns. Its best time stays.
 - It's checked by driving it again when its route is opened, which takes about a second for a five-minute drive.
 - If a drive can't be saved, the ticket says so and the older one stays. Neither fault costs a best time or another route's drive.
 
@@ -108,6 +110,7 @@ These and the fines hold for the drive that the page runs, on any route and with
 **Fines**
 
 - Each turn, full count of speeding or sliding, and reading gets one fine if a sign in force forbids it. Nothing else is fined.
+- A turn is made just when the car's center gets 2 m out of the junction that it was in, and no turn is fined in any other tick.
 - The counts go up, go down and empty just as the rules above say. A speeding fine goes by the speed in the tick that fills the count.
 - A speeding fine comes only while the driver is over the limit, and has been for at least 75 ticks in all since it came into force. The same goes for sliding, with 25 ticks.
 - Under "No reading blue signs", each reading of a blue sign costs $35, exactly once.
@@ -139,7 +142,7 @@ The proofs take these as they find them:
 - Where a map puts its houses, buses and signs, how large they are, and that the town lists its signs in the route's order.
 - That no house or bus has a negative size, and that no route has two of "Do not read this sign".
 - How the car handles, its speed in km/h, when it counts as sideways, and which tile it's on. That includes that the brake can meet any limit in the time allowed.
-- What's a junction, which way is left, and that the car can't skip a junction by cutting its corner.
+- What's a junction, how far a point is past its edge, which way is left, and that the car can't skip a junction by cutting its corner.
 
 No proof covers these:
 

@@ -17,6 +17,8 @@ test "the highway code lists every sign with its fine" {
     "$99, at most once a look",
   ]
   expect tab.has_text(css(".highway-code ol"), "Speeding and sliding each run up a count")
+  expect tab.has_text(css(".highway-code ol"), "2 m out of a junction, and a shallower dip")
+  expect tab.has_text(css(".highway-code ol"), "backing in can dodge a ban or run into one")
   tab.press("escape")
   expect tab.count(css("tbody tr")) == 0
 }

@@ -1,6 +1,7 @@
 // The officer who follows the car, and reports what it does. The court decides what that costs.
 import ../law/docket { Docket }
 import ../law/signs { Deed }
+import ./plane { Vector }
 import ./tally { Conduct, Tally }
 import ./town { Tile, Town }
 
@@ -8,6 +9,9 @@ import ./town { Tile, Town }
 // who has just read a sign the time to obey it.
 pub const speeding_patience = 75
 pub const sliding_patience = 25
+
+// The car is still in a junction until its center is this many meters past the edge.
+const junction_margin = 2.0
 
 pub type Patrol {
   pub readonly tile: Tile,
@@ -31,10 +35,15 @@ pub fn Patrol.check_slide(edit self, is_sliding: Bool, docket: Docket) -> Deed? 
 }
 
 // A turn is made on leaving a junction. It goes by the streets, and not by where the nose points.
-pub fn Patrol.check_turn(edit self, next: Tile, town: Town) -> Deed? {
+pub fn Patrol.check_turn(edit self, position: Vector, town: Town) -> Deed? {
+  next = Tile.under(position)
   if next == @tile { return none }
 
-  turn = if town.is_junction(@tile) { turn_through(@came_from, @tile, next) } else { none }
+  is_junction = town.is_junction(@tile)
+  is_clear = @tile.distance_to(position) >= junction_margin
+  if is_junction and not is_clear { return none }
+
+  turn = if is_junction { turn_through(@came_from, @tile, next) } else { none }
   @came_from = @tile
   @tile = next
   turn

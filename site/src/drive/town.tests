@@ -40,6 +40,12 @@ test "the court is given each house and bus at its true place and size" {
   ]
 }
 
+test "a point's distance from a tile is measured from the nearest edge" {
+  points = [(20.0, 47.0), (14.0, 33.0), (35.0, 40.0), (31.0, 31.5), (17.0, 52.0)]
+  expect points.map(((x, y)) => Tile { column: 1, row: 2 }.distance_to(Vector { x, y }))
+    == [0.0, 2.0, 3.0, 0.5, 4.0]
+}
+
 test "a tile runs from its west and north edges up to the next one's" {
   expect Tile.under(Vector { x: 16.0, y: 31.99 }) == Tile { column: 1, row: 1 }
   expect Tile.under(Vector { x: 15.99, y: 32.0 }) == Tile { column: 0, row: 2 }

@@ -1,6 +1,6 @@
 // One drive from the start to the finish. The same controls always give the same trip.
 import ../law/court { Court, reading_deeds }
-import ../law/docket { Fine, Reading }
+import ../law/docket { Docket, Fine, Reading }
 import ../law/signs { Deed, Kind }
 import ./car { Car, Controls, Pose }
 import ./patrol { Patrol, turn_through }
@@ -89,16 +89,17 @@ pub fn Trip.step(edit self, controls: Controls) {
   for obstacle in @town.obstacles_near(@car.pose.position) { @car.bounce_off(obstacle) }
   @is_sliding = controls.slide and @car.is_sideways()
 
-  tile = Tile.under(@car.pose.position)
   reports = [
     @patrol.check_speed(@car.kmh(), @court.docket),
     @patrol.check_slide(@is_sliding, @court.docket),
-    @patrol.check_turn(tile, @town.value),
+    @patrol.check_turn(@car.pose.position, @town.value),
   ]
 
   proof earlier_fines_stand(old @patrol, @patrol, @court.docket.readings)
-  @court.hear(@car.pose.beam(), reports.filter_map(report => report))
-  @is_finished = tile == @town.finish()
+  deeds = reports.filter_map(report => report)
+  @court.hear(@car.pose.beam(), deeds)
+  proof turns_are_reported(old @court.docket, @court, deeds)
+  @is_finished = Tile.under(@car.pose.position) == @town.finish()
 }
 
 spec fn Trip.is_tailed_from(self, before: Trip) -> Bool {
@@ -107,9 +108,12 @@ spec fn Trip.is_tailed_from(self, before: Trip) -> Bool {
   is_banned_slide = @is_sliding and docket.price_of(:slid) is not none
   speeding = Conduct { term: docket.term(:speed), is_breach: is_too_fast }
   sliding = Conduct { term: docket.term(:sliding), is_breach: is_banned_slide }
+  is_clear = was.tile.distance_to(@car.pose.position) >= 2.0
+  is_still_in_junction = @town.is_junction(was.tile) and not is_clear
   @patrol.speeding.history == was.speeding.history + [speeding]
     and @patrol.sliding.history == was.sliding.history + [sliding]
-    and @patrol.tile == Tile.under(@car.pose.position)
+    and @patrol.tile
+      == (if is_still_in_junction { was.tile } else { Tile.under(@car.pose.position) })
     and @patrol.came_from == if @patrol.tile == was.tile { was.came_from } else { was.tile }
 }
 
@@ -126,6 +130,15 @@ spec fn Trip.driving_deeds(self, before: Trip) -> [Deed] {
   }
 
   speeding + sliding + turning
+}
+
+// The court fines no turn that it wasn't told of in that tick.
+proof fn turns_are_reported(before: Docket, court: Court, deeds: [Deed]) {
+  require court.docket.now == before.now + 1
+  require court.docket.fines_only(before, deeds + reading_deeds(court.gaze, before))
+  claim every turn in [Deed.turned_left, Deed.turned_right] {
+    if court.docket.has_fine(turn, court.docket.now) { deeds.has(turn) }
+  }
 }
 
 // A later tick can't take away the grounds for an earlier fine.

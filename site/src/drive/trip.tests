@@ -133,7 +133,7 @@ const crossing = """
 fn turns_along(path: [(Int, Int)]) -> List<Deed> {
   town = Town(crossing, [])
   var patrol = Patrol(town.start())
-  path.filter_map(((column, row)) => patrol.check_turn(Tile { column, row }, town))
+  path.filter_map(((column, row)) => patrol.check_turn(Tile { column, row }.center(), town))
 }
 
 test "a turn goes by the streets that the car takes through a junction" {
@@ -150,10 +150,10 @@ test "left and right are the driver's, whichever way the car comes into a crossr
   arms = [(1, 0), (2, 1), (1, 2), (0, 1)].map(((column, row)) => Tile { column, row })
   (from, onward) = (each(0..4), each(0..4))
   var patrol = Patrol(arms[from])
-  expect patrol.check_turn(middle, town) is none
+  expect patrol.check_turn(middle.center(), town) is none
 
   expected: List<Deed?> = [none, :turned_left, none, :turned_right]
-  expect patrol.check_turn(arms[(from + onward) % 4], town) == expected[onward]
+  expect patrol.check_turn(arms[(from + onward) % 4].center(), town) == expected[onward]
 }
 
 test "going straight on, turning back and following a bend aren't turns" {
@@ -246,6 +246,9 @@ test "however it's driven, the car stays on the street and out of the buses" (
 
 type Swerves = List<(Steering, Bool, Bool, u8)> where it.size <= 12
 
+// Where the car is, and where the patrol counts it as being.
+fn Trip.tiles(self) -> [Tile; 2] { [Tile.under(@car.pose.position), @patrol.tile] }
+
 // A car that cut a corner could skip a junction, and its turn would never be seen.
 test "from anywhere on a route, the car only ever moves to a street that's next to its own" (
   route: Route,
@@ -261,9 +264,12 @@ test "from anywhere on a route, the car only ever moves to a street that's next 
 
   var trip = Trip(route.town())
   for controls in plan {
-    from = trip.patrol.tile
+    before = trip.tiles()
     trip.step(controls)
-    expect trip.patrol.tile == from or route.town().exits(from).has(trip.patrol.tile)
+    for index, tile in trip.tiles() {
+      expect tile == before[index] or route.town().exits(before[index]).has(tile)
+    }
+
     expect trip.car.kmh() <= 80
   }
 }

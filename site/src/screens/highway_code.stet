@@ -42,6 +42,9 @@ view Booklet(on.close) {
       <li>
         "Speeding and sliding each run up a count, and you're fined whenever it fills. Obeying runs it back down, just as fast. Reading a different sign on the subject empties it, but the same limit or ban again doesn't."
       </li>
+      <li>
+        "A turn is made once your car's center is 2 m out of a junction, and a shallower dip into any street counts for nothing. Go deeper, and you come back in from that street, so overshooting and backing in can dodge a ban or run into one."
+      </li>
       <li>"Every $10 of fines adds a second to your time."</li>
     </ol>
     <data_table.Table table={@table} label="Signs">
