@@ -196,18 +196,35 @@ test "no drive with a tick of the lawyer's is entered or kept, however often it'
   expect tab.is_visible("New best") and not tab.is_visible(no_best_time)
 }
 
-test "a drive that's taken from the player's own is entered and kept like any other" {
-  set_time_limit(2m)
+test "nor is one that's taken from the player's own, but a later one from the start line is" {
+  set_time_limit(3m)
   tab = start_line()
-  keep_drive(tab, :avenue, careless_drive)
+  finish(tab, "G510 GR44 G160 GR43 G100 B50 G600")
+  expect tab.texts(css(".final, .new-best")) == ["64.02 s", "New best"]
+  before = records(tab)
+  replay = each("Watch the dashcam", "Watch your best drive")
+  if replay != "Watch the dashcam" { tab.click("Drive again") }
+  tab.click(replay)
+  take_wheel_at(tab, 857)
+  finish(tab, "G500")
+  expect tab.texts(css(".final, .new-best")) == ["62.44 s"] and records(tab) == before
+  expect tab.is_visible(no_best_time)
+  expect times_after_reload(tab) == ["★☆☆ 64.02 s", "Your best 64.02 s"]
+
   tab.click("Watch your best drive")
-  take_wheel_at(tab, 174)
-  finish(tab, recording_of(:avenue).replace("G174", ""))
-  expect tab.is_visible("New best") and not tab.is_visible(no_best_time)
+  take_wheel_at(tab, 0)
+  finish(tab, careless_drive)
+  expect tab.texts(css(".final, .new-best")) == ["62.44 s", "New best"]
+  expect not tab.is_visible(no_best_time)
+  expect times_after_reload(tab) == ["★☆☆ 62.44 s", "Your best 62.44 s"]
+}
+
+// The first route's best time and kept drive. This ends at its start line.
+fn times_after_reload(tab: BrowserTab) -> List<Text> {
   tab.reload()
-  expect tab.texts(css(".best"))[0] == "★★★ 24.00 s"
+  best_time = tab.texts(css(".best"))[0]
   tab.click(css(".routes strong", text: "Ignorance Avenue"))
-  expect tab.is_visible("Your best 24.00 s")
+  [best_time, tab.texts(css(".options button"))[0]]
 }
 
 test "the wheel can't be taken at the finish, and at 0.00 s it gives the start line" {
