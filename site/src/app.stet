@@ -16,8 +16,8 @@ import ./screens/transport { Transport }
 // Only finishing a drive saves a time or a drive, so no replay and no ghost can.
 claim never uses Storage.set except [game.enter_records, ghost.choose, sound.toggle]
 
-// Nor can the lawyer, by handing over the wheel.
-claim before game.enter_records(driven) { not driven.has_lawyers_keys }
+// Nor can a replay do so by handing over the wheel, whoever's drive it shows.
+claim before game.enter_records(driven) { not driven.is_from_replay }
 
 view Page() {
   <main class="dark" on.keydown={keyboard.press(event)} on.keyup={keyboard.release(event)}>

@@ -61,7 +61,7 @@ pub live pose = @shown.pose_at(@instant)
 pub live camera = @shown.camera_at(@instant)
 
 live lawyers_controls = play_back(recording_of(@route))
-pub live lawyers_drive = Footage.of(@route, @lawyers_controls, has_lawyers_keys: true)
+pub live lawyers_drive = Footage.of(@route, @lawyers_controls, is_from_replay: true)
 
 pub live pedals = if replay.is_open { @frame.controls } else { @controls }
 
@@ -166,7 +166,7 @@ fn finish() {
     :playing => {
       effects.clear()
       @is_new_best = false
-      if not @footage.has_lawyers_keys { enter_records(@footage) }
+      if not @footage.is_from_replay { enter_records(@footage) }
     }
   }
 }

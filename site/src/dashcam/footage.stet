@@ -37,8 +37,8 @@ fn Frame.of(trip: Trip, controls: Controls, traces: Traces) -> Frame {
 pub type Footage {
   pub readonly outing: Outing,
   pub readonly frames: List<Frozen<Frame>>,
-  // Whether the lawyer drove it, or the part before the player took the wheel.
-  pub readonly has_lawyers_keys: Bool,
+  // Whether it began with recorded keys, whoever's they were, and not with the player at the wheel.
+  pub readonly is_from_replay: Bool,
   skids: List<Text> = [],
 }
   claim @frames.size == @outing.trip.court.docket.now + 1
@@ -72,23 +72,23 @@ pub spec fn Frame.shows(self, trip: Trip) -> Bool {
     and @is_finished == trip.is_finished
 }
 
-pub fn Footage.new(route: Route, has_lawyers_keys: Bool = false) -> Footage {
+pub fn Footage.new(route: Route, is_from_replay: Bool = false) -> Footage {
   claim result.outing.route == route and result.frames.size == 1
-  claim result.has_lawyers_keys == has_lawyers_keys
+  claim result.is_from_replay == is_from_replay
 
   outing = Outing(route)
   start = Frame.of(outing.trip, Controls {}, Traces(outing.trip.car))
-  Footage { outing, frames: [Frozen.of(start)], has_lawyers_keys }
+  Footage { outing, frames: [Frozen.of(start)], is_from_replay }
 }
 
 // Drives the route with these controls, one for each tick.
-pub fn Footage.of(route: Route, ticks: [Controls], has_lawyers_keys: Bool = false) -> Footage {
-  claim result.outing.route == route and result.has_lawyers_keys == has_lawyers_keys
+pub fn Footage.of(route: Route, ticks: [Controls], is_from_replay: Bool = false) -> Footage {
+  claim result.outing.route == route and result.is_from_replay
   claim result.last_tick() <= ticks.size
   claim controls_in(result.frames) == ticks[..result.last_tick()]
   claim result.outing.trip.is_finished or result.last_tick() == ticks.size
 
-  var footage = Footage(route, has_lawyers_keys: has_lawyers_keys)
+  var footage = Footage(route, is_from_replay: is_from_replay)
   for controls in ticks { footage.step(controls) }
   footage
 }
@@ -103,12 +103,12 @@ pub fn Footage.until(self, tick: Int) -> Footage {
   // It's the whole trip of that tick, so the same keys go on to do just what they would have.
   claim identical(some(result.outing.trip), driven(@outing.route, controls_in(@frames)[..tick]))
 
-  // Taking the wheel sheds no fine, sign or time, and can't pass off the lawyer's driving.
+  // Taking the wheel sheds no fine, sign or time, and can't pass for a drive from the start line.
   claim @frames[tick].value.shows(result.outing.trip)
-  claim result.has_lawyers_keys == @has_lawyers_keys
+  claim result.is_from_replay
 
   ticks = @frames[1..tick + 1].map(frame => frame.controls)
-  again = Footage.of(@outing.route, ticks, has_lawyers_keys: @has_lawyers_keys)
+  again = Footage.of(@outing.route, ticks, is_from_replay: @is_from_replay)
 
   // It can't finish any sooner the second time, since no earlier frame was at the finish.
   prove identical(ticks, controls_in(@frames)[..tick])
@@ -134,7 +134,7 @@ pub fn Footage.final_time(self) -> Int { final_time(@outing.trip.court.docket) }
 
 // Moves the drive on by one tick, unless it's over.
 pub fn Footage.step(edit self, controls: Controls) {
-  claim @outing.route == old @outing.route and @has_lawyers_keys == old @has_lawyers_keys
+  claim @outing.route == old @outing.route and @is_from_replay == old @is_from_replay
   claim if old @outing.trip.is_finished {
     identical(self, old self)
   } else {

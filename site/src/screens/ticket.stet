@@ -50,7 +50,7 @@ pub view Ticket() {
       </header>
       <Rating route={game.route} time={final_time(game.trip.court.docket)}/>
       <Sums docket={game.trip.court.docket}/>
-      if game.footage.has_lawyers_keys {
+      if game.footage.is_from_replay {
         <p class="unkept">"Your lawyer drove part of the way, so this sets no best time."</p>
       } else if kept.has_failed {
         <p class="unkept">"This browser couldn't keep the drive."</p>
