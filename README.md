@@ -8,10 +8,6 @@ It's written in Stet, whose pages are experimental. It has only been tried in Ch
     stet test
     stet prove
 
-## An open question
-
-Should a drive that's picked up from a replay set a best time? It's meant to be "a drive like any other", but no replay may change a best time, and one tick of gas at the end of the lawyer's would earn three stars. So for now it counts only if the player drove every tick of it. That does let a player piece a best time together from several tries of their own.
-
 ## How to play
 
 Pick one of the six routes, and reach the checkered line.
@@ -50,12 +46,13 @@ The brief left these open:
 
 ## The dashcam
 
-Four rules always hold:
+Five rules always hold:
 
 1. A replay or a ghost is exactly the drive that was driven, with the same readings, fines and final time.
 2. No ghost and no replay changes a drive, its ticket or a best time.
 3. After taking the wheel, everything goes just as it would have if the same keys had been pressed from that tick of the original drive.
 4. However long the car waits, nothing moves, is read or is fined.
+5. Only a drive that the player drove from the start line, without a replay, sets a best time or is kept.
 
 **Replays**
 
@@ -73,7 +70,7 @@ Four rules always hold:
 - The drive has no ghost and no gap. Its ticket and its dashcam cover the whole way from the start line, and earlier fines give no new notice or sound.
 - While driving or paused, R and "Start over" go back to where the wheel was last taken, and wait again. The pause has its own "Start over" for that. While waiting, on the ticket or in a replay, they go to the start line, where the ghost is as it was chosen.
 - Taking the wheel drives the replay again up to that tick, which takes about half a second five minutes in. Starting over from there doesn't.
-- A drive with any of the lawyer's ticks in it sets no best time and isn't kept, and its ticket says so. That holds however often the wheel is taken again in its dashcam. One that's picked up from the player's own drive counts like any other.
+- A drive that's taken over after 0.00 s, from whoever's replay, sets no best time and isn't kept, and its ticket says so. A later drive from the start line counts.
 
 **The kept drive**
 
@@ -130,7 +127,7 @@ Here the proofs cover the working out. That the page hands over the right drive,
 - A kept drive is only accepted if it reaches the finish with its last key, in its saved final time.
 - The gap is the difference that the rules above describe. There's a new one just when the car first reaches a tile, other than the start, that the ghost reaches.
 - A new time replaces a route's best only if it's faster, and touches no other route's. If the saved times are damaged, though, all six count as absent.
-- A drive that's marked as the lawyer's stays marked when the wheel is taken, and the step that saves a best time and a drive is never run for it. That the lawyer's drive gets the mark, and what that step saves, are only tested.
+- Every drive that's made from recorded keys is marked as a replay's. That covers the lawyer's, and any that's cut short for taking the wheel, whoever's it was. Driving on never clears the mark, and the step that saves a best time and a drive is never run for a drive that has it. That the step does run for other drives, and what it saves, are only tested.
 - The page saves only in that step, on choosing a ghost, and on turning the sound on or off. That the step runs only at the finish of a drive, and never in a replay, is only tested.
 
 ## What's only tested

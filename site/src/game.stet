@@ -61,7 +61,7 @@ pub live pose = @shown.pose_at(@instant)
 pub live camera = @shown.camera_at(@instant)
 
 live lawyers_controls = play_back(recording_of(@route))
-pub live lawyers_drive = Footage.of(@route, @lawyers_controls, is_from_replay: true)
+pub live lawyers_drive = Footage.of(@route, @lawyers_controls)
 
 pub live pedals = if replay.is_open { @frame.controls } else { @controls }
 

@@ -169,7 +169,7 @@ test "a drive that's taken from the lawyer has the lawyer's keys, and then the p
   }
 }
 
-const no_best_time = "Your lawyer drove part of the way, so this sets no best time."
+const no_best_time = "You took the wheel in a replay, so this sets no best time."
 
 test "no drive with a tick of the lawyer's is entered or kept, however often it's taken over" {
   set_time_limit(3m)

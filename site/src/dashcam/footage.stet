@@ -72,23 +72,23 @@ pub spec fn Frame.shows(self, trip: Trip) -> Bool {
     and @is_finished == trip.is_finished
 }
 
-pub fn Footage.new(route: Route, is_from_replay: Bool = false) -> Footage {
+pub fn Footage.new(route: Route) -> Footage {
   claim result.outing.route == route and result.frames.size == 1
-  claim result.is_from_replay == is_from_replay
+  claim not result.is_from_replay
 
   outing = Outing(route)
   start = Frame.of(outing.trip, Controls {}, Traces(outing.trip.car))
-  Footage { outing, frames: [Frozen.of(start)], is_from_replay }
+  Footage { outing, frames: [Frozen.of(start)], is_from_replay: false }
 }
 
 // Drives the route with these controls, one for each tick.
-pub fn Footage.of(route: Route, ticks: [Controls], is_from_replay: Bool = false) -> Footage {
+pub fn Footage.of(route: Route, ticks: [Controls]) -> Footage {
   claim result.outing.route == route and result.is_from_replay
   claim result.last_tick() <= ticks.size
   claim controls_in(result.frames) == ticks[..result.last_tick()]
   claim result.outing.trip.is_finished or result.last_tick() == ticks.size
 
-  var footage = Footage(route, is_from_replay: is_from_replay)
+  var footage = Footage { ..Footage(route), is_from_replay: true }
   for controls in ticks { footage.step(controls) }
   footage
 }
@@ -108,7 +108,7 @@ pub fn Footage.until(self, tick: Int) -> Footage {
   claim result.is_from_replay
 
   ticks = @frames[1..tick + 1].map(frame => frame.controls)
-  again = Footage.of(@outing.route, ticks, is_from_replay: @is_from_replay)
+  again = Footage.of(@outing.route, ticks)
 
   // It can't finish any sooner the second time, since no earlier frame was at the finish.
   prove identical(ticks, controls_in(@frames)[..tick])

@@ -51,7 +51,7 @@ pub view Ticket() {
       <Rating route={game.route} time={final_time(game.trip.court.docket)}/>
       <Sums docket={game.trip.court.docket}/>
       if game.footage.is_from_replay {
-        <p class="unkept">"Your lawyer drove part of the way, so this sets no best time."</p>
+        <p class="unkept">"You took the wheel in a replay, so this sets no best time."</p>
       } else if kept.has_failed {
         <p class="unkept">"This browser couldn't keep the drive."</p>
       }
