@@ -1,6 +1,6 @@
 // Helpers that drive the page with its keys, as a person would.
 import json
-import test_tabs { BoundingBox, BrowserTab, css, open_tab, wait }
+import test_tabs { BoundingBox, BrowserTab, css, open_blank_tab, open_tab, wait }
 import ./dashcam/footage { Footage }
 import ./dashcam/kept_drive { KeptDrive }
 import ./drive/recording { play_back }
@@ -52,6 +52,26 @@ pub fn start_line(route: Str = "Ignorance Avenue", has_sound: Bool = false) -> B
   if not has_sound { tab.click("Turn the sound off") }
   tab
 }
+
+// The first route's start line, on a touch screen.
+pub fn phone(width: Int, height: Int) -> BrowserTab {
+  tab = open_blank_tab()
+  tab.add_touch_screen()
+  tab.visit("/")
+  tab.resize(width, height)
+  tab.set_frame_rate(50)
+  tab.tap("Drive")
+  tab
+}
+
+// Taps with a second finger, and leaves the first where it is.
+pub fn tap_with_another(tab: BrowserTab, target: Str) {
+  tab.finger_down(target, 10.0, 10.0, finger: 2)
+  tab.finger_up(finger: 2)
+}
+
+// The pedals that are lit.
+pub fn held(tab: BrowserTab) -> List<Text> { tab.texts(css(".held small")) }
 
 pub fn choose_ghost(tab: BrowserTab, rival: Str) { tab.click(css(".options span", text: rival)) }
 

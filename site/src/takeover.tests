@@ -1,7 +1,7 @@
 // Taking the wheel in a replay.
-import test_tabs { BrowserTab, css, open_blank_tab, wait }
+import test_tabs { BrowserTab, css, wait }
 import ./drive/lawyer { recording_of }
-import ./player { careless_drive, dials, drive, finish, jump, keep_drive, start_line }
+import ./player { careless_drive, dials, drive, finish, jump, keep_drive, phone, start_line }
 
 with test_tabs
 
@@ -342,12 +342,7 @@ test "leaving the route forgets where the wheel was taken" {
 test "a finger takes the wheel on a small phone, and drives on with the pedals" {
   set_time_limit(2m)
   (width, height) = each((320, 568), (568, 320))
-  tab = open_blank_tab()
-  tab.add_touch_screen()
-  tab.visit("/")
-  tab.resize(width, height)
-  tab.set_frame_rate(50)
-  tab.tap("Drive")
+  tab = phone(width, height)
   tab.tap("Watch your lawyer")
   wait(1s)
   tab.tap("Take the wheel")

@@ -1,9 +1,7 @@
-import test_tabs { BrowserTab, css, open_blank_tab, wait }
-import ../player { start_line }
+import test_tabs { css, open_blank_tab, wait }
+import ../player { held, start_line }
 
 with test_tabs
-
-fn held(tab: BrowserTab) -> List<Text> { tab.texts(css(".held small")) }
 
 test "two fingers hold two pedals, and an interrupted touch lets go" {
   set_time_limit(2m)
