@@ -40,3 +40,60 @@ test "the top buttons act once for each tap while a finger holds the gas" {
   tab.finger_up()
   expect tab.texts(css("h1")) == ["Do Not Read This Sign"]
 }
+
+// What another finger does during a tap.
+type Other = nothing | holds_a_pedal | rests | drags | lands | lifts
+
+// Each button, and something that shows only once it has acted just once.
+const tour: List<(Text, Text)> = [
+  ("Turn the sound off", "Turn the sound on"),
+  ("Watch your lawyer", "Pause"),
+  ("Pause", "Play"),
+  ("Take the wheel", "Hold the gas to go on"),
+  ("Start over", "Hold the gas to start"),
+  ("All routes", "Do Not Read This Sign"),
+  ("Drive", "Hold the gas to start"),
+]
+
+test "on any screen, a tap acts just once, whatever another finger is doing" {
+  set_time_limit(3m)
+  tab = phone(390, 844)
+  other = each(Other.all)
+  if other == :holds_a_pedal { tab.finger_down("Slide", 10.0, 10.0) }
+  if other is :rests | :drags { tab.finger_down(css("main"), 4.0, 400.0) }
+  if other == :drags { tab.finger_move(css("main"), 4.0, 500.0) }
+  for (button, outcome) in tour {
+    if other == :lifts { tab.finger_down(css("main"), 4.0, 400.0) }
+    tab.finger_down(button, 10.0, 10.0, finger: 2)
+    if other == :lands { tab.finger_down(css("main"), 4.0, 400.0) }
+    if other == :lifts { tab.finger_up() }
+    tab.finger_up(finger: 2)
+    if other == :lands { tab.finger_up() }
+    wait(600ms)
+    expect tab.is_visible(outcome)
+  }
+}
+
+test "the pause can be left with a tap while the gas is still held" {
+  set_time_limit(2m)
+  tab = phone(390, 844)
+  tab.finger_down("Gas", 10.0, 10.0)
+  tap_with_another(tab, "Pause")
+  expect tab.is_visible("Resume")
+  tap_with_another(tab, "Resume")
+  wait(1s)
+  expect dials(tab)[0] == "1.00 s"
+}
+
+test "a finger that slides off a button, or onto one, or is interrupted, presses nothing" {
+  set_time_limit(2m)
+  tab = phone(390, 844)
+  tab.finger_down("Gas", 10.0, 10.0)
+  tab.finger_down("Pause", 10.0, 10.0, finger: 2)
+  tab.finger_move("Start over", 10.0, 10.0, finger: 2)
+  tab.finger_up(finger: 2)
+  tab.finger_down("Pause", 10.0, 10.0, finger: 2)
+  tab.cancel_touch()
+  wait(1s)
+  expect dials(tab)[0] == "1.00 s"
+}
