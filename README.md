@@ -41,6 +41,7 @@ The brief left these open:
 - The ticket gives its sums before its exhibits, and opens with them in sight. Each photograph can be scrolled wholly into view, with its caption.
 - A fine's notice gives the amount, the deed and the sign. It goes after 1.4 seconds, or at once if the drive is restarted or left, or the ticket opens. A wide window shows the newest three, and a phone or a squarish window only the newest.
 - No notice, briefing, prompt or replay control covers the car or another control, in any window from 320x568 or 568x320 up. No house is drawn over a street.
+- A tap on a button acts once, whatever other fingers are doing, if it begins and ends on that button.
 - The game pauses when you leave the window, or touch no control for 20 seconds.
 - For its first second, the ticket ignores clicks, touches and the driving keys, so that a late one doesn't dismiss it.
 

@@ -4,6 +4,7 @@ import ./game
 import ./ghost
 import ./replay
 import ./sound
+import ./screens/fingers
 import ./screens/keyboard
 import ./screens/overlay { Overlay }
 import ./picture/scene { Paints }
@@ -20,7 +21,7 @@ claim never uses Storage.set except [game.enter_records, ghost.choose, sound.tog
 claim before game.enter_records(driven) { not driven.is_from_replay }
 
 view Page() {
-  <main class="dark" on.keydown={keyboard.press(event)} on.keyup={keyboard.release(event)}>
+  <main class="dark" on.mount={fingers.listen()} on.keydown={keyboard.press(event)} on.keyup={keyboard.release(event)}>
     <Paints/>
     if game.mode == :menu { <Menu/> }
     <div class="cockpit" inert={game.mode == :menu}>

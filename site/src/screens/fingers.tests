@@ -1,5 +1,5 @@
 // Tapping with one finger while others are on the screen.
-import test_tabs { BrowserTab, css, wait }
+import test_tabs { css, wait }
 import ../player { dials, phone, tap_with_another }
 
 with test_tabs
@@ -96,4 +96,15 @@ test "a finger that slides off a button, or onto one, or is interrupted, presses
   tab.cancel_touch()
   wait(1s)
   expect dials(tab)[0] == "1.00 s"
+}
+
+test "a finger still scrolls the menu, and picks no route by doing so" {
+  set_time_limit(2m)
+  tab = phone(568, 320)
+  tab.tap("All routes")
+  before = tab.bounding_box(css(".routes")).y
+  tab.finger_down(css(".menu"), 100.0, 300.0)
+  tab.finger_move(css(".menu"), 100.0, 200.0)
+  tab.finger_up()
+  expect tab.bounding_box(css(".routes")).y < before - 50.0
 }
