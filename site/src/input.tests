@@ -1,0 +1,94 @@
+// Keys and fingers that are held through a pause, or through starting over.
+import test_tabs { BrowserTab, css, wait }
+import ./player { dials, drive, held, jump, phone, start_line, tap_with_another }
+
+with test_tabs
+
+fn hold_for(tab: BrowserTab, keys: [Str], ticks: Int) {
+  for key in keys { tab.key_down(key) }
+  wait(20ms * ticks)
+}
+
+// Where the car is, and what its clock and speedometer show.
+fn car(tab: BrowserTab) -> List<Text> {
+  [tab.attribute(css(".stage .car"), "transform") else ""] + tab.texts(css(".clock, .kmh"))
+}
+
+test "a slide is carried through a pause" {
+  tab = start_line()
+  drive(tab, "G174 GSL6 GS132")
+  unbroken = car(tab)
+  expect unbroken[1..] == ["80", "6.24 s"]
+
+  tab.press("r")
+  hold_for(tab, ["up"], 174)
+  hold_for(tab, ["space", "left"], 6)
+  tab.key_up("left")
+  wait(20ms * 20)
+  tab.press("escape")
+  tab.press("escape")
+  wait(20ms * 112)
+  expect car(tab) == unbroken
+}
+
+test "gas that's first pressed in a pause counts on resuming, and gas that's let go there doesn't" {
+  tab = start_line()
+  drive(tab, "G25")
+  tab.press("escape")
+  tab.key_down("up")
+  tab.press("escape")
+  wait(500ms)
+  expect tab.texts(css(".kmh, .clock")) == ["47", "1.00 s"]
+
+  tab.press("escape")
+  tab.key_up("up")
+  tab.press("escape")
+  wait(1s)
+  expect tab.texts(css(".kmh, .clock")) == ["38", "2.00 s"]
+}
+
+test "Slide and steering go on counting through R, and the car waits for a fresh press of the gas" {
+  tab = start_line()
+  tab.set_frame_rate(50)
+  tab.click("Watch your lawyer")
+  jump(tab, 174)
+  tab.press("t")
+  hold_for(tab, ["space", "left", "up"], 10)
+  first_try = car(tab)
+  if each("R", "button") == "R" { tab.press("r") } else { tab.click("Start over") }
+  tab.key_repeat("up")
+  wait(1s)
+  expect dials(tab)[0] == "3.48 s" and held(tab) == ["Left", "Slide"]
+  tab.key_up("up")
+  hold_for(tab, ["up"], 10)
+  expect car(tab) == first_try
+}
+
+test "so do fingers on them, and one that's lifted in a pause or in the menu is let go" {
+  set_time_limit(2m)
+  tab = phone(390, 844)
+  tab.finger_down("Gas", 10.0, 10.0)
+  tab.finger_down("Slide", 10.0, 10.0, finger: 3)
+  tab.finger_down("Left", 10.0, 10.0, finger: 4)
+  wait(200ms)
+  tap_with_another(tab, "Start over")
+  wait(200ms)
+  expect dials(tab)[0] == "0.00 s" and held(tab) == ["Left", "Slide"]
+
+  tab.finger_up()
+  tab.finger_down("Gas", 10.0, 10.0)
+  tap_with_another(tab, "Pause")
+  tab.finger_up(finger: 3)
+  tap_with_another(tab, "Resume")
+  expect held(tab) == ["Left", "Gas"]
+
+  tap_with_another(tab, "All routes")
+  if each("lifted", "interrupted") == "lifted" {
+    tab.finger_up(finger: 4)
+  } else {
+    tab.cancel_touch()
+  }
+
+  tap_with_another(tab, "Drive")
+  expect tab.is_visible("Hold the gas to start") and held(tab).is_empty()
+}
