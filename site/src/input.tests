@@ -92,3 +92,86 @@ test "so do fingers on them, and one that's lifted in a pause or in the menu is 
   tap_with_another(tab, "Drive")
   expect tab.is_visible("Hold the gas to start") and held(tab).is_empty()
 }
+
+table Key | key_name: Str {
+  gas     | "up"
+  spare   | "w"
+  brake   | "down"
+  slide   | "space"
+  left    | "left"
+}
+
+// A flip presses a key that's up, and lets go of one that's down.
+type Move = flip(Key) | repeat(Key) | escape | start_over | look_aside | leave_window
+type Moves = List<Move> where it.size <= 16
+
+// Opens the highway code in a pause, or a replay at the start line.
+fn look_aside(tab: BrowserTab) {
+  if tab.count(css("dialog")) == 1 {
+    tab.click("Highway code")
+  } else if tab.count(css(".briefing")) == 1 {
+    tab.click("Watch your lawyer")
+  }
+}
+
+fn pedals_for(keys: [Key]) -> List<Text> {
+  [(Key.left, "Left"), (Key.brake, "Brake"), (Key.slide, "Slide"), (Key.gas, "Gas")]
+    .filter(((key, _)) => keys.has(key) or (key == :gas and keys.has(:spare)))
+    .map(((_, pedal)) => Text(pedal))
+}
+
+test "wherever keys go down and up, the pedals are just those that are down" (moves: Moves) {
+  set_time_limit(5m)
+  tab = start_line()
+  var down = List<Key>(), screen = "waiting"
+
+  // The keys that were down as the window was left, and the gas or brake from before a wait.
+  var lost = List<Key>(), stale = List<Key>()
+  for move in moves {
+    var is_fresh_press = false
+    match move {
+      :flip(key) if down.has(key) => {
+        tab.key_up(key.key_name)
+        down.retain(it => it != key)
+      }
+      :flip(key) => {
+        tab.key_down(key.key_name)
+        down.push(key)
+        lost.retain(it => it != key)
+        stale.retain(it => it != key)
+        is_fresh_press = key is :gas | :spare | :brake
+      }
+      :repeat(key) => if down.has(key) {
+        tab.key_repeat(key.key_name)
+        lost.retain(it => it != key)
+        if screen == "driving" { stale.retain(it => it != key) }
+      }
+      :escape => tab.press("escape")
+      :start_over => tab.press("r")
+      :look_aside => look_aside(tab)
+      :leave_window => {
+        tab.hide()
+        tab.show()
+        lost = copy down
+      }
+    }
+
+    was_waiting = screen == "waiting"
+    screen = if tab.count(css("dialog")) > 0 {
+      "paused"
+    } else if tab.count(css(".transport")) > 0 {
+      "replay"
+    } else if tab.count(css(".briefing")) > 0 {
+      "waiting"
+    } else {
+      "driving"
+    }
+
+    if was_waiting { expect (screen == "driving") == is_fresh_press }
+    if screen == "paused" { stale = [] }
+    if screen == "waiting" { stale = down.filter(key => key is :gas | :spare | :brake) }
+    if screen is "waiting" | "driving" {
+      expect held(tab) == pedals_for(down.filter(key => not lost.has(key) and not stale.has(key)))
+    }
+  }
+}
