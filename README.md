@@ -43,6 +43,9 @@ The brief left these open:
 - No notice, briefing, prompt or replay control covers the car or another control, in any window from 320x568 or 568x320 up. No house is drawn over a street.
 - A tap on a button acts once, whatever other fingers are doing, if it begins and ends on that button.
 - The game pauses when you leave the window, or touch no control for 20 seconds.
+- On resuming, every driving key or finger that's down counts, whether it was pressed before the pause or during it.
+- Slide and steering go on counting through R, "Start over" and any other way of getting to a waiting car. The car waits for a fresh press of the gas or the brake, which a key's repeat isn't, and one that was already down doesn't count meanwhile.
+- No key or pedal stays held after it's let go. Leaving the window lets go of everything. Opening the browser's menu or letting go of Command lets go of the keys, since a browser hides a key's release under those.
 - For its first second, the ticket ignores clicks, touches and the driving keys, so that a late one doesn't dismiss it.
 
 ## The dashcam

@@ -2,6 +2,7 @@
 import widgets/toasts
 import ./game
 import ./ghost
+import ./input
 import ./replay
 import ./sound
 import ./screens/fingers
@@ -21,7 +22,7 @@ claim never uses Storage.set except [game.enter_records, ghost.choose, sound.tog
 claim before game.enter_records(driven) { not driven.is_from_replay }
 
 view Page() {
-  <main class="dark" on.mount={fingers.listen()} on.keydown={keyboard.press(event)} on.keyup={keyboard.release(event)}>
+  <main class="dark" on.mount={input.listen(); fingers.listen()} on.keydown={keyboard.press(event)}>
     <Paints/>
     if game.mode == :menu { <Menu/> }
     <div class="cockpit" inert={game.mode == :menu}>

@@ -119,11 +119,12 @@ fn wait_at(take so_far: Footage) {
   @idle_ticks = 0
   replay.close()
   effects.clear()
-  input.release_all()
+  input.wait_for_fresh_press()
 }
 
 pub fn go() {
   if @phase == :ready { ghost.start() }
+  if @phase == :paused { input.count_all_that_are_down() }
   if @phase is :ready | :paused { @phase = :driving }
 }
 
@@ -137,7 +138,6 @@ pub fn hold(holder: input.Holder, control: input.Control) {
 
 pub fn pause() {
   if @phase == :driving and @mode != :menu { @phase = :paused }
-  input.release_all()
 }
 
 task drive {
@@ -201,6 +201,7 @@ fn pause_if_abandoned() {
 task pause_when_away {
   loop {
     await Window.wait_for(["blur", "visibilitychange"])
+    input.release_all()
     pause()
     replay.pause()
   }

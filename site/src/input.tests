@@ -175,3 +175,17 @@ test "wherever keys go down and up, the pedals are just those that are down" (mo
     }
   }
 }
+
+test "the keys are let go after the browser may have hidden their release" {
+  tab = start_line()
+  hold_for(tab, ["up", "space"], 1)
+  tab.right_click("Left")
+  expect held(tab) == ["Slide", "Gas"]
+  if each("menu", "Command") == "menu" {
+    tab.right_click(css(".dashboard"))
+  } else {
+    tab.press("meta")
+  }
+
+  expect held(tab).is_empty()
+}

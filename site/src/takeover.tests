@@ -1,7 +1,7 @@
 // Taking the wheel in a replay.
 import test_tabs { BrowserTab, css, wait }
 import ./drive/lawyer { recording_of }
-import ./player { careless_drive, dials, drive, finish, jump, keep_drive, phone, start_line }
+import ./player { careless_drive, dials, drive, finish, held, jump, keep_drive, phone, start_line }
 
 with test_tabs
 
@@ -306,7 +306,8 @@ test "each way of starting over waits there again, paused or not, and a held R g
   }
 
   wait(1s)
-  expect picture(tab) == waiting and tab.is_visible(prompt) and tab.count(css("dialog, .held")) == 0
+  expect picture(tab) == waiting and tab.is_visible(prompt) and tab.count(css("dialog")) == 0
+  expect held(tab) == ["Left"]
   if way.ends_with("R") { tab.press("r") } else { tab.click("Start over") }
   expect is_at_start_line(tab)
 }

@@ -30,7 +30,9 @@ pub fn press(event: KeyEvent) {
     press_in_replay(event)
   } else if control_for(event.code) is some(control) {
     event.prevent_default()
-    game.hold(:key(event.code), control)
+
+    // A waiting car needs a fresh press, which a repeat isn't.
+    if not (event.repeat and game.phase == :ready) { game.hold(:key(event.code), control) }
   } else if event.repeat {
     ignore_repeat(event)
   } else if @listener.press(event, commands) is some(shortcut) {
@@ -69,8 +71,6 @@ pub fn press_in_dialog(event: KeyEvent) {
 fn ignore_repeat(event: KeyEvent) {
   if event.key is " " | "Enter" | "Escape" { event.prevent_default() }
 }
-
-pub fn release(event: KeyEvent) { input.release(:key(event.code)) }
 
 pub view ShortcutList() {
   <shortcuts.Sheet commands={commands}/>

@@ -17,11 +17,12 @@ test "the clock waits for the gas" {
   expect tab.attribute(css(".here"), "transform") == "translate(14.63 152.00)"
 }
 
-test "a pause stops the clock, and lets go of the keys" {
+test "a pause stops the clock, and only leaving the window lets go of the keys" {
   tab = start_line()
   drive(tab, "G50")
   tab.key_down("up")
-  match each("key", "button", "another tab") {
+  (way, kmh) = each(("key", "80"), ("button", "80"), ("another tab", "38"))
+  match way {
     "key" => tab.press("escape")
     "button" => tab.click("Pause")
     else => {
@@ -34,7 +35,7 @@ test "a pause stops the clock, and lets go of the keys" {
   expect tab.texts(css(".clock")) == ["1.00 s"] and tab.texts(css(".kmh")) == ["47"]
   tab.click("Resume")
   wait(1s)
-  expect tab.texts(css(".kmh")) == ["38"]
+  expect tab.texts(css(".kmh")) == [kmh]
 }
 
 test "a long press of Esc resumes the game, and doesn't pause it again" {

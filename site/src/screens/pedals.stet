@@ -32,7 +32,7 @@ pub view Pedals() {
   </div>
 }
 
-// The empty on.pointermove makes a pedal follow a pointer that slips off it.
+// It's let go in input.stet, wherever the pointer has got to by then.
 view Pedal(control: Control, label: Str, is_held: Bool, children: view()) {
   <button
     class="plain pedal-{control.name}"
@@ -40,9 +40,6 @@ view Pedal(control: Control, label: Str, is_held: Bool, children: view()) {
     tabindex="-1"
     aria-label={label}
     on.pointerdown={if event.button == 0 { game.hold(:pointer(event.id), control) }}
-    on.pointermove={}
-    on.pointerup={input.release(:pointer(event.id))}
-    on.pointercancel={input.release(:pointer(event.id))}
   >
     children()
     <small>{label}</small>
