@@ -1,6 +1,6 @@
 import test_tabs { css, open_tab, wait }
 import ../drive/lawyer { recording_of }
-import ../player { are_apart, careless_drive, choose_ghost, drive, start_line }
+import ../player { are_apart, careless_drive, choose_ghost, drive, finish, start_line }
 
 with test_tabs
 
@@ -182,6 +182,36 @@ test "a best time outlasts a reload and a worse drive" {
   expect tab.texts(css(".best"))[..2] == ["★☆☆ 62.44 s", "No record"]
   tab.click("Drive")
   expect tab.texts(css("h1")) == ["The Shortcuts"]
+}
+
+const unsaved_time = "This time couldn't be saved, so it lasts only for this visit."
+
+test "with storage full, the ticket says that the time couldn't be saved, and nothing is in the way" {
+  set_time_limit(5m)
+  (width, height) = each((568, 320), (320, 568), (1280, 800))
+  tab = start_line(has_sound: true)
+  tab.resize(width, height)
+  tab.set_storage_full(true)
+  tab.click("Turn the sound off")
+  choose_ghost(tab, "Lawyer")
+  tab.click("Watch your lawyer")
+  expect not tab.has_text(css("body"), "couldn't")
+  tab.click("Back")
+  finish(tab, careless_drive)
+  expect tab.texts(css(".new-best, .unkept"))
+    == ["New best", unsaved_time, "This browser couldn't keep the drive."]
+  paper = tab.bounding_box(css(".ticket article"))
+  for box in tab.bounding_boxes(css(".sums")) + [tab.bounding_box(css("p", text: unsaved_time))] {
+    expect paper.y < box.y and box.y + box.height < paper.y + paper.height
+  }
+
+  tab.click("Drive again")
+  expect tab.texts(css(".options [aria-pressed=true] span")) == ["Lawyer"]
+  expect tab.is_visible("Turn the sound on")
+  tab.click("All routes")
+  expect tab.texts(css(".best"))[0] == "★☆☆ 62.44 s"
+  tab.reload()
+  expect tab.texts(css(".best"))[0] == "No record"
 }
 
 test "the last route's ticket cites the sign that said not to read it" {
