@@ -1,4 +1,5 @@
 // A driving game in which a road sign binds you only once your headlights have read it.
+import storage
 import widgets/toasts
 import ./game
 import ./ghost
@@ -20,6 +21,9 @@ claim never uses Storage.set except [game.enter_records, ghost.choose, sound.tog
 
 // Nor can a replay do so by handing over the wheel, whoever's drive it shows.
 claim before game.enter_records(driven) { not driven.is_from_replay }
+
+// Stet's own notice of a failed save would lie over the controls, so nothing may ask for it.
+claim before storage.slot(shows_notice: shows_notice) { not shows_notice }
 
 view Page() {
   <main class="dark" on.mount={input.listen(); fingers.listen()} on.keydown={keyboard.press(event)}>
