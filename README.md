@@ -46,6 +46,7 @@ The brief left these open:
 - On resuming, every driving key or finger that's down counts, whether it was pressed before the pause or during it.
 - Slide and steering go on counting through R, "Start over" and any other way of getting to a waiting car. The car waits for a fresh press of the gas or the brake, which a key's repeat isn't, and one that was already down doesn't count meanwhile.
 - No key or pedal stays held after it's let go. Leaving the window lets go of everything. Opening the browser's menu or letting go of Command lets go of the keys, since a browser hides a key's release under those.
+- If a best time can't be saved, its ticket says so, and the time holds until a reload. So do the choice of ghost and the sound setting, with no message. No message about saving appears outside the ticket.
 - For its first second, the ticket ignores clicks, touches and the driving keys, so that a late one doesn't dismiss it.
 
 ## The dashcam
@@ -133,6 +134,7 @@ Here the proofs cover the working out. That the page hands over the right drive,
 - A new time replaces a route's best only if it's faster, and touches no other route's. If the saved times are damaged, though, all six count as absent.
 - Every drive that's made from recorded keys is marked as a replay's. That covers the lawyer's, and any that's cut short for taking the wheel, whoever's it was. Driving on never clears the mark, and the step that saves a best time and a drive is never run for a drive that has it. That the step does run for other drives, and what it saves, are only tested.
 - The page saves only in that step, on choosing a ghost, and on turning the sound on or off. That the step runs only at the finish of a drive, and never in a replay, is only tested.
+- Saving a best time, the choice of ghost or the sound setting never asks for Stet's own notice of a failed save. What the ticket says in its place is only tested.
 
 ## What's only tested
 

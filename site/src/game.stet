@@ -37,9 +37,12 @@ pub live frame = @shown.frames[@shown_tick].value
 pub live tire_marks = @shown.tire_marks(@shown_tick)
 pub live is_at_start_line = @phase == :ready and not @is_taken_over and not replay.is_open
 
-live saved = storage.slot("best-times", BestTimes {})
+live saved = storage.slot("best-times", BestTimes {}, shows_notice: false)
 pub live best_times = @saved.value
 pub var is_new_best = false
+
+// A time that the browser refused still holds for the visit.
+pub live is_new_best_unsaved = @is_new_best and @saved.has_failed
 
 const longest_idle = 20 * ticks_per_second
 var idle_ticks = 0

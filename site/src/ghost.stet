@@ -15,7 +15,7 @@ pub table Rival | label: Str {
 
 pub Rival is Json
 
-live saved = storage.slot("ghost", Rival.best)
+live saved = storage.slot("ghost", Rival.best, shows_notice: false)
 pub live choice = @saved.value
 
 pub fn choose(rival: Rival) { @saved.set(rival) }

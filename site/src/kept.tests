@@ -110,3 +110,22 @@ test "a drive that can't be saved is owned up to, and costs no time and no other
   choose(tab, "Ignorance Avenue")
   expect best_drive(tab) == ["24.44 s", "$380"]
 }
+
+test "a time that couldn't be saved is still the one to beat, and only its ticket says so" {
+  set_time_limit(3m)
+  tab = start_line()
+  tab.store(:local, "best-times", `{"hundredths":{"shortcuts":2392}}`)
+  tab.set_storage_full(true)
+  drive(tab, careless_drive)
+  expect tab.is_visible("New best") and tab.has_text(css(".ticket"), "time couldn't be saved")
+  tab.press("r")
+  drive(tab, "G510 GR44 G160 GR43 G100 B50 G600")
+  expect tab.texts(css(".final, .new-best, .unkept"))
+    == ["64.02 s", "This browser couldn't keep the drive."]
+
+  tab.set_storage_full(false)
+  tab.press("r")
+  drive(tab, recording_of(:avenue))
+  expect tab.texts(css(".final, .new-best, .unkept")) == ["24.00 s", "New best"]
+  expect best_times(tab) == ["★★★ 24.00 s", "★★★ 23.92 s"]
+}

@@ -5,7 +5,7 @@ import ./dashcam/footage { Frame }
 import ./drive/car { Car }
 import ./law/court { reading_ticks }
 
-live muted = storage.slot("muted", false)
+live muted = storage.slot("muted", false, shows_notice: false)
 pub live is_muted = @muted.value
 
 pub fn toggle() { @muted.set(not @is_muted) }

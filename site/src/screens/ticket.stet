@@ -50,6 +50,9 @@ pub view Ticket() {
       </header>
       <Rating route={game.route} time={final_time(game.trip.court.docket)}/>
       <Sums docket={game.trip.court.docket}/>
+      if game.is_new_best_unsaved {
+        <p class="unkept">"This time couldn't be saved, so it lasts only for this visit."</p>
+      }
       if game.footage.is_from_replay {
         <p class="unkept">"You took the wheel in a replay, so this sets no best time."</p>
       } else if kept.has_failed {
