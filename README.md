@@ -2,7 +2,13 @@
 
 A night driving game, in HTML and SVG. In this town a road sign binds you only once your headlights have read it, so you slide sideways to keep them off the speed limits and turn bans. What you do read piles up on the dashboard. At the finish, a ticket cites each offense, with a photograph of the moment that its sign was lit.
 
-It's written in Stet, whose pages are experimental. It has only been tried in Chromium. R goes by the keyboard's layout, so on one with no R, use the Start over button.
+It's written in Stet, whose pages are experimental. It has only been tried in Chromium. It has three limits:
+
+- R goes by the keyboard's layout. It doesn't start over on one with no R, or where it's in a driving key's place, as on Colemak. Use the Start over button there.
+- T needs a layout with a T. The Take the wheel button works on any.
+- High-contrast themes can hide the speed and the timeline's marks.
+
+To run it and check it:
 
     stet run --watch    # serves the page on port 8080, with Node 22.15 or later
     stet test
@@ -154,7 +160,7 @@ No proof covers these:
 - Which frame a replay or a ghost shows, and its tire marks, excuses and camera. That the gap stays between tiles, and which drive is kept.
 - That nothing happens while the car waits, and where starting over leads.
 - That the page steps the trip fifty times a second with the controls that are held, and enters only the player's own times.
-- What the page shows, including the beam, the dashboard, the ticket and its photographs, and its keys, touch, pausing and saving.
+- What the page shows, including the beam, the dashboard, the ticket and its photographs, and its keys, touch, pausing and saving. Held keys are tested on drawn sequences, and several fingers only by touches sent to Chromium, and not on a real phone.
 
 That a map is a rectangle, with a mark for each sign and bus, is checked as the page is built. That it has a start and a finish, and that the lamp is within 100 km of its corner each way, is checked at run time.
 
