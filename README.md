@@ -50,7 +50,7 @@ The brief left these open:
 - A tap on a button acts once, whatever other fingers are doing, if it begins and ends on that button.
 - The game pauses when you leave the window, or touch no control for 20 seconds.
 - On resuming, every driving key or finger that's down counts, whether it was pressed before the pause or during it.
-- Slide and steering go on counting through R, "Start over" and any other way of getting to a waiting car. The car waits for a fresh press of the gas or the brake, which a key's repeat isn't, and one that was already down doesn't count meanwhile.
+- Slide and steering go on counting through R, "Start over" and any other way of getting to a waiting car. The car waits for a fresh press of the gas or the brake, which a key's repeat isn't. One that was already down doesn't count until it's pressed again, repeats once the clock is running, or is still down as a pause ends.
 - No key or pedal stays held after it's let go. Leaving the window lets go of everything. Opening the browser's menu or letting go of Command lets go of the keys, since a browser hides a key's release under those.
 - If a best time can't be saved, its ticket says so, and the time holds until a reload. So do the choice of ghost and the sound setting, with no message. No message about saving appears outside the ticket.
 - For its first second, the ticket ignores clicks, touches and the driving keys, so that a late one doesn't dismiss it.
@@ -118,7 +118,7 @@ These and the fines hold for the drive that the page runs, on any route and with
 **Fines**
 
 - Each turn, full count of speeding or sliding, and reading gets one fine if a sign in force forbids it. Nothing else is fined.
-- A turn is made just when the car's center gets 2 m out of the junction that it was in, and no turn is fined in any other tick.
+- The car leaves a junction just when its center gets 2 m past the edge, and a turn is fined in no other tick.
 - The counts go up, go down and empty just as the rules above say. A speeding fine goes by the speed in the tick that fills the count.
 - A speeding fine comes only while the driver is over the limit, and has been for at least 75 ticks in all since it came into force. The same goes for sliding, with 25 ticks.
 - Under "No reading blue signs", each reading of a blue sign costs $35, exactly once.
