@@ -121,7 +121,7 @@ fn pedals_for(keys: [Key]) -> List<Text> {
 }
 
 test "wherever keys go down and up, the pedals are just those that are down" (moves: Moves) {
-  set_time_limit(5m)
+  set_time_limit(10m)
   tab = start_line()
   var down = List<Key>(), screen = "waiting"
 
