@@ -26,7 +26,14 @@ claim before game.enter_records(driven) { not driven.is_from_replay }
 claim before storage.slot(shows_notice: shows_notice) { not shows_notice }
 
 view Page() {
-  <main class="dark" on.mount={input.listen(); fingers.listen()} on.keydown={keyboard.press(event)}>
+  <main
+    class="dark"
+    on.mount={
+      input.listen()
+      fingers.listen()
+    }
+    on.keydown={keyboard.press(event)}
+  >
     <Paints/>
     if game.mode == :menu { <Menu/> }
     <div class="cockpit" inert={game.mode == :menu}>
