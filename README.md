@@ -2,11 +2,12 @@
 
 A night driving game, in HTML and SVG. In this town a road sign binds you only once your headlights have read it, so you slide sideways to keep them off the speed limits and turn bans. What you do read piles up on the dashboard. At the finish, a ticket cites each offense, with a photograph of the moment that its sign was lit.
 
-It's written in Stet, whose pages are experimental. It has only been tried in Chromium. It has three limits:
+It's written in Stet, whose pages are experimental. It has only been tried in Chromium. It has four limits:
 
 - R goes by the keyboard's layout. It doesn't start over on one with no R, or where it's in a driving key's place, as on Colemak. Use the Start over button there.
 - T needs a layout with a T. The Take the wheel button works on any.
 - High-contrast themes can hide the speed and the timeline's marks.
+- After a best time has failed to save, that tab doesn't take in a best time that another tab then saves. Nor can it save its own after that, even if there's room again, until it's reloaded.
 
 To run it and check it:
 
