@@ -189,3 +189,27 @@ test "the keys are let go after the browser may have hidden their release" {
 
   expect held(tab).is_empty()
 }
+
+test "a driving key with Ctrl, Alt or Meta lights no pedal, and doesn't start the clock" {
+  tab = start_line()
+  tab.key_down(each("ctrl", "alt", "meta"))
+  tab.key_down(each("up", "left"))
+  wait(1s)
+  expect held(tab).is_empty() and dials(tab)[0] == "0.00 s"
+  expect tab.is_visible("Hold the gas to start")
+}
+
+test "Left and Right cancel out, and the brake wins over the gas" {
+  tab = start_line()
+  drive(tab, "G100")
+  straight_on = car(tab)
+  drive(tab, "B20")
+  braked = car(tab)
+
+  tab.press("r")
+  drive(tab, "G50")
+  hold_for(tab, ["up", "left", "right"], 50)
+  expect held(tab) == ["Gas"] and car(tab) == straight_on
+  hold_for(tab, ["down"], 20)
+  expect held(tab) == ["Brake", "Gas"] and car(tab) == braked and tab.texts(css(".kmh")) == ["43"]
+}

@@ -1,6 +1,6 @@
 import test_tabs { BrowserTab, css, wait }
 import ./drive/lawyer { recording_of }
-import ./player { careless_drive, dials, drive, jump, keep_drive, start_line }
+import ./player { careless_drive, dials, drive, finish, jump, keep_drive, start_line }
 
 with test_tabs
 
@@ -128,4 +128,79 @@ test "a time that couldn't be saved is still the one to beat, and only its ticke
   drive(tab, recording_of(:avenue))
   expect tab.texts(css(".final, .new-best, .unkept")) == ["24.00 s", "New best"]
   expect best_times(tab) == ["★★★ 24.00 s", "★★★ 23.92 s"]
+}
+
+const unsaved_time = "This time couldn't be saved, so it lasts only for this visit."
+const unkept_drive = "This browser couldn't keep the drive."
+
+// What the ticket says of the time and the drive.
+fn outcome(tab: BrowserTab) -> List<Text> { tab.texts(css(".final, .new-best, .unkept")) }
+
+test "a failed save stays on its own ticket, and isn't on that of a takeover from its dashcam" {
+  set_time_limit(2m)
+  tab = start_line()
+  tab.set_storage_full(true)
+  finish(tab, careless_drive)
+  expect outcome(tab) == ["62.44 s", "New best", unsaved_time, unkept_drive]
+  tab.click("Watch the dashcam")
+  tab.click("Back")
+  expect outcome(tab) == ["62.44 s", "New best", unsaved_time, unkept_drive]
+
+  tab.click("Watch the dashcam")
+  jump(tab, 857)
+  tab.press("t")
+  expect dials(tab)[0] == "17.14 s"
+  finish(tab, "G500")
+  expect outcome(tab) == ["62.44 s", "You took the wheel in a replay, so this sets no best time."]
+  tab.press("escape")
+  expect tab.is_visible("Hold the gas to start")
+  expect tab.texts(css(".options button"))[0] == "Your best none yet"
+}
+
+test "after a failed save, a tab neither takes in another tab's best time nor saves over it" {
+  set_time_limit(2m)
+  tab = start_line()
+  tab.set_storage_full(true)
+  finish(tab, careless_drive)
+  tab.set_storage_full(false)
+  tab.store(:local, "best-times", `{"hundredths":{"shortcuts":2392}}`)
+  tab.click("All routes")
+  expect tab.texts(css(".best"))[..2] == ["★☆☆ 62.44 s", "No record"]
+
+  choose(tab, "Ignorance Avenue")
+  drive(tab, recording_of(:avenue))
+  expect outcome(tab) == ["24.00 s", "New best", unsaved_time]
+  expect best_times(tab) == ["No record", "★★★ 23.92 s"]
+}
+
+test "the menu gives each best time its stars, and Drive opens the first route once all have one" {
+  tab = start_line()
+  tab.store(
+    :local,
+    "best-times",
+    `{"hundredths":{"avenue":2700,"shortcuts":2392,"fine_print":6150,"blue_laws":3368,"canal":7351,"courthouse":5701}}`,
+  )
+  tab.reload()
+  expect tab.texts(css(".best"))
+    == ["★★★ 27.00 s", "★★★ 23.92 s", "★★☆ 61.50 s", "★★★ 33.68 s", "★☆☆ 73.51 s", "★★☆ 57.01 s"]
+  tab.click("Drive")
+  expect tab.texts(css("h1")) == ["Ignorance Avenue"]
+}
+
+test "damaged best times are all absent, and cost no kept drive" {
+  set_time_limit(2m)
+  tab = start_line()
+  keep_drive(tab, :avenue, careless_drive)
+  tab.store(:local, "best-times", `{"hundredths":{"avenue":6244,"shortcuts":23`)
+  tab.reload()
+  expect tab.texts(css(".best")) == List.filled(6, Text("No record"))
+  choose(tab, "Ignorance Avenue")
+  expect tab.texts(css(".options [aria-pressed=true]")) == ["Your best 62.44 s"]
+
+  drive(tab, "G510 GR44 G160 GR43 G100 B50 G600")
+  expect outcome(tab) == ["64.02 s", "New best"]
+  expect tab.texts(css(".race")) == ["+1.58 s against your 62.44 s drive"]
+  expect best_times(tab)[0] == "★☆☆ 64.02 s"
+  choose(tab, "Ignorance Avenue")
+  expect tab.texts(css(".options button"))[0] == "Your best 62.44 s"
 }

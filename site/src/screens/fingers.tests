@@ -1,6 +1,6 @@
 // Tapping with one finger while others are on the screen.
 import test_tabs { css, wait }
-import ../player { dials, phone, tap_with_another }
+import ../player { careless_drive, dials, finish, phone, tap_with_another }
 
 with test_tabs
 
@@ -107,4 +107,29 @@ test "a finger still scrolls the menu, and picks no route by doing so" {
   tab.finger_move(css(".menu"), 100.0, 200.0)
   tab.finger_up()
   expect tab.bounding_box(css(".routes")).y < before - 50.0
+}
+
+test "a finger scrolls the ticket, and presses nothing by doing so" {
+  set_time_limit(3m)
+  tab = phone(390, 844)
+  tab.tap("Turn the sound off")
+  finish(tab, careless_drive)
+  (paper, button) = (css(".ticket article"), css(".exhibit:first-of-type button"))
+  before = tab.bounding_box(button).y
+  tab.finger_down(button, 10.0, 10.0)
+  tab.finger_move(paper, 60.0, 300.0)
+  tab.finger_up()
+  expect tab.bounding_box(button).y < before - 50.0 and tab.count(css(".transport")) == 0
+}
+
+test "a finger scrolls the highway code" {
+  set_time_limit(2m)
+  tab = phone(390, 844)
+  tab.tap("All routes")
+  tab.tap("Highway code")
+  before = tab.bounding_box(css(".highway-code ol")).y
+  tab.finger_down(css(".highway-code"), 100.0, 300.0)
+  tab.finger_move(css(".highway-code"), 100.0, 200.0)
+  tab.finger_up()
+  expect tab.bounding_box(css(".highway-code ol")).y < before - 50.0
 }

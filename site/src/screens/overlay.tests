@@ -131,3 +131,12 @@ test "the game pauses after 20 seconds with nobody at the wheel" {
   wait(1s)
   expect not tab.is_visible("Resume")
 }
+
+test "holding only Slide keeps the game from pausing, and the 20 seconds begin when it's let go" {
+  set_time_limit(2m)
+  tab = start_line()
+  drive(tab, "G5 S1250")
+  expect not tab.is_visible("Resume") and tab.texts(css(".clock")) == ["25.10 s"]
+  wait(21s)
+  expect tab.is_visible("Resume") and tab.texts(css(".clock")) == ["45.10 s"]
+}
