@@ -4,6 +4,7 @@ import widgets/toasts
 import ./game
 import ./ghost
 import ./input
+import ./records
 import ./replay
 import ./sound
 import ./screens/fingers
@@ -17,10 +18,10 @@ import ./screens/ticket { Ticket }
 import ./screens/transport { Transport }
 
 // Only finishing a drive saves a time or a drive, so no replay and no ghost can.
-claim never uses Storage.set except [game.enter_records, ghost.choose, sound.toggle]
+claim never uses Storage.set except [records.save, ghost.choose, sound.toggle]
 
 // Nor can a replay do so by handing over the wheel, whoever's drive it shows.
-claim before game.enter_records(driven) { not driven.is_from_replay }
+claim before records.save(driven) { not driven.is_from_replay }
 
 // Stet's own notice of a failed save would lie over the controls, so nothing may ask for it.
 claim before storage.slot(shows_notice: shows_notice) { not shows_notice }

@@ -1,16 +1,14 @@
 // The trip that's on the screen, and the loop that moves it on.
-import storage
 import ./dashcam/footage { Footage, Instant }
 import ./drive/lawyer { recording_of }
 import ./drive/recording { play_back }
-import ./drive/best_times { BestTimes }
 import ./drive/car { Controls, tick_seconds }
 import ./drive/routes { Route }
 import ./effects
 import ./ghost
 import ./input
-import ./kept
 import ./law/court { ticks_per_second }
+import ./records
 import ./replay
 import ./sound
 
@@ -36,13 +34,6 @@ live shown_tick = if replay.is_open { replay.tick } else { @footage.last_tick() 
 pub live frame = @shown.frames[@shown_tick].value
 pub live tire_marks = @shown.tire_marks(@shown_tick)
 pub live is_at_start_line = @phase == :ready and not @is_taken_over and not replay.is_open
-
-live saved = storage.slot("best-times", BestTimes {}, shows_notice: false)
-pub live best_times = @saved.value
-pub var is_new_best = false
-
-// A time that the browser refused still holds for the visit.
-pub live is_new_best_unsaved = @is_new_best and @saved.has_failed
 
 const longest_idle = 20 * ticks_per_second
 var idle_ticks = 0
@@ -81,11 +72,14 @@ pub fn open_menu(backdrop: Route = :avenue) {
   if not Window.matches_media("(prefers-reduced-motion: reduce)") { go() }
 }
 
-pub fn play(chosen: Route) { line_up(chosen, :playing) }
+pub fn play(chosen: Route) {
+  records.open(chosen)
+  line_up(chosen, :playing)
+}
 
 pub fn watch_lawyer() { replay.open(@lawyers_drive, is_lawyers: true) }
 
-pub fn watch_best_drive() { replay.open(kept.drive else return) }
+pub fn watch_best_drive() { replay.open(records.kept_drive else return) }
 
 pub fn watch_dashcam(from_tick: Int = 0) { replay.open(@footage, from_tick: from_tick) }
 
@@ -168,17 +162,9 @@ fn finish() {
     :menu => open_menu(backdrop: @route.next() else :avenue)
     :playing => {
       effects.clear()
-      @is_new_best = false
-      if not @footage.is_from_replay { enter_records(@footage) }
+      records.enter(@footage)
     }
   }
-}
-
-pub fn enter_records(driven: Footage) {
-  @is_new_best = @saved.change(it => it.enter(driven.outing.route, driven.final_time()))
-
-  // The time is saved first, so that the drive can't take its room.
-  kept.offer(driven)
 }
 
 fn tick() {

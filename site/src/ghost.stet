@@ -4,7 +4,7 @@ import storage
 import ./dashcam/footage { Footage }
 import ./dashcam/race { new_gap }
 import ./game
-import ./kept
+import ./records
 import ./replay
 
 pub table Rival | label: Str {
@@ -22,7 +22,7 @@ pub fn choose(rival: Rival) { @saved.set(rival) }
 
 pub fn drive_of(rival: Rival) -> Footage? {
   match rival {
-    :best => kept.drive
+    :best => records.kept_drive
     :lawyer => game.lawyers_drive
     :nobody => none
   }

@@ -4,6 +4,7 @@ import ../drive/score { stars_for }
 import ../game
 import ../picture/route_map { RouteMap }
 import ../picture/sign_face { SignIcon }
+import ../records
 import ./highway_code { HighwayCode }
 import ./wording { seconds, star_marks }
 
@@ -18,7 +19,7 @@ pub view Menu() {
       <strong>"So slide sideways, and keep looking away."</strong>
     </p>
     <div class="actions">
-      <button class="primary" autofocus on.click={game.play(game.best_times.next_route())}>
+      <button class="primary" autofocus on.click={game.play(records.best_times.next_route())}>
         "Drive"
       </button>
       <HighwayCode/>
@@ -36,7 +37,7 @@ view RouteCard(route: Route) {
     <span class="map"><RouteMap route={route}/></span>
     <strong>{route.title}</strong>
     <small class="best">
-      if game.best_times.on(route) is some(time) {
+      if records.best_times.on(route) is some(time) {
         <span class="stars">{star_marks(stars_for(route, time))}</span> " {seconds(time)}"
       } else {
         "No record"

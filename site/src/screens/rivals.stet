@@ -1,7 +1,7 @@
 // The part of the briefing that's below the car, with the drives that there are to beat.
 import ../game
 import ../ghost { Rival }
-import ../kept
+import ../records
 import ./wording { seconds }
 
 pub view Rivals() {
@@ -12,7 +12,7 @@ pub view Rivals() {
         for rival in Rival.all { <Option rival={rival}/> }
       </div>
     </div>
-    if kept.drive is not none {
+    if records.kept_drive is not none {
       <button class="watch" on.click={game.watch_best_drive()}>"Watch your best drive"</button>
     }
   </div>

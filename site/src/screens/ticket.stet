@@ -7,11 +7,11 @@ import ../drive/score {
 import ../game
 import ../ghost
 import ../input { control_for }
-import ../kept
 import ../law/court { Court, ticks_per_second }
 import ../law/docket { Docket, Reading }
 import ../law/sight { Beam }
 import ../picture/photograph { Photograph }
+import ../records { Outcome }
 import ../replay
 import ./keyboard { press_in_dialog }
 import ./wording { charge, money, seconds, signed_seconds, star_marks }
@@ -31,6 +31,7 @@ pub view Ticket() {
 
   // It's put aside for a replay, and isn't fresh when it comes back.
   if replay.is_open { return }
+  outcome = records.outcome else return
 
   <dialog.AlertDialog
     class="ticket"
@@ -48,16 +49,9 @@ pub view Ticket() {
         <h2>"Traffic ticket"</h2>
         <p>"Issued on {game.route.title}"</p>
       </header>
-      <Rating route={game.route} time={final_time(game.trip.court.docket)}/>
+      <Rating route={game.route} time={final_time(game.trip.court.docket)} outcome={outcome}/>
       <Sums docket={game.trip.court.docket}/>
-      if game.is_new_best_unsaved {
-        <p class="unkept">"This time couldn't be saved, so it lasts only for this visit."</p>
-      }
-      if game.footage.is_from_replay {
-        <p class="unkept">"You took the wheel in a replay, so this sets no best time."</p>
-      } else if kept.has_failed {
-        <p class="unkept">"This browser couldn't keep the drive."</p>
-      }
+      <Remarks outcome={outcome}/>
       <Charges route={game.route} court={game.trip.court}/>
     </article>
     <footer>
@@ -69,6 +63,19 @@ pub view Ticket() {
       }
     </footer>
   </dialog.AlertDialog>
+}
+
+view Remarks(outcome: Outcome) {
+  match outcome {
+    :taken_over =>
+      <p class="unkept">"You took the wheel in a replay, so this sets no best time."</p>
+    :entered(time, drive) => {
+      if time == :refused {
+        <p class="unkept">"This time couldn't be saved, so it lasts only for this visit."</p>
+      }
+      if drive == :refused { <p class="unkept">"This browser couldn't keep the drive."</p> }
+    }
+  }
 }
 
 view Charges(route: Route, court: Court) {
@@ -126,7 +133,7 @@ view Sums(docket: Docket) {
   </dl>
 }
 
-view Rating(route: Route, time: Int) {
+view Rating(route: Route, time: Int, outcome: Outcome) {
   stars = stars_for(route, time)
 
   <div class="rating">
@@ -134,7 +141,7 @@ view Rating(route: Route, time: Int) {
       {star_marks(stars)}
     </p>
     <p class="final">{seconds(time)}</p>
-    if game.is_new_best { <p class="new-best">"New best"</p> }
+    if outcome is :entered(:saved | :refused, _) { <p class="new-best">"New best"</p> }
     <p class="targets">
       "★★ {seconds(time_for_two_stars(route))} · ★★★ {seconds(time_for_three_stars(route))}"
     </p>

@@ -18,7 +18,7 @@ fn choose(tab: BrowserTab, route: Str) {
   tab.click(css(".routes strong", text: route))
 }
 
-fn best_times(tab: BrowserTab) -> List<Text> {
+fn times_after_reload(tab: BrowserTab) -> List<Text> {
   tab.reload()
   tab.texts(css(".best"))[..2]
 }
@@ -64,12 +64,12 @@ test "an old best time has no drive, and stays when a slower one is kept" {
   expect not tab.is_visible("Watch your best drive")
   drive(tab, careless_drive)
   expect tab.is_visible("Traffic ticket") and not tab.is_visible("New best")
-  expect best_times(tab)[0] == "★★☆ 30.00 s"
+  expect times_after_reload(tab)[0] == "★★☆ 30.00 s"
   choose(tab, "Ignorance Avenue")
   expect best_drive(tab) == ["24.44 s", "$380"]
 
   drive(tab, recording_of(:avenue))
-  expect best_times(tab)[0] == "★★★ 24.00 s"
+  expect times_after_reload(tab)[0] == "★★★ 24.00 s"
   choose(tab, "Ignorance Avenue")
   expect best_drive(tab) == ["24.00 s", "$0"]
 }
@@ -84,7 +84,7 @@ test "a damaged drive is absent, costs nothing else, and gives way to the next" 
   saved = tab.stored(:local, "best-drive/avenue") else ""
   tab.store(:local, "best-drive/avenue", each(saved[..600], saved.replace("mmmm", "m"), "nonsense"))
 
-  expect best_times(tab) == ["★★★ 24.00 s", "★★★ 23.92 s"]
+  expect times_after_reload(tab) == ["★★★ 24.00 s", "★★★ 23.92 s"]
   choose(tab, "The Shortcuts")
   expect best_drive(tab) == ["23.92 s", "$0"]
   choose(tab, "Ignorance Avenue")
@@ -104,7 +104,7 @@ test "a drive that can't be saved is owned up to, and costs no time and no other
   drive(tab, recording_of(:avenue))
   expect tab.is_visible("This browser couldn't keep the drive.")
 
-  expect best_times(tab) == ["★★★ 20.00 s", "★★★ 23.92 s"]
+  expect times_after_reload(tab) == ["★★★ 20.00 s", "★★★ 23.92 s"]
   choose(tab, "The Shortcuts")
   expect best_drive(tab) == ["23.92 s", "$0"]
   choose(tab, "Ignorance Avenue")
@@ -127,31 +127,31 @@ test "a time that couldn't be saved is still the one to beat, and only its ticke
   tab.press("r")
   drive(tab, recording_of(:avenue))
   expect tab.texts(css(".final, .new-best, .unkept")) == ["24.00 s", "New best"]
-  expect best_times(tab) == ["★★★ 24.00 s", "★★★ 23.92 s"]
+  expect times_after_reload(tab) == ["★★★ 24.00 s", "★★★ 23.92 s"]
 }
 
 const unsaved_time = "This time couldn't be saved, so it lasts only for this visit."
 const unkept_drive = "This browser couldn't keep the drive."
 
 // What the ticket says of the time and the drive.
-fn outcome(tab: BrowserTab) -> List<Text> { tab.texts(css(".final, .new-best, .unkept")) }
+fn verdict(tab: BrowserTab) -> List<Text> { tab.texts(css(".final, .new-best, .unkept")) }
 
 test "a failed save stays on its own ticket, and isn't on that of a takeover from its dashcam" {
   set_time_limit(2m)
   tab = start_line()
   tab.set_storage_full(true)
   finish(tab, careless_drive)
-  expect outcome(tab) == ["62.44 s", "New best", unsaved_time, unkept_drive]
+  expect verdict(tab) == ["62.44 s", "New best", unsaved_time, unkept_drive]
   tab.click("Watch the dashcam")
   tab.click("Back")
-  expect outcome(tab) == ["62.44 s", "New best", unsaved_time, unkept_drive]
+  expect verdict(tab) == ["62.44 s", "New best", unsaved_time, unkept_drive]
 
   tab.click("Watch the dashcam")
   jump(tab, 857)
   tab.press("t")
   expect dials(tab)[0] == "17.14 s"
   finish(tab, "G500")
-  expect outcome(tab) == ["62.44 s", "You took the wheel in a replay, so this sets no best time."]
+  expect verdict(tab) == ["62.44 s", "You took the wheel in a replay, so this sets no best time."]
   tab.press("escape")
   expect tab.is_visible("Hold the gas to start")
   expect tab.texts(css(".options button"))[0] == "Your best none yet"
@@ -169,8 +169,8 @@ test "after a failed save, a tab neither takes in another tab's best time nor sa
 
   choose(tab, "Ignorance Avenue")
   drive(tab, recording_of(:avenue))
-  expect outcome(tab) == ["24.00 s", "New best", unsaved_time]
-  expect best_times(tab) == ["No record", "★★★ 23.92 s"]
+  expect verdict(tab) == ["24.00 s", "New best", unsaved_time]
+  expect times_after_reload(tab) == ["No record", "★★★ 23.92 s"]
 }
 
 test "the menu gives each best time its stars, and Drive opens the first route once all have one" {
@@ -198,9 +198,9 @@ test "damaged best times are all absent, and cost no kept drive" {
   expect tab.texts(css(".options [aria-pressed=true]")) == ["Your best 62.44 s"]
 
   drive(tab, "G510 GR44 G160 GR43 G100 B50 G600")
-  expect outcome(tab) == ["64.02 s", "New best"]
+  expect verdict(tab) == ["64.02 s", "New best"]
   expect tab.texts(css(".race")) == ["+1.58 s against your 62.44 s drive"]
-  expect best_times(tab)[0] == "★☆☆ 64.02 s"
+  expect times_after_reload(tab)[0] == "★☆☆ 64.02 s"
   choose(tab, "Ignorance Avenue")
   expect tab.texts(css(".options button"))[0] == "Your best 62.44 s"
 }
