@@ -5,6 +5,7 @@ import ./drive/recording { play_back }
 import ./drive/car { Controls, tick_seconds }
 import ./drive/routes { Route }
 import ./effects
+import ./frames { on_each_frame }
 import ./ghost
 import ./input
 import ./law/court { ticks_per_second }
@@ -140,20 +141,17 @@ pub fn pause() {
 task drive {
   run while @phase == :driving
 
-  var last_frame = await Window.next_frame()
-  loop {
-    now = await Window.next_frame()
+  await on_each_frame(seconds => advance(seconds))
+}
 
-    // After a long gap between frames, the game picks up where it was.
-    @spare_seconds += min(now - last_frame, 100.0) / 1000.0
-    last_frame = now
-    while @spare_seconds >= tick_seconds {
-      @spare_seconds -= tick_seconds
-      tick()
-    }
-
-    if @trip.is_finished { finish() }
+fn advance(seconds: F64) {
+  @spare_seconds += seconds
+  while @spare_seconds >= tick_seconds {
+    @spare_seconds -= tick_seconds
+    tick()
   }
+
+  if @trip.is_finished { finish() }
 }
 
 fn finish() {

@@ -2,6 +2,7 @@
 import ./dashcam/footage { Footage }
 import ./drive/car { tick_seconds }
 import ./effects
+import ./frames { on_each_frame }
 import ./sound
 
 pub table Speed | label: Str      | mark: Str | rate: F64 {
@@ -77,17 +78,14 @@ pub fn jump_to(tick: Int) {
 task roll {
   run while @is_playing and not @is_held
 
-  var last_frame = await Window.next_frame()
-  loop {
-    now = await Window.next_frame()
+  await on_each_frame(seconds => advance(seconds))
+}
 
-    // After a long gap between the screen's frames, the replay picks up where it was.
-    @fraction += min(now - last_frame, 100.0) / 1000.0 / tick_seconds * @speed.rate
-    last_frame = now
-    while @fraction >= 1.0 {
-      @fraction -= 1.0
-      play_tick()
-    }
+fn advance(seconds: F64) {
+  @fraction += seconds / tick_seconds * @speed.rate
+  while @fraction >= 1.0 {
+    @fraction -= 1.0
+    play_tick()
   }
 }
 
