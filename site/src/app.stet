@@ -21,7 +21,7 @@ import ./screens/transport { Transport }
 claim never uses Storage.set except [records.save, ghost.choose, sound.toggle]
 
 // Nor can a replay do so by handing over the wheel, whoever's drive it shows.
-claim before records.save(driven) { not driven.is_from_replay }
+claim before records.save(driven) { not driven.has_recorded_keys }
 
 // Stet's own notice of a failed save would lie over the controls, so nothing may ask for it.
 claim before storage.slot(shows_notice: shows_notice) { not shows_notice }

@@ -1,4 +1,5 @@
 // The trip that's on the screen, and the loop that moves it on.
+import ./current
 import ./dashcam/footage { Footage, Instant }
 import ./drive/lawyer { recording_of }
 import ./drive/recording { play_back }
@@ -20,50 +21,16 @@ pub type Phase = ready | driving | paused | finished
 pub var mode = Mode.menu
 pub var phase = Phase.ready
 
-pub var footage = Footage(:avenue)
-pub live route = @footage.outing.route
-pub live trip = @footage.outing.trip
-
-// The drive as it stood where the wheel was last taken. A drive from the start line has none.
-var takeover: Footage? = none
-pub live is_taken_over = @takeover is not none
-pub live is_waiting = @phase == :ready and @is_taken_over
-
-// A replay takes over the screen, and the trip waits behind it as it was.
-live shown = replay.footage else @footage
-live shown_tick = if replay.is_open { replay.tick } else { @footage.last_tick() }
-pub live frame = @shown.frames[@shown_tick].value
-pub live tire_marks = @shown.tire_marks(@shown_tick)
-pub live is_at_start_line = @phase == :ready and not @is_taken_over and not replay.is_open
+pub live is_waiting = @phase == :ready and current.is_taken_over
+pub live is_at_start_line = @phase == :ready and not current.is_taken_over and not replay.is_open
 
 const longest_idle = 20 * ticks_per_second
 var idle_ticks = 0
 
-// The screen's frames don't line up with ticks, so the car is drawn partway between its last two
-// poses.
-var spare_seconds = 0.0
-
-pub live instant = if replay.is_open {
-  Instant { tick: replay.tick, fraction: replay.fraction }
-} else if @footage.last_tick() == @takeover?.last_tick() {
-  // It would otherwise hop back from where the replay showed it.
-  Instant { tick: @footage.last_tick(), fraction: 0.0 }
-} else {
-  Instant { tick: @footage.last_tick() - 1, fraction: @spare_seconds / tick_seconds }
-}
-
-pub live pose = @shown.pose_at(@instant)
-pub live camera = @shown.camera_at(@instant)
-
-live lawyers_controls = play_back(recording_of(@route))
-pub live lawyers_drive = Footage.of(@route, @lawyers_controls)
-
-pub live pedals = if replay.is_open { @frame.controls } else { @controls }
-
 live controls = if @mode == :playing {
   input.controls
 } else {
-  @lawyers_controls.get(@trip.court.docket.now) else Controls {}
+  current.lawyers_controls.get(current.trip.court.docket.now) else Controls {}
 }
 
 task open_on_the_menu { open_menu() }
@@ -78,41 +45,33 @@ pub fn play(chosen: Route) {
   line_up(chosen, :playing)
 }
 
-pub fn watch_lawyer() { replay.open(@lawyers_drive, is_lawyers: true) }
+pub fn watch_lawyer() { replay.open(current.lawyers_drive, is_lawyers: true) }
 
 pub fn watch_best_drive() { replay.open(records.kept_drive else return) }
 
-pub fn watch_dashcam(from_tick: Int = 0) { replay.open(@footage, from_tick: from_tick) }
+pub fn watch_dashcam(from_tick: Int = 0) { replay.open(current.footage, from_tick: from_tick) }
 
 pub fn take_wheel() {
   watched = replay.footage else return
   if replay.is_at_finish { return }
-  if replay.tick == 0 { return play(@route) }
+  if replay.tick == 0 { return play(current.route) }
 
-  so_far = watched.until(replay.tick)
-  @takeover = so_far
-  wait_at(so_far)
+  wait_at(watched.until(replay.tick))
 }
 
 // A drive that's under way goes back to where it began, which may be where the wheel was taken.
 pub fn start_over() {
-  if @phase is :driving | :paused and @takeover is some(so_far) {
-    wait_at(so_far)
-  } else {
-    play(@route)
-  }
+  if @phase is :driving | :paused { wait_at(current.beginning) } else { play(current.route) }
 }
 
 fn line_up(chosen: Route, new_mode: Mode) {
   @mode = new_mode
-  @takeover = none
   wait_at(Footage(chosen))
 }
 
 // The car stands at the end of this footage until the clock is started.
 fn wait_at(take so_far: Footage) {
-  @footage = so_far
-  @spare_seconds = 0.0
+  current.begin_at(so_far)
   @phase = :ready
   @idle_ticks = 0
   replay.close()
@@ -121,7 +80,7 @@ fn wait_at(take so_far: Footage) {
 }
 
 pub fn go() {
-  if @phase == :ready { ghost.start() }
+  if @phase == :ready and @mode != :menu { ghost.start() }
   if @phase == :paused { input.count_all_that_are_down() }
   if @phase is :ready | :paused { @phase = :driving }
 }
@@ -145,33 +104,28 @@ task drive {
 }
 
 fn advance(seconds: F64) {
-  @spare_seconds += seconds
-  while @spare_seconds >= tick_seconds {
-    @spare_seconds -= tick_seconds
-    tick()
-  }
-
-  if @trip.is_finished { finish() }
+  for _ in 0..current.pass(seconds) { tick() }
+  if current.trip.is_finished { finish() }
 }
 
 fn finish() {
   @phase = :finished
   match @mode {
-    :menu => open_menu(backdrop: @route.next() else :avenue)
+    :menu => open_menu(backdrop: current.route.next() else :avenue)
     :playing => {
       effects.clear()
-      records.enter(@footage)
+      records.enter(current.footage)
     }
   }
 }
 
 fn tick() {
-  if @trip.is_finished { return }
+  if current.trip.is_finished { return }
 
-  @footage.step(@controls)
-  ghost.follow()
-  effects.announce(@frame.docket)
-  if @mode != :menu { sound.play_tick(@frame) }
+  current.step(@controls)
+  if @mode != :menu { ghost.follow() }
+  effects.announce(current.frame.docket)
+  if @mode != :menu { sound.play_tick(current.frame) }
   pause_if_abandoned()
 }
 

@@ -38,7 +38,7 @@ pub live kept_drive = restore(@opened_text else "", @opened)
 pub fn open(route: Route) { @opened = route }
 
 pub fn enter(finished: Footage) {
-  @outcome = if finished.is_from_replay { :taken_over } else { save(finished) }
+  @outcome = if finished.has_recorded_keys { :taken_over } else { save(finished) }
 }
 
 pub fn save(finished: Footage) -> Outcome {

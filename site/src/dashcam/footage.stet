@@ -38,7 +38,8 @@ pub type Footage {
   pub readonly outing: Outing,
   pub readonly frames: List<Frozen<Frame>>,
   // Whether it began with recorded keys, whoever's they were, and not with the player at the wheel.
-  pub readonly is_from_replay: Bool,
+  // The lawyer's drive has them, and so does a kept one, and any that's cut short for a takeover.
+  pub readonly has_recorded_keys: Bool,
   skids: List<Text> = [],
 }
   claim @frames.size == @outing.trip.court.docket.now + 1
@@ -74,21 +75,21 @@ pub spec fn Frame.shows(self, trip: Trip) -> Bool {
 
 pub fn Footage.new(route: Route) -> Footage {
   claim result.outing.route == route and result.frames.size == 1
-  claim not result.is_from_replay
+  claim not result.has_recorded_keys
 
   outing = Outing(route)
   start = Frame.of(outing.trip, Controls {}, Traces(outing.trip.car))
-  Footage { outing, frames: [Frozen.of(start)], is_from_replay: false }
+  Footage { outing, frames: [Frozen.of(start)], has_recorded_keys: false }
 }
 
 // Drives the route with these controls, one for each tick.
 pub fn Footage.of(route: Route, ticks: [Controls]) -> Footage {
-  claim result.outing.route == route and result.is_from_replay
+  claim result.outing.route == route and result.has_recorded_keys
   claim result.last_tick() <= ticks.size
   claim controls_in(result.frames) == ticks[..result.last_tick()]
   claim result.outing.trip.is_finished or result.last_tick() == ticks.size
 
-  var footage = Footage { ..Footage(route), is_from_replay: true }
+  var footage = Footage { ..Footage(route), has_recorded_keys: true }
   for controls in ticks { footage.step(controls) }
   footage
 }
@@ -105,7 +106,7 @@ pub fn Footage.until(self, tick: Int) -> Footage {
 
   // Taking the wheel sheds no fine, sign or time, and can't pass for a drive from the start line.
   claim @frames[tick].value.shows(result.outing.trip)
-  claim result.is_from_replay
+  claim result.has_recorded_keys
 
   ticks = @frames[1..tick + 1].map(frame => frame.controls)
   again = Footage.of(@outing.route, ticks)
@@ -134,7 +135,7 @@ pub fn Footage.final_time(self) -> Int { final_time(@outing.trip.court.docket) }
 
 // Moves the drive on by one tick, unless it's over.
 pub fn Footage.step(edit self, controls: Controls) {
-  claim @outing.route == old @outing.route and @is_from_replay == old @is_from_replay
+  claim @outing.route == old @outing.route and @has_recorded_keys == old @has_recorded_keys
   claim if old @outing.trip.is_finished {
     identical(self, old self)
   } else {

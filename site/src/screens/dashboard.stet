@@ -1,13 +1,12 @@
 // The speedometer, the pile of everything that's been read, the clock, the fines and the gap.
 import ../drive/score { time_of }
-import ../game
-import ../ghost
 import ../law/signs { Kind, speed_limit }
 import ../picture/sign_face { SignIcon }
+import ../shown
 import ./wording { money, seconds, signed_seconds }
 
 pub view Dashboard() {
-  docket = game.frame.docket
+  docket = shown.frame.docket
   limit = if docket.in_force(:speed) is some(index) {
     speed_limit(docket.readings[index].sign.kind)
   } else {
@@ -15,7 +14,7 @@ pub view Dashboard() {
   }
 
   <section class="dashboard" aria-label="Dashboard">
-    <Speedometer kmh={game.frame.car.kmh()} limit={limit}/>
+    <Speedometer kmh={shown.frame.car.kmh()} limit={limit}/>
     <Pile/>
     <dl>
       <div><dt>"Time"</dt><dd class="clock">{seconds(time_of(docket.now))}</dd></div>
@@ -23,7 +22,7 @@ pub view Dashboard() {
         <dt>"Fines"</dt><dd class="fines" class.owing={docket.total > 0}>{money(docket.total)}</dd>
       </div>
     </dl>
-    if ghost.race?.gap is some(gap) {
+    if shown.race?.gap is some(gap) {
       <p class="gap" class.behind={gap > 0} class.ahead={gap < 0}>
         <small>"Gap"</small> " " <b>{signed_seconds(gap)}</b>
       </p>
@@ -58,7 +57,7 @@ view Speedometer(kmh: Int, limit: Int?) {
 data PiledSign { kind: Kind, is_in_force: Bool }
 
 fn piled_signs() -> List<PiledSign> {
-  docket = game.frame.docket
+  docket = shown.frame.docket
   List.filled_by(docket.readings.size, index => PiledSign {
     kind: docket.readings[index].sign.kind,
     is_in_force: docket.is_in_force(index),

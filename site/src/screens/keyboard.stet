@@ -1,5 +1,6 @@
 // What each key does.
 import widgets/shortcuts
+import ../current
 import ../game
 import ../input { control_for }
 import ../replay
@@ -53,7 +54,7 @@ fn press_in_replay(event: KeyEvent) {
       :step_back => replay.step(-1)
       :step_forward => replay.step(1)
       :take_wheel => game.take_wheel()
-      :start_over => game.play(game.route)
+      :start_over => game.play(current.route)
       :back => replay.close()
     }
   }

@@ -1,13 +1,14 @@
 // What's shown over the road during a trip: the buttons, the map, the briefing and the pause.
 import icons { Icon }
 import widgets/dialog
+import ../current
 import ../drive/routes { Route, advice }
 import ../drive/score { time_for_three_stars }
 import ../game
-import ../ghost
 import ../picture/paths { coordinates }
 import ../picture/route_map { RouteMap }
 import ../replay
+import ../shown
 import ../sound
 import ./highway_code { HighwayCode }
 import ./keyboard { ShortcutList, press_in_dialog }
@@ -42,24 +43,24 @@ pub view Overlay() {
     </button>
   </nav>
   <div class="minimap">
-    <RouteMap route={game.route}>
-      if ghost.pose is some(pose) {
+    <RouteMap route={current.route}>
+      if shown.ghost_pose is some(pose) {
         <circle class="ghost-here" r="8" transform="translate({coordinates(pose.position)})"/>
       }
-      <circle class="here" r="8" transform="translate({coordinates(game.pose.position)})"/>
+      <circle class="here" r="8" transform="translate({coordinates(shown.pose.position)})"/>
     </RouteMap>
   </div>
   <Pedals/>
   if replay.is_lawyers {
     <div class="notice brief">
       <p>"Your lawyer is driving."</p>
-      <button class="primary" on.click={game.play(game.route)}>"My turn"</button>
+      <button class="primary" on.click={game.play(current.route)}>"My turn"</button>
     </div>
   }
   if game.is_waiting {
     <div class="notice brief prompt"><strong>"Hold the gas to go on"</strong></div>
   }
-  if game.is_at_start_line { <Briefing route={game.route}/> }
+  if game.is_at_start_line { <Briefing route={current.route}/> }
   if game.phase == :paused { <Recess/> }
 }
 
@@ -87,7 +88,7 @@ view Recess() {
   >
     <h2>"Court is in recess"</h2>
     <button class="primary" autofocus on.click={game.go()}>"Resume"</button>
-    if game.is_taken_over { <button on.click={game.start_over()}>"Start over"</button> }
+    if current.is_taken_over { <button on.click={game.start_over()}>"Start over"</button> }
     <HighwayCode/>
     <button on.click={game.open_menu()}>"Leave this route"</button>
     <ShortcutList/>

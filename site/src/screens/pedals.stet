@@ -4,9 +4,10 @@ import icons { Icon }
 import ../game
 import ../input { Control }
 import ../replay
+import ../shown
 
 pub view Pedals() {
-  held = game.pedals
+  held = shown.pedals
 
   <div
     class="pedals"

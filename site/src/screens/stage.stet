@@ -1,36 +1,37 @@
 // The live view of the town, which follows the car.
+import ../current
 import ../effects
 import ../game
-import ../ghost
 import ../law/court { reading_ticks }
 import ../picture/paths { view_box }
 import ../picture/scene { Scene }
 import ../picture/signpost { Signpost }
 import ../picture/vehicle { Ghost }
 import ../replay
+import ../shown
 
 pub view Stage() {
-  live read_signs = game.frame.docket.readings.map(reading => reading.sign)
+  live read_signs = shown.frame.docket.readings.map(reading => reading.sign)
 
   <svg
     class="stage"
     class.replayed={replay.is_open}
-    viewBox={view_box(game.camera, 88.0, 96.0)}
+    viewBox={view_box(shown.camera, 88.0, 96.0)}
     role="img"
     aria-label="The town at night"
   >
-    <Scene route={game.route} pose={game.pose} has_lights_on={not game.is_at_start_line}>
-      <path class="skids" d={game.tire_marks}/>
-      if ghost.pose is some(pose) {
-        <Ghost route={game.route} pose={pose} has_lights_on={not game.is_at_start_line}/>
+    <Scene route={current.route} pose={shown.pose} has_lights_on={not game.is_at_start_line}>
+      <path class="skids" d={shown.tire_marks}/>
+      if shown.ghost_pose is some(pose) {
+        <Ghost route={current.route} pose={pose} has_lights_on={not game.is_at_start_line}/>
       }
     </Scene>
-    for index, sign in game.route.town().signs key index {
+    for index, sign in current.route.town().signs key index {
       <Signpost
         sign={sign}
-        rest={min(game.frame.rests[index], reading_ticks)}
+        rest={min(shown.frame.rests[index], reading_ticks)}
         is_read={@read_signs.has(sign)}
-        is_passed={game.frame.traces.passed.has(sign)}
+        is_passed={shown.frame.traces.passed.has(sign)}
       />
     }
   </svg>

@@ -1,11 +1,11 @@
 // The ticket that's handed over at the finish.
 import widgets/dialog
+import ../current
 import ../drive/routes { Route }
 import ../drive/score {
   final_time, stars_for, time_for_three_stars, time_for_two_stars, time_in_court, time_of,
 }
 import ../game
-import ../ghost
 import ../input { control_for }
 import ../law/court { Court, ticks_per_second }
 import ../law/docket { Docket, Reading }
@@ -13,6 +13,7 @@ import ../law/sight { Beam }
 import ../picture/photograph { Photograph }
 import ../records { Outcome }
 import ../replay
+import ../shown
 import ./keyboard { press_in_dialog }
 import ./wording { charge, money, seconds, signed_seconds, star_marks }
 
@@ -31,13 +32,14 @@ pub view Ticket() {
 
   // It's put aside for a replay, and isn't fresh when it comes back.
   if replay.is_open { return }
+
   outcome = records.outcome else return
 
   <dialog.AlertDialog
     class="ticket"
     class.fresh={@is_fresh}
     aria-label="Your ticket"
-    on.close={game.play(game.route)}
+    on.close={game.play(current.route)}
     on.keydown={
       is_still_driving = @is_fresh and control_for(event.code) is not none
       if is_still_driving { event.prevent_default() } else { press_in_dialog(event) }
@@ -47,18 +49,18 @@ pub view Ticket() {
       <header>
         <p>"Town of Ignorance · Night Traffic Court"</p>
         <h2>"Traffic ticket"</h2>
-        <p>"Issued on {game.route.title}"</p>
+        <p>"Issued on {current.route.title}"</p>
       </header>
-      <Rating route={game.route} time={final_time(game.trip.court.docket)} outcome={outcome}/>
-      <Sums docket={game.trip.court.docket}/>
+      <Rating route={current.route} time={final_time(current.trip.court.docket)} outcome={outcome}/>
+      <Sums docket={current.trip.court.docket}/>
       <Remarks outcome={outcome}/>
-      <Charges route={game.route} court={game.trip.court}/>
+      <Charges route={current.route} court={current.trip.court}/>
     </article>
     <footer>
       <button on.click={game.open_menu()}>"All routes"</button>
       <button on.click={game.watch_dashcam()}>"Watch the dashcam"</button>
-      <button autofocus on.click={game.play(game.route)}>"Drive again"</button>
-      if game.route.next() is some(next) {
+      <button autofocus on.click={game.play(current.route)}>"Drive again"</button>
+      if current.route.next() is some(next) {
         <button class="primary" on.click={game.play(next)}>"Next route"</button>
       }
     </footer>
@@ -67,13 +69,16 @@ pub view Ticket() {
 
 view Remarks(outcome: Outcome) {
   match outcome {
-    :taken_over =>
-      <p class="unkept">"You took the wheel in a replay, so this sets no best time."</p>
+    :taken_over => <p class="unkept">
+      "You took the wheel in a replay, so this sets no best time."
+    </p>
     :entered(time, drive) => {
       if time == :refused {
         <p class="unkept">"This time couldn't be saved, so it lasts only for this visit."</p>
       }
-      if drive == :refused { <p class="unkept">"This browser couldn't keep the drive."</p> }
+      if drive == :refused {
+        <p class="unkept">"This browser couldn't keep the drive."</p>
+      }
     }
   }
 }
@@ -145,7 +150,7 @@ view Rating(route: Route, time: Int, outcome: Outcome) {
     <p class="targets">
       "★★ {seconds(time_for_two_stars(route))} · ★★★ {seconds(time_for_three_stars(route))}"
     </p>
-    if ghost.race is some(race) {
+    if shown.race is some(race) {
       whose = if race.rival == :lawyer { "your lawyer's" } else { "your" }
       <p class="race">
         <b>{signed_seconds(race.gap)}</b> " against {whose} "
