@@ -5,8 +5,8 @@ import ./game
 import ./ghost
 import ./input
 import ./records
-import ./replay
 import ./sound
+import ./ticker { Ticker }
 import ./screens/fingers
 import ./screens/keyboard
 import ./screens/overlay { Overlay }
@@ -35,17 +35,18 @@ view Page() {
     }
     on.keydown={keyboard.press(event)}
   >
+    <Ticker/>
     <Paints/>
-    if game.mode == :menu { <Menu/> }
-    <div class="cockpit" inert={game.mode == :menu}>
+    if game.screen == :menu { <Menu/> }
+    <div class="cockpit" inert={game.screen == :menu}>
       <div class="windshield">
         <Stage/>
-        if game.mode != :menu { <Overlay/> }
+        if game.screen != :menu { <Overlay/> }
       </div>
       <Dashboard/>
-      if replay.is_open { <Transport/> }
+      if game.screen == :replay { <Transport/> }
     </div>
-    if game.phase == :finished { <Ticket/> }
+    if game.screen == :ticket { <Ticket/> }
     <toasts.ToastList/>
   </main>
 }

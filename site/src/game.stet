@@ -1,48 +1,30 @@
-// The trip that's on the screen, and the loop that moves it on.
+// Which screen the page is on, and each way from one to another.
+import ./backdrop
 import ./current
-import ./dashcam/footage { Footage, Instant }
-import ./drive/lawyer { recording_of }
-import ./drive/recording { play_back }
-import ./drive/car { Controls, tick_seconds }
+import ./dashcam/footage { Footage }
 import ./drive/routes { Route }
 import ./effects
-import ./frames { on_each_frame }
 import ./ghost
+import ./idle
 import ./input
-import ./law/court { ticks_per_second }
 import ./records
 import ./replay
-import ./sound
+import ./screen { Screen }
 
-// The lawyer drives beside the menu.
-pub type Mode = menu | playing
-pub type Phase = ready | driving | paused | finished
-
-pub var mode = Mode.menu
-pub var phase = Phase.ready
-
-pub live is_waiting = @phase == :ready and current.is_taken_over
-pub live is_at_start_line = @phase == :ready and not current.is_taken_over and not replay.is_open
-
-const longest_idle = 20 * ticks_per_second
-var idle_ticks = 0
-
-live controls = if @mode == :playing {
-  input.controls
-} else {
-  current.lawyers_controls.get(current.trip.court.docket.now) else Controls {}
-}
+// The screen apart from any replay, which covers it and then goes back to it.
+var base = Screen.menu
+pub live screen = if replay.is_open { Screen.replay } else { @base }
 
 task open_on_the_menu { open_menu() }
 
-pub fn open_menu(backdrop: Route = :avenue) {
-  line_up(backdrop, :menu)
-  if not Window.matches_media("(prefers-reduced-motion: reduce)") { go() }
+pub fn open_menu() {
+  backdrop.begin()
+  switch_to(:menu)
 }
 
-pub fn play(chosen: Route) {
-  records.open(chosen)
-  line_up(chosen, :playing)
+pub fn play(route: Route) {
+  records.open(route)
+  wait_at(Footage(route))
 }
 
 pub fn watch_lawyer() { replay.open(current.lawyers_drive, is_lawyers: true) }
@@ -54,88 +36,66 @@ pub fn watch_dashcam(from_tick: Int = 0) { replay.open(current.footage, from_tic
 pub fn take_wheel() {
   watched = replay.footage else return
   if replay.is_at_finish { return }
-  if replay.tick == 0 { return play(current.route) }
 
-  wait_at(watched.until(replay.tick))
+  if replay.tick == 0 { play(current.route) } else { wait_at(watched.until(replay.tick)) }
 }
 
 // A drive that's under way goes back to where it began, which may be where the wheel was taken.
 pub fn start_over() {
-  if @phase is :driving | :paused { wait_at(current.beginning) } else { play(current.route) }
+  if @screen is :driving | :paused { wait_at(current.beginning) } else { play(current.route) }
 }
 
-fn line_up(chosen: Route, new_mode: Mode) {
-  @mode = new_mode
-  wait_at(Footage(chosen))
-}
-
-// The car stands at the end of this footage until the clock is started.
+// The car waits at the end of this footage until the clock is started.
 fn wait_at(take so_far: Footage) {
   current.begin_at(so_far)
-  @phase = :ready
-  @idle_ticks = 0
-  replay.close()
-  effects.clear()
+  switch_to(if current.is_taken_over { :takeover } else { :start_line })
   input.wait_for_fresh_press()
+  idle.reset()
 }
 
-pub fn go() {
-  if @phase == :ready and @mode != :menu { ghost.start() }
-  if @phase == :paused { input.count_all_that_are_down() }
-  if @phase is :ready | :paused { @phase = :driving }
+fn switch_to(next: Screen) {
+  @base = next
+  replay.close()
+  effects.clear()
 }
 
 // The clock starts with the first touch of a pedal.
 pub fn hold(holder: input.Holder, control: input.Control) {
-  if replay.is_open { return }
+  if @screen == :replay { return }
 
   input.hold(holder, control)
-  if @phase == :ready and control is :gas | :brake { go() }
+  if @screen.is_waiting() and control is :gas | :brake { start_clock() }
+}
+
+fn start_clock() {
+  ghost.start()
+  @base = :driving
 }
 
 pub fn pause() {
-  if @phase == :driving and @mode != :menu { @phase = :paused }
+  if @screen == :driving { @base = :paused }
 }
 
-task drive {
-  run while @phase == :driving
+pub fn resume() {
+  if @screen != :paused { return }
 
-  await on_each_frame(seconds => advance(seconds))
+  input.count_all_that_are_down()
+  @base = :driving
 }
 
-fn advance(seconds: F64) {
-  for _ in 0..current.pass(seconds) { tick() }
-  if current.trip.is_finished { finish() }
+pub fn finish() {
+  switch_to(:ticket)
+  records.enter(current.footage)
+  count_first_second()
 }
 
-fn finish() {
-  @phase = :finished
-  match @mode {
-    :menu => open_menu(backdrop: current.route.next() else :avenue)
-    :playing => {
-      effects.clear()
-      records.enter(current.footage)
-    }
-  }
-}
+// The ticket's first second runs from the finish, so it doesn't come again after a replay.
+pub live has_just_finished = count_first_second.running
 
-fn tick() {
-  if current.trip.is_finished { return }
+action count_first_second() {
+  restart if running
 
-  current.step(@controls)
-  if @mode != :menu { ghost.follow() }
-  effects.announce(current.frame.docket)
-  if @mode != :menu { sound.play_tick(current.frame) }
-  pause_if_abandoned()
-}
-
-// Every tick is kept, so a trip mustn't run all night with nobody at the wheel.
-fn pause_if_abandoned() {
-  @idle_ticks = if @controls == Controls {} { @idle_ticks + 1 } else { 0 }
-  if @idle_ticks < longest_idle { return }
-
-  @idle_ticks = 0
-  pause()
+  await sleep(1s)
 }
 
 // A key that's let go in another window is never reported.

@@ -172,7 +172,7 @@ test "an exhibit's replay begins two seconds before its reading, and returns to 
   expect dials(tab) == ["24.44 s", "$380"] and tab.count(css(".ticket")) == 0
   tab.click("Back")
   expect tab.texts(css(".ticket")) == ticket and tab.stored(:local, "best-times") == saved
-  expect tab.count(css(".ticket.fresh")) == 0
+  expect tab.count(css(".ticket.first-second")) == 0
 
   tab.click("Watch the dashcam")
   tab.press("r")

@@ -1,4 +1,5 @@
 // What the stage and the dashboard draw: an open replay, or else the current drive.
+import ./backdrop
 import ./current
 import ./dashcam/footage { Instant }
 import ./game
@@ -21,12 +22,17 @@ live instant = if replay.is_open {
 pub live pose = @footage.pose_at(@instant)
 pub live camera = @footage.camera_at(@instant)
 
-pub live race = if game.mode == :menu or replay.is_open or current.is_taken_over {
-  none
-} else if game.phase == :ready {
-  ghost.next_race
+// They're off only at the start line, where the menu's car may be standing too.
+pub live has_lights_on = if game.screen == :menu {
+  backdrop.is_moving
 } else {
-  ghost.race
+  game.screen != :start_line
+}
+
+pub live race = match game.screen {
+  :start_line => ghost.next_race
+  :driving | :paused | :ticket => ghost.race
+  :menu | :takeover | :replay => none
 }
 
 pub live ghost_pose = @race?.footage.pose_at(@instant)

@@ -25,15 +25,15 @@ const replay_commands: List<shortcuts.Command<ReplayShortcut>> = [
 var listener = shortcuts.Listener()
 
 pub fn press(event: KeyEvent) {
-  if game.mode == :menu or event.ctrl or event.alt or event.meta { return }
+  if game.screen == :menu or event.ctrl or event.alt or event.meta { return }
 
-  if replay.is_open {
+  if game.screen == :replay {
     press_in_replay(event)
   } else if control_for(event.code) is some(control) {
     event.prevent_default()
 
     // A waiting car needs a fresh press, which a repeat isn't.
-    if not (event.repeat and game.phase == :ready) { game.hold(:key(event.code), control) }
+    if not (event.repeat and game.screen.is_waiting()) { game.hold(:key(event.code), control) }
   } else if event.repeat {
     ignore_repeat(event)
   } else if @listener.press(event, commands) is some(shortcut) {

@@ -24,11 +24,11 @@ pub view Overlay() {
     <button class="icon" aria-label="Start over" on.click={game.start_over()}>
       <Icon name={icons.rotate_ccw}/>
     </button>
-    if not replay.is_open {
+    if game.screen != :replay {
       <button
         class="icon"
         aria-label="Pause"
-        disabled={game.phase == :ready}
+        disabled={game.screen.is_waiting()}
         on.click={game.pause()}
       >
         <Icon name={icons.pause}/>
@@ -51,17 +51,20 @@ pub view Overlay() {
     </RouteMap>
   </div>
   <Pedals/>
-  if replay.is_lawyers {
-    <div class="notice brief">
-      <p>"Your lawyer is driving."</p>
-      <button class="primary" on.click={game.play(current.route)}>"My turn"</button>
-    </div>
+  match game.screen {
+    :start_line => <Briefing route={current.route}/>
+    :takeover => <div class="notice brief prompt"><strong>"Hold the gas to go on"</strong></div>
+    :paused => <Recess/>
+    :replay if replay.is_lawyers => <LawyersPrompt/>
+    else => {}
   }
-  if game.is_waiting {
-    <div class="notice brief prompt"><strong>"Hold the gas to go on"</strong></div>
-  }
-  if game.is_at_start_line { <Briefing route={current.route}/> }
-  if game.phase == :paused { <Recess/> }
+}
+
+view LawyersPrompt() {
+  <div class="notice brief">
+    <p>"Your lawyer is driving."</p>
+    <button class="primary" on.click={game.play(current.route)}>"My turn"</button>
+  </div>
 }
 
 view Briefing(route: Route) {
@@ -83,11 +86,11 @@ view Recess() {
   <dialog.Dialog
     class="recess"
     aria-label="Paused"
-    on.close={game.go()}
+    on.close={game.resume()}
     on.keydown={press_in_dialog(event)}
   >
     <h2>"Court is in recess"</h2>
-    <button class="primary" autofocus on.click={game.go()}>"Resume"</button>
+    <button class="primary" autofocus on.click={game.resume()}>"Resume"</button>
     if current.is_taken_over { <button on.click={game.start_over()}>"Start over"</button> }
     <HighwayCode/>
     <button on.click={game.open_menu()}>"Leave this route"</button>

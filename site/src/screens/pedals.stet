@@ -3,7 +3,6 @@
 import icons { Icon }
 import ../game
 import ../input { Control }
-import ../replay
 import ../shown
 
 pub view Pedals() {
@@ -11,7 +10,7 @@ pub view Pedals() {
 
   <div
     class="pedals"
-    class.replayed={replay.is_open}
+    class.replayed={game.screen == :replay}
     role="group"
     aria-label="Controls"
     on.contextmenu={event.prevent_default()}

@@ -7,7 +7,6 @@ import ../picture/paths { view_box }
 import ../picture/scene { Scene }
 import ../picture/signpost { Signpost }
 import ../picture/vehicle { Ghost }
-import ../replay
 import ../shown
 
 pub view Stage() {
@@ -15,15 +14,15 @@ pub view Stage() {
 
   <svg
     class="stage"
-    class.replayed={replay.is_open}
+    class.replayed={game.screen == :replay}
     viewBox={view_box(shown.camera, 88.0, 96.0)}
     role="img"
     aria-label="The town at night"
   >
-    <Scene route={current.route} pose={shown.pose} has_lights_on={not game.is_at_start_line}>
+    <Scene route={current.route} pose={shown.pose} has_lights_on={shown.has_lights_on}>
       <path class="skids" d={shown.tire_marks}/>
       if shown.ghost_pose is some(pose) {
-        <Ghost route={current.route} pose={pose} has_lights_on={not game.is_at_start_line}/>
+        <Ghost route={current.route} pose={pose} has_lights_on={shown.has_lights_on}/>
       }
     </Scene>
     for index, sign in current.route.town().signs key index {

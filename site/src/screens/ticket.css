@@ -72,7 +72,7 @@ article .stamp {
 .race span { white-space: nowrap }
 .stars { color: #b87700; font-size: 2.75rem; line-height: 1.1 }
 footer { display: flex; flex-wrap: wrap; justify-content: center; gap: 0.5rem; margin: 0 }
-.fresh button { opacity: 0.4; pointer-events: none }
+.first-second button { opacity: 0.4; pointer-events: none }
 
 @keyframes print { from { translate: 0 -100% } }
 

@@ -12,7 +12,6 @@ import ../law/docket { Docket, Reading }
 import ../law/sight { Beam }
 import ../picture/photograph { Photograph }
 import ../records { Outcome }
-import ../replay
 import ../shown
 import ./keyboard { press_in_dialog }
 import ./wording { charge, money, seconds, signed_seconds, star_marks }
@@ -20,28 +19,18 @@ import ./wording { charge, money, seconds, signed_seconds, star_marks }
 // A replay of an offense begins this long before its sign was read.
 const lead_in = 2 * ticks_per_second
 
+// The driver is still working the keys and pedals at the finish, and mustn't press a button with
+// them. So those do nothing in the ticket's first second.
 pub view Ticket() {
-  // The driver is still working the keys and pedals at the finish, and mustn't press a button with
-  // them.
-  var is_fresh = true
-
-  task settle {
-    await sleep(1s)
-    @is_fresh = false
-  }
-
-  // It's put aside for a replay, and isn't fresh when it comes back.
-  if replay.is_open { return }
-
   outcome = records.outcome else return
 
   <dialog.AlertDialog
     class="ticket"
-    class.fresh={@is_fresh}
+    class.first-second={game.has_just_finished}
     aria-label="Your ticket"
     on.close={game.play(current.route)}
     on.keydown={
-      is_still_driving = @is_fresh and control_for(event.code) is not none
+      is_still_driving = game.has_just_finished and control_for(event.code) is not none
       if is_still_driving { event.prevent_default() } else { press_in_dialog(event) }
     }
   >
