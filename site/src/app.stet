@@ -3,19 +3,19 @@ import storage
 import widgets/toasts
 import ./game
 import ./ghost
-import ./input
+import ./picture/scene { Paints }
 import ./records
-import ./sound
-import ./ticker { Ticker }
+import ./screens/dashboard { Dashboard }
 import ./screens/fingers
 import ./screens/keyboard
-import ./screens/overlay { Overlay }
-import ./picture/scene { Paints }
-import ./screens/dashboard { Dashboard }
 import ./screens/menu { Menu }
+import ./screens/overlay { Overlay }
+import ./screens/pedals
 import ./screens/stage { Stage }
 import ./screens/ticket { Ticket }
 import ./screens/transport { Transport }
+import ./sound
+import ./ticker { Ticker }
 
 // Only finishing a drive saves a time or a drive, so no replay and no ghost can.
 claim never uses Storage.set except [records.save, ghost.choose, sound.toggle]
@@ -30,10 +30,11 @@ view Page() {
   <main
     class="dark"
     on.mount={
-      input.listen()
+      keyboard.listen()
+      pedals.listen()
       fingers.listen()
     }
-    on.keydown={keyboard.press(event)}
+    on.keydown={keyboard.press_shortcut(event)}
   >
     <Ticker/>
     <Paints/>

@@ -49,7 +49,7 @@ pub fn start_over() {
 fn wait_at(take so_far: Footage) {
   current.begin_at(so_far)
   switch_to(if current.is_taken_over { :takeover } else { :start_line })
-  input.wait_for_fresh_press()
+  input.begin_wait()
   idle.reset()
 }
 
@@ -59,12 +59,9 @@ fn switch_to(next: Screen) {
   effects.clear()
 }
 
-// The clock starts with the first touch of a pedal.
-pub fn hold(holder: input.Holder, control: input.Control) {
-  if @screen == :replay { return }
-
-  input.hold(holder, control)
-  if @screen.is_waiting() and control is :gas | :brake { start_clock() }
+pub fn press(holder: input.Holder, control: input.Control, is_repeat: Bool = false) {
+  input.press(holder, control, is_repeat, @screen)
+  if @screen.is_waiting() and input.has_fresh_press { start_clock() }
 }
 
 fn start_clock() {
@@ -79,7 +76,7 @@ pub fn pause() {
 pub fn resume() {
   if @screen != :paused { return }
 
-  input.count_all_that_are_down()
+  input.end_pause()
   @base = :driving
 }
 

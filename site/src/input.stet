@@ -1,78 +1,51 @@
-// Which of the car's controls the player is holding.
-import browser
+// Which of the car's controls the player is holding, and which of those count.
+//
+// Slide and steering count whenever they're down. The gas and the brake only count after a fresh
+// press, so that a waiting car isn't started by one that's left over from before.
 import ./drive/car { Controls }
+import ./screen { Screen }
 
 pub type Control = left | right | gas | brake | slide
-
-// These are the keys' places, so WASD has the same shape on any keyboard.
-pub table control_for(code: Str) -> Control? {
-  "ArrowLeft" or "KeyA"  => :left
-  "ArrowRight" or "KeyD" => :right
-  "ArrowUp" or "KeyW"    => :gas
-  "ArrowDown" or "KeyS"  => :brake
-  "Space"                => :slide
-  else                   => none
-}
 
 // Two things can hold one control, and it's held until both let go.
 pub type Holder = key(code: Text) | pointer(id: Int)
 
-var pressed = Map<Holder, Control>()
+data Hold { control: Control, is_fresh: Bool }
 
-// A gas or a brake that was down before the car began to wait doesn't count, and isn't in here.
-var fresh = Set<Holder>()
+var holds = Map<Holder, Hold>()
 
 pub live controls = Controls {
-  steering: (if is_held(:right) { 1 } else { 0 }) - (if is_held(:left) { 1 } else { 0 }),
-  gas: is_held(:gas),
-  brake: is_held(:brake),
-  slide: is_held(:slide),
+  steering: (if counts(:right) { 1 } else { 0 }) - (if counts(:left) { 1 } else { 0 }),
+  gas: counts(:gas),
+  brake: counts(:brake),
+  slide: counts(:slide),
 }
 
-fn is_held(control: Control) -> Bool {
+// Whether there's a fresh press of the gas or the brake, which is what a waiting car waits for.
+pub live has_fresh_press = @controls.gas or @controls.brake
+
+fn counts(control: Control) -> Bool {
   needs_fresh_press = control is :gas | :brake
-  @pressed.any(
-    (holder, other) => other == control and (@fresh.has(holder) or not needs_fresh_press)
-  )
+  @holds.any((_, hold) => hold.control == control and (hold.is_fresh or not needs_fresh_press))
 }
 
-pub fn hold(holder: Holder, control: Control) {
-  @pressed[holder] = control
-  @fresh.add(holder)
+// A key's repeat is a fresh press only once the clock is running.
+pub fn press(holder: Holder, control: Control, is_repeat: Bool, screen: Screen) {
+  is_fresh = screen == :driving or (screen.is_waiting() and not is_repeat)
+  was_fresh = @holds.get(holder)?.is_fresh else false
+  @holds[holder] = Hold { control, is_fresh: is_fresh or was_fresh }
 }
 
-pub fn wait_for_fresh_press() { @fresh = Set() }
-pub fn count_all_that_are_down() { @fresh = Set.of(@pressed.keys()) }
+// Nothing that's down as the car begins to wait is fresh, and all that's down as a pause ends is.
+pub fn begin_wait() { set_all_fresh(false) }
+pub fn end_pause() { set_all_fresh(true) }
 
-fn release(holder: Holder) {
-  _ = @pressed.swap_remove(holder)
-  _ = @fresh.swap_remove(holder)
-}
-
-fn release_keys() {
-  for holder in @pressed.keys() {
-    if holder is :key(_) { release(holder) }
+fn set_all_fresh(is_fresh: Bool) {
+  for holder in @holds.keys() {
+    if edit @holds.get(holder) is some(hold) { hold.is_fresh = is_fresh }
   }
 }
 
-pub fn release_all() {
-  @pressed = Map()
-  @fresh = Set()
-}
-
-// The window hears a key on any screen, even in a dialog, and a finger whose pedal has gone.
-pub fn listen() {
-  window.on_keydown(event => note_key(event), capture: true)
-  window.on_keyup(event => release(:key(event.code)), capture: true)
-  window.on_pointerup(event => release(:pointer(event.pointer_id)), capture: true)
-  window.on_pointercancel(event => release(:pointer(event.pointer_id)), capture: true)
-
-  // A key that's let go under the browser's menu, or under a Mac's Command key, is never reported.
-  window.on_contextmenu(event => if not event.default_prevented { release_keys() })
-  window.on_keyup(event => if event.key == "Meta" { release_keys() }, capture: true)
-}
-
-fn note_key(event: KeyboardEvent) {
-  if event.ctrl_key or event.alt_key or event.meta_key { return }
-  if control_for(event.code) is some(control) { @pressed[:key(event.code)] = control }
-}
+pub fn release(holder: Holder) { _ = @holds.swap_remove(holder) }
+pub fn release_keys() { @holds.retain((holder, _) => holder is not :key(_)) }
+pub fn release_all() { @holds = Map() }

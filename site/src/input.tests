@@ -199,6 +199,33 @@ test "a driving key with Ctrl, Alt or Meta lights no pedal, and doesn't start th
   expect tab.is_visible("Hold the gas to start")
 }
 
+test "R, T and Esc do nothing with Ctrl, Alt or Meta, in a drive or a replay" {
+  tab = start_line()
+  if each("drive", "replay") == "drive" {
+    drive(tab, "G10")
+  } else {
+    tab.click("Watch your lawyer")
+  }
+
+  wait(200ms)
+  before = tab.screen()
+  modifier = each("ctrl", "alt", "meta")
+  for key in ["r", "t", "escape"] {
+    tab.press("{modifier}+{key}")
+    expect tab.screen() == before
+  }
+}
+
+test "Space slides, and doesn't press the button that has the focus" {
+  tab = start_line()
+  if each("waiting", "driving") == "driving" { drive(tab, "G10") }
+  tab.focus("Turn the sound on")
+  tab.key_down("space")
+  expect held(tab) == ["Slide"]
+  tab.key_up("space")
+  expect tab.is_visible("Turn the sound on")
+}
+
 test "Left and Right cancel out, and the brake wins over the gas" {
   tab = start_line()
   drive(tab, "G100")

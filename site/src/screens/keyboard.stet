@@ -1,9 +1,39 @@
 // What each key does.
+import browser
 import widgets/shortcuts
 import ../current
 import ../game
-import ../input { control_for }
+import ../input { Control }
 import ../replay
+
+// These are the keys' places, so WASD has the same shape on any keyboard.
+pub table control_for(code: Str) -> Control? {
+  "ArrowLeft" or "KeyA"  => :left
+  "ArrowRight" or "KeyD" => :right
+  "ArrowUp" or "KeyW"    => :gas
+  "ArrowDown" or "KeyS"  => :brake
+  "Space"                => :slide
+  else                   => none
+}
+
+// The window hears the driving keys on every screen, even in a dialog.
+pub fn listen() {
+  window.on_keydown(event => press_driving_key(event), capture: true)
+  window.on_keyup(event => input.release(:key(event.code)), capture: true)
+
+  // A key that's let go under the browser's menu, or under a Mac's Command key, is never reported.
+  window.on_contextmenu(event => if not event.default_prevented { input.release_keys() })
+  window.on_keyup(event => if event.key == "Meta" { input.release_keys() }, capture: true)
+}
+
+fn press_driving_key(event: KeyboardEvent) {
+  // With one of these it's the browser's key. The shortcuts' listener leaves those alone too.
+  if event.ctrl_key or event.alt_key or event.meta_key { return }
+
+  control = control_for(event.code) else return
+  if game.screen.is_waiting() or game.screen == :driving { event.prevent_default() }
+  game.press(:key(event.code), control, is_repeat: event.repeat)
+}
 
 type Shortcut = start_over | pause
 
@@ -24,17 +54,19 @@ const replay_commands: List<shortcuts.Command<ReplayShortcut>> = [
 
 var listener = shortcuts.Listener()
 
-pub fn press(event: KeyEvent) {
-  if game.screen == :menu or event.ctrl or event.alt or event.meta { return }
+pub fn press_shortcut(event: KeyEvent) {
+  match game.screen {
+    :menu => {}
+    :replay => press_in_replay(event)
+    else => press_at_wheel(event)
+  }
+}
 
-  if game.screen == :replay {
-    press_in_replay(event)
-  } else if control_for(event.code) is some(control) {
-    event.prevent_default()
+fn press_at_wheel(event: KeyEvent) {
+  // On some layouts, R is in a driving key's place.
+  if control_for(event.code) is not none { return }
 
-    // A waiting car needs a fresh press, which a repeat isn't.
-    if not (event.repeat and game.screen.is_waiting()) { game.hold(:key(event.code), control) }
-  } else if event.repeat {
+  if event.repeat {
     ignore_repeat(event)
   } else if @listener.press(event, commands) is some(shortcut) {
     match shortcut {

@@ -1,9 +1,16 @@
 // The car's controls on the screen. Fingers can hold them, and they light up for whoever is
 // driving, so they also show which keys the lawyer presses.
+import browser
 import icons { Icon }
 import ../game
 import ../input { Control }
 import ../shown
+
+// The window hears a pointer let go wherever it has got to, even if its pedal has gone.
+pub fn listen() {
+  window.on_pointerup(event => input.release(:pointer(event.pointer_id)), capture: true)
+  window.on_pointercancel(event => input.release(:pointer(event.pointer_id)), capture: true)
+}
 
 pub view Pedals() {
   held = shown.pedals
@@ -32,14 +39,15 @@ pub view Pedals() {
   </div>
 }
 
-// It's let go in input.stet, wherever the pointer has got to by then.
 view Pedal(control: Control, label: Str, is_held: Bool, children: view()) {
   <button
     class="plain pedal-{control.name}"
     class.held={is_held}
     tabindex="-1"
     aria-label={label}
-    on.pointerdown={if event.button == 0 { game.hold(:pointer(event.id), control) }}
+    on.pointerdown={
+      if event.button == 0 and game.screen != :replay { game.press(:pointer(event.id), control) }
+    }
   >
     children()
     <small>{label}</small>

@@ -6,14 +6,13 @@ import ../drive/score {
   final_time, stars_for, time_for_three_stars, time_for_two_stars, time_in_court, time_of,
 }
 import ../game
-import ../input { control_for }
 import ../law/court { Court, ticks_per_second }
 import ../law/docket { Docket, Reading }
 import ../law/sight { Beam }
 import ../picture/photograph { Photograph }
 import ../records { Outcome }
 import ../shown
-import ./keyboard { press_in_dialog }
+import ./keyboard { control_for, press_in_dialog }
 import ./wording { charge, money, seconds, signed_seconds, star_marks }
 
 // A replay of an offense begins this long before its sign was read.
