@@ -1,5 +1,5 @@
 import test_tabs { BrowserTab, css, open_tab, wait }
-import ./player { drive, start_line }
+import ./player { choose_route, drive, start_line }
 
 with test_tabs
 
@@ -64,8 +64,7 @@ test "the dashboard lists every ban in force, and a new route starts with its ow
   expect tab.texts(css(".fines")) == ["$80"]
 
   // This route's first sign stands in the same place as that one's.
-  tab.click("All routes")
-  tab.click(css(".routes strong", text: "Ignorance Avenue"))
+  choose_route(tab, "Ignorance Avenue")
   drive(tab, "G190")
   expect tab.texts(css(".pile li")) == ["30"] and tab.texts(css(".fines")) == ["$0"]
 }

@@ -2,13 +2,15 @@ import test_tabs { BrowserTab, css, wait }
 import ./drive/lawyer { recording_of }
 import ./drive/recording { play_back }
 import ./picture/paths { coordinates }
-import ./player { careless_drive, choose_ghost, dials, drive, finish, jump, keep_drive, start_line }
+import ./player {
+  careless_drive, choose_ghost, choose_route, dials, drive, finish, ghost_parts, jump, keep_drive,
+  start_line,
+}
 
 with test_tabs
 
 fn options(tab: BrowserTab) -> List<Text> { tab.texts(css(".options button")) }
 fn chosen(tab: BrowserTab) -> List<Text> { tab.texts(css(".options [aria-pressed=true] span")) }
-fn ghost_parts(tab: BrowserTab) -> Int { tab.count(css(".ghost-car, .ghost-beam, .ghost-here")) }
 fn place(tab: BrowserTab, part: Str) -> Text? { tab.attribute(css(part), "transform") }
 
 test "the ghost is at first the best drive, and where there's none there's no ghost" {
@@ -16,35 +18,35 @@ test "the ghost is at first the best drive, and where there's none there's no gh
   expect options(tab) == ["Your best none yet", "Lawyer 24.00 s", "None"]
   expect chosen(tab) == ["Your best"]
   drive(tab, "G10")
-  expect ghost_parts(tab) == 0
+  expect ghost_parts(tab) == ""
 
   tab.press("r")
   keep_drive(tab, :avenue, careless_drive)
   expect options(tab)[0] == "Your best 62.44 s"
   drive(tab, "G10")
-  expect ghost_parts(tab) == 3
+  expect ghost_parts(tab) == "car beam dot gap"
 
   tab.press("r")
   choose_ghost(tab, "None")
   drive(tab, "G10")
-  expect ghost_parts(tab) == 0
+  expect ghost_parts(tab) == ""
 }
 
 test "the choice holds for every route and after a reload, but the menu has no ghost" {
   tab = start_line()
   choose_ghost(tab, "Lawyer")
   drive(tab, "G10")
-  expect ghost_parts(tab) == 3
+  expect ghost_parts(tab) == "car beam dot gap"
   tab.click("All routes")
   wait(200ms)
-  expect ghost_parts(tab) == 0
+  expect ghost_parts(tab) == ""
 
   tab.reload()
-  tab.click(css(".routes strong", text: "The Fine Print"))
+  choose_route(tab, "The Fine Print")
   expect chosen(tab) == ["Lawyer"] and options(tab)[1] == "Lawyer 36.90 s"
   tab.click("Watch your lawyer")
   wait(200ms)
-  expect ghost_parts(tab) == 0
+  expect ghost_parts(tab) == ""
 }
 
 test "the ghost waits for the clock, moves tick for tick, and pauses with it" {
@@ -98,7 +100,7 @@ test "beating the best drive shows on the dashboard and the ticket, and makes th
   drive(tab, careless_drive)
   expect tab.is_visible("Traffic ticket") and tab.count(css(".race")) == 0
   tab.reload()
-  tab.click(css(".routes strong", text: "Ignorance Avenue"))
+  choose_route(tab, "Ignorance Avenue")
   expect gap(tab) == ["0.00 s"]
 
   drive(tab, "G174 GSL6 GS5")
@@ -142,7 +144,7 @@ test "neither a ghost nor a pause changes a drive or its ticket, and its replay 
   tab.click("Watch the dashcam")
   jump(tab, 550)
   wait(1s)
-  expect dials(tab)[0] == "12.00 s" and ghost_parts(tab) == 0 and gap(tab).is_empty()
+  expect dials(tab)[0] == "12.00 s" and ghost_parts(tab) == "" and gap(tab).is_empty()
   tab.click("Back")
   expect tab.texts(css(".race")) == ["+38.44 s against your lawyer's 24.00 s drive"]
 }

@@ -1,6 +1,8 @@
 // Keys and fingers that are held through a pause, or through starting over.
 import test_tabs { BrowserTab, css, wait }
-import ./player { dials, drive, held, jump, phone, start_line, tap_with_another }
+import ./player {
+  dials, drive, held, jump, phone, snapshot, start_line, tap_with_another, watch_lawyer,
+}
 
 with test_tabs
 
@@ -9,16 +11,11 @@ fn hold_for(tab: BrowserTab, keys: [Str], ticks: Int) {
   wait(20ms * ticks)
 }
 
-// Where the car is, and what its clock and speedometer show.
-fn car(tab: BrowserTab) -> List<Text> {
-  [tab.attribute(css(".stage .car"), "transform") else ""] + tab.texts(css(".clock, .kmh"))
-}
-
 test "a slide is carried through a pause" {
   tab = start_line()
   drive(tab, "G174 GSL6 GS132")
-  unbroken = car(tab)
-  expect unbroken[1..] == ["80", "6.24 s"]
+  unbroken = snapshot(tab)
+  expect tab.texts(css(".kmh, .clock")) == ["80", "6.24 s"]
 
   tab.press("r")
   hold_for(tab, ["up"], 174)
@@ -28,7 +25,7 @@ test "a slide is carried through a pause" {
   tab.press("escape")
   tab.press("escape")
   wait(20ms * 112)
-  expect car(tab) == unbroken
+  expect snapshot(tab) == unbroken
 }
 
 test "gas that's first pressed in a pause counts on resuming, and gas that's let go there doesn't" {
@@ -48,20 +45,18 @@ test "gas that's first pressed in a pause counts on resuming, and gas that's let
 }
 
 test "Slide and steering go on counting through R, and the car waits for a fresh press of the gas" {
-  tab = start_line()
-  tab.set_frame_rate(50)
-  tab.click("Watch your lawyer")
+  tab = watch_lawyer()
   jump(tab, 174)
   tab.press("t")
   hold_for(tab, ["space", "left", "up"], 10)
-  first_try = car(tab)
+  first_try = snapshot(tab)
   if each("R", "button") == "R" { tab.press("r") } else { tab.click("Start over") }
   tab.key_repeat("up")
   wait(1s)
   expect dials(tab)[0] == "3.48 s" and held(tab) == ["Left", "Slide"]
   tab.key_up("up")
   hold_for(tab, ["up"], 10)
-  expect car(tab) == first_try
+  expect snapshot(tab) == first_try
 }
 
 test "so do fingers on them, and one that's lifted in a pause or in the menu is let go" {
@@ -229,14 +224,16 @@ test "Space slides, and doesn't press the button that has the focus" {
 test "Left and Right cancel out, and the brake wins over the gas" {
   tab = start_line()
   drive(tab, "G100")
-  straight_on = car(tab)
+  straight_on = snapshot(tab)
   drive(tab, "B20")
-  braked = car(tab)
+  braked = snapshot(tab)
 
   tab.press("r")
   drive(tab, "G50")
   hold_for(tab, ["up", "left", "right"], 50)
-  expect held(tab) == ["Gas"] and car(tab) == straight_on
+  expect held(tab) == ["Gas"] and snapshot(tab) == straight_on
   hold_for(tab, ["down"], 20)
-  expect held(tab) == ["Brake", "Gas"] and car(tab) == braked and tab.texts(css(".kmh")) == ["43"]
+  expect held(tab) == ["Brake", "Gas"]
+    and snapshot(tab) == braked
+    and tab.texts(css(".kmh")) == ["43"]
 }

@@ -1,4 +1,4 @@
-// Helpers that drive the page with its keys, as a person would.
+// Helpers that play the page as a person would, and read back what it shows.
 import json
 import test_tabs { BoundingBox, BrowserTab, css, open_blank_tab, open_tab, wait }
 import ./dashcam/footage { Footage }
@@ -48,8 +48,22 @@ pub const careless_drive = "G510 GR44 G160 GR43 G500"
 // browser.
 pub fn start_line(route: Str = "Ignorance Avenue", has_sound: Bool = false) -> BrowserTab {
   tab = open_tab("/")
-  tab.click(css(".routes strong", text: route))
+  choose_route(tab, route)
   if not has_sound { tab.click("Turn the sound off") }
+  tab
+}
+
+// Goes to a route's start line, by way of the menu if that isn't showing.
+pub fn choose_route(tab: BrowserTab, route: Str) {
+  if tab.count(css(".menu")) == 0 { tab.click("All routes") }
+  tab.click(css(".routes strong", text: route))
+}
+
+// The lawyer's replay of the first route, which has just begun.
+pub fn watch_lawyer() -> BrowserTab {
+  tab = start_line()
+  tab.set_frame_rate(50)
+  tab.click("Watch your lawyer")
   tab
 }
 
@@ -89,6 +103,41 @@ pub fn numbers_in(attribute: Str) -> List<F64> {
 
 // The time and the fines on the dashboard.
 pub fn dials(tab: BrowserTab) -> List<Text> { tab.texts(css(".clock, .fines")) }
+
+// What's drawn of a drive. The places move between ticks, and the readouts don't.
+pub data Snapshot { places: List<Text?>, readouts: List<Text> }
+
+pub fn snapshot(tab: BrowserTab) -> Snapshot {
+  Snapshot {
+    places: [
+      tab.attribute(css(".stage"), "viewBox"),
+      tab.attribute(css(".stage .car"), "transform"),
+      tab.attribute(css(".stage .beam"), "d"),
+      tab.attribute(css(".here"), "transform"),
+    ],
+    readouts: tab.texts(css(".dashboard, .signpost, .signpost.lit, .spent"))
+      + [tab.attribute(css(".stage > .skids"), "d") else ""],
+  }
+}
+
+const ghost_selectors: [(Str, Str); 5] = [
+  ("car", ".ghost-car"), ("beam", ".ghost-beam"), ("dot", ".ghost-here"), ("gap", ".gap"),
+  ("result", ".race"),
+]
+
+// Each part of a ghost that's drawn, such as "car dot gap". The dot is on the map, and the result
+// is on the ticket.
+pub fn ghost_parts(tab: BrowserTab) -> Text {
+  ghost_selectors
+    .flat_map(((part, selector)) => List.filled(tab.count(css(selector)), Text(part)))
+    .join(" ")
+}
+
+// The menu's best time for each route.
+pub fn times_after_reload(tab: BrowserTab) -> List<Text> {
+  tab.reload()
+  tab.texts(css(".best"))
+}
 
 // Moves a replay's timeline to a tick.
 pub fn jump(tab: BrowserTab, tick: Int) { tab.type("Timeline", "{tick}") }

@@ -1,6 +1,9 @@
 import test_tabs { BrowserTab, css, wait }
 import ./drive/lawyer { recording_of }
-import ./player { careless_drive, dials, drive, finish, jump, keep_drive, start_line }
+import ./player {
+  careless_drive, choose_route, dials, drive, finish, jump, keep_drive, start_line,
+  times_after_reload,
+}
 
 with test_tabs
 
@@ -13,16 +16,6 @@ fn best_drive(tab: BrowserTab) -> List<Text> {
   last
 }
 
-fn choose(tab: BrowserTab, route: Str) {
-  if not tab.is_visible("Highway code") { tab.click("All routes") }
-  tab.click(css(".routes strong", text: route))
-}
-
-fn times_after_reload(tab: BrowserTab) -> List<Text> {
-  tab.reload()
-  tab.texts(css(".best"))[..2]
-}
-
 test "a finished drive outlasts a reload, and watching it enters no time" {
   set_time_limit(2m)
   tab = start_line()
@@ -30,7 +23,7 @@ test "a finished drive outlasts a reload, and watching it enters no time" {
   drive(tab, careless_drive)
   tab.store(:local, "best-times", none)
   tab.reload()
-  choose(tab, "Ignorance Avenue")
+  choose_route(tab, "Ignorance Avenue")
   expect best_drive(tab) == ["24.44 s", "$380"]
 
   tab.click("Watch your best drive")
@@ -65,12 +58,12 @@ test "an old best time has no drive, and stays when a slower one is kept" {
   drive(tab, careless_drive)
   expect tab.is_visible("Traffic ticket") and not tab.is_visible("New best")
   expect times_after_reload(tab)[0] == "★★☆ 30.00 s"
-  choose(tab, "Ignorance Avenue")
+  choose_route(tab, "Ignorance Avenue")
   expect best_drive(tab) == ["24.44 s", "$380"]
 
   drive(tab, recording_of(:avenue))
   expect times_after_reload(tab)[0] == "★★★ 24.00 s"
-  choose(tab, "Ignorance Avenue")
+  choose_route(tab, "Ignorance Avenue")
   expect best_drive(tab) == ["24.00 s", "$0"]
 }
 
@@ -84,10 +77,10 @@ test "a damaged drive is absent, costs nothing else, and gives way to the next" 
   saved = tab.stored(:local, "best-drive/avenue") else ""
   tab.store(:local, "best-drive/avenue", each(saved[..600], saved.replace("mmmm", "m"), "nonsense"))
 
-  expect times_after_reload(tab) == ["★★★ 24.00 s", "★★★ 23.92 s"]
-  choose(tab, "The Shortcuts")
+  expect times_after_reload(tab)[..2] == ["★★★ 24.00 s", "★★★ 23.92 s"]
+  choose_route(tab, "The Shortcuts")
   expect best_drive(tab) == ["23.92 s", "$0"]
-  choose(tab, "Ignorance Avenue")
+  choose_route(tab, "Ignorance Avenue")
   expect not tab.is_visible("Watch your best drive")
   drive(tab, careless_drive)
   tab.press("r")
@@ -104,10 +97,10 @@ test "a drive that can't be saved is owned up to, and costs no time and no other
   drive(tab, recording_of(:avenue))
   expect tab.is_visible("This browser couldn't keep the drive.")
 
-  expect times_after_reload(tab) == ["★★★ 20.00 s", "★★★ 23.92 s"]
-  choose(tab, "The Shortcuts")
+  expect times_after_reload(tab)[..2] == ["★★★ 20.00 s", "★★★ 23.92 s"]
+  choose_route(tab, "The Shortcuts")
   expect best_drive(tab) == ["23.92 s", "$0"]
-  choose(tab, "Ignorance Avenue")
+  choose_route(tab, "Ignorance Avenue")
   expect best_drive(tab) == ["24.44 s", "$380"]
 }
 
@@ -127,7 +120,7 @@ test "a time that couldn't be saved is still the one to beat, and only its ticke
   tab.press("r")
   drive(tab, recording_of(:avenue))
   expect tab.texts(css(".final, .new-best, .unkept")) == ["24.00 s", "New best"]
-  expect times_after_reload(tab) == ["★★★ 24.00 s", "★★★ 23.92 s"]
+  expect times_after_reload(tab)[..2] == ["★★★ 24.00 s", "★★★ 23.92 s"]
 }
 
 const unsaved_time = "This time couldn't be saved, so it lasts only for this visit."
@@ -167,10 +160,10 @@ test "after a failed save, a tab neither takes in another tab's best time nor sa
   tab.click("All routes")
   expect tab.texts(css(".best"))[..2] == ["★☆☆ 62.44 s", "No record"]
 
-  choose(tab, "Ignorance Avenue")
+  choose_route(tab, "Ignorance Avenue")
   drive(tab, recording_of(:avenue))
   expect verdict(tab) == ["24.00 s", "New best", unsaved_time]
-  expect times_after_reload(tab) == ["No record", "★★★ 23.92 s"]
+  expect times_after_reload(tab)[..2] == ["No record", "★★★ 23.92 s"]
 }
 
 test "the menu gives each best time its stars, and Drive opens the first route once all have one" {
@@ -180,8 +173,7 @@ test "the menu gives each best time its stars, and Drive opens the first route o
     "best-times",
     `{"hundredths":{"avenue":2700,"shortcuts":2392,"fine_print":6150,"blue_laws":3368,"canal":7351,"courthouse":5701}}`,
   )
-  tab.reload()
-  expect tab.texts(css(".best"))
+  expect times_after_reload(tab)
     == ["★★★ 27.00 s", "★★★ 23.92 s", "★★☆ 61.50 s", "★★★ 33.68 s", "★☆☆ 73.51 s", "★★☆ 57.01 s"]
   tab.click("Drive")
   expect tab.texts(css("h1")) == ["Ignorance Avenue"]
@@ -192,15 +184,14 @@ test "damaged best times are all absent, and cost no kept drive" {
   tab = start_line()
   keep_drive(tab, :avenue, careless_drive)
   tab.store(:local, "best-times", `{"hundredths":{"avenue":6244,"shortcuts":23`)
-  tab.reload()
-  expect tab.texts(css(".best")) == List.filled(6, Text("No record"))
-  choose(tab, "Ignorance Avenue")
+  expect times_after_reload(tab) == List.filled(6, Text("No record"))
+  choose_route(tab, "Ignorance Avenue")
   expect tab.texts(css(".options [aria-pressed=true]")) == ["Your best 62.44 s"]
 
   drive(tab, "G510 GR44 G160 GR43 G100 B50 G600")
   expect verdict(tab) == ["64.02 s", "New best"]
   expect tab.texts(css(".race")) == ["+1.58 s against your 62.44 s drive"]
   expect times_after_reload(tab)[0] == "★☆☆ 64.02 s"
-  choose(tab, "Ignorance Avenue")
+  choose_route(tab, "Ignorance Avenue")
   expect tab.texts(css(".options button"))[0] == "Your best 62.44 s"
 }

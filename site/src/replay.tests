@@ -1,16 +1,12 @@
 import test_tabs { BrowserTab, css, wait }
 import ./drive/lawyer { recording_of }
 import ./drive/recording { play_back }
-import ./player { careless_drive, dials, drive, finish, jump, keys_for, start_line }
+import ./player {
+  Snapshot, careless_drive, dials, drive, finish, held, jump, keys_for, snapshot, start_line,
+  watch_lawyer,
+}
 
 with test_tabs
-
-fn watch_lawyer() -> BrowserTab {
-  tab = start_line()
-  tab.set_frame_rate(50)
-  tab.click("Watch your lawyer")
-  tab
-}
 
 fn clock(tab: BrowserTab) -> Text { dials(tab)[0] }
 
@@ -188,21 +184,6 @@ test "an exhibit's replay never begins before the start" {
   expect clock(tab) == "0.00 s" and tab.is_visible("Pause")
 }
 
-// All that's drawn of a tick, apart from what moves between ticks.
-fn readings_on(tab: BrowserTab) -> List<Text> {
-  tab.texts(css(".dashboard, .signpost, .signpost.lit, .spent, .held small"))
-    + [tab.attribute(css(".stage > .skids"), "d") else ""]
-}
-
-fn picture_on(tab: BrowserTab) -> List<Text?> {
-  [
-    tab.attribute(css(".stage"), "viewBox"),
-    tab.attribute(css(".stage .car"), "transform"),
-    tab.attribute(css(".stage .beam"), "d"),
-    tab.attribute(css(".here"), "transform"),
-  ]
-}
-
 // The first drive reads a sign twice and is fined, and the second slides past one.
 test "however a tick is reached, it shows what it did in the drive" {
   set_time_limit(3m)
@@ -212,22 +193,22 @@ test "however a tick is reached, it shows what it did in the drive" {
   )
   tab = start_line()
   tab.set_frame_rate(50)
-  var seen = List<(Int, List<Text>, List<Text?>)>(), ticks = 0
+  var seen = List<(Int, Snapshot, List<Text>)>(), ticks = 0
   for word in watched.words() {
     for key in keys_for(word) { tab.key_down(key) }
     ticks += play_back(word).size
     wait(20ms * (play_back(word).size - 1))
-    readings = readings_on(tab)
+    (readouts, pedals) = (snapshot(tab).readouts, held(tab))
 
     // The car is drawn one tick late, since a drive can't know its next.
     wait(20ms)
-    seen.push((ticks - 1, readings, picture_on(tab)))
+    seen.push((ticks - 1, Snapshot { ..snapshot(tab), readouts }, pedals))
     for key in keys_for(word) { tab.key_up(key) }
   }
 
   finish(tab, rest)
   tab.click("Watch the dashcam")
-  for (at, readings, picture) in seen.reversed() + seen {
+  for (at, drawn, pedals) in seen.reversed() + seen {
     for way in ["jump", "step back", "step forward", "play"] {
       jump(tab, match way {
         "jump" => at
@@ -246,7 +227,7 @@ test "however a tick is reached, it shows what it did in the drive" {
         else => {}
       }
 
-      expect readings_on(tab) == readings and picture_on(tab) == picture
+      expect snapshot(tab) == drawn and held(tab) == pedals
     }
   }
 }

@@ -1,7 +1,10 @@
 // Taking the wheel in a replay.
 import test_tabs { BrowserTab, css, wait }
 import ./drive/lawyer { recording_of }
-import ./player { careless_drive, dials, drive, finish, held, jump, keep_drive, phone, start_line }
+import ./player {
+  careless_drive, choose_route, dials, drive, finish, ghost_parts, held, jump, keep_drive, phone,
+  snapshot, start_line, times_after_reload, watch_lawyer,
+}
 
 with test_tabs
 
@@ -17,12 +20,6 @@ fn careless_dashcam() -> BrowserTab {
   tab
 }
 
-fn lawyers_replay() -> BrowserTab {
-  tab = start_line()
-  tab.click("Watch your lawyer")
-  tab
-}
-
 fn take_wheel_at(tab: BrowserTab, tick: Int) {
   jump(tab, tick)
   tab.press("t")
@@ -34,22 +31,10 @@ fn is_at_start_line(tab: BrowserTab) -> Bool {
     and dials(tab) == ["0.00 s", "$0"]
 }
 
-fn ghost_parts(tab: BrowserTab) -> Int { tab.count(css(".ghost-car, .ghost-here, .gap, .race")) }
 fn notices(tab: BrowserTab) -> Int { tab.count(css(".toast, .police-lights")) }
 
 fn records(tab: BrowserTab) -> List<Text?> {
   [tab.stored(:local, "best-times"), tab.stored(:local, "best-drive/avenue")]
-}
-
-fn picture(tab: BrowserTab) -> List<Text?> {
-  [
-    tab.attribute(css(".stage"), "viewBox"),
-    tab.attribute(css(".stage .car"), "transform"),
-    tab.attribute(css(".stage .beam"), "d"),
-    tab.attribute(css(".stage > .skids"), "d"),
-    tab.attribute(css(".here"), "transform"),
-    tab.texts(css(".dashboard, .signpost, .signpost.lit")).join("|"),
-  ]
 }
 
 test "the car waits as long as it's left, and then goes on with its count of speeding" {
@@ -89,33 +74,32 @@ test "a look that was under way reads nothing while the car waits, and goes on f
 }
 
 test "the car stands just as the replay showed it, and doesn't hop back as the clock starts" {
-  tab = lawyers_replay()
-  tab.set_frame_rate(50)
+  tab = watch_lawyer()
   jump(tab, 240)
   wait(200ms)
   if each(false, true) { tab.click("Pause") }
-  shown = picture(tab)
+  shown = snapshot(tab)
   tab.press("t")
   wait(1s)
-  expect picture(tab) == shown and dials(tab)[0] == "5.00 s"
+  expect snapshot(tab) == shown and dials(tab)[0] == "5.00 s"
   tab.key_down("up")
-  expect picture(tab) == shown and not tab.is_visible(prompt)
+  expect snapshot(tab) == shown and not tab.is_visible(prompt)
 }
 
 test "Slide and steering that are held beforehand count from the first tick" {
-  tab = lawyers_replay()
+  tab = watch_lawyer()
   jump(tab, 179)
   tab.press("right")
-  expected = picture(tab)
+  expected = snapshot(tab)
   take_wheel_at(tab, 174)
   tab.key_down("space")
   tab.key_down("left")
   wait(1s)
-  expect tab.texts(css(".held small")) == ["Left", "Slide"] and dials(tab)[0] == "3.48 s"
+  expect held(tab) == ["Left", "Slide"] and dials(tab)[0] == "3.48 s"
 
   // The car is drawn one tick late.
   drive(tab, "G7")
-  expect picture(tab)[..3] == expected[..3]
+  expect snapshot(tab).places == expected.places
 }
 
 test "the ticket and the dashcam cover the whole way, with no ghost and no old notice" {
@@ -123,24 +107,24 @@ test "the ticket and the dashcam cover the whole way, with no ghost and no old n
   tab = careless_dashcam()
   tab.click("Back")
   ticket = tab.texts(css(".sums, .exhibit"))
-  expect ghost_parts(tab) > 0
+  expect ghost_parts(tab) == "car beam dot gap result"
   tab.click("Watch the dashcam")
   take_wheel_at(tab, 600)
   expect dials(tab) == ["12.00 s", "$120"] and tab.count(css(".pile li")) == 2
-  expect notices(tab) == 0 and ghost_parts(tab) == 0
+  expect notices(tab) == 0 and ghost_parts(tab) == ""
   drive(tab, "G14")
-  expect notices(tab) == 0 and ghost_parts(tab) == 0
+  expect notices(tab) == 0 and ghost_parts(tab) == ""
 
   finish(tab, "G100 GR43 G500")
   expect tab.texts(css(".sums dd")) == ["$380", "24.44 s", "38.00 s", "62.44 s"]
   expect tab.texts(css(".exhibit figcaption"))[0] == "Lit and read at 3.70 s"
-  expect tab.texts(css(".sums, .exhibit")) == ticket and ghost_parts(tab) == 0
+  expect tab.texts(css(".sums, .exhibit")) == ticket and ghost_parts(tab) == ""
   tab.click("Watch the dashcam")
   expect dials(tab)[0] == "0.00 s"
   expect tab.count(css(".marks .reading")) == 5 and tab.count(css(".marks .fine")) == 7
   tab.click("Back")
   tab.click("Drive again")
-  expect is_at_start_line(tab) and ghost_parts(tab) == 3
+  expect is_at_start_line(tab) and ghost_parts(tab) == "car dot gap"
 }
 
 test "taking the wheel clears the replay's notice, and doesn't give it again" {
@@ -158,14 +142,14 @@ test "taking the wheel clears the replay's notice, and doesn't give it again" {
 
 test "a drive that's taken from the lawyer has the lawyer's keys, and then the player's" {
   set_time_limit(2m)
-  tab = lawyers_replay()
+  tab = watch_lawyer()
   take_wheel_at(tab, 900)
   finish(tab, "B50 G600")
   expect tab.texts(css(".sums dd")) == ["$0", "25.58 s", "0.00 s", "25.58 s"]
   tab.click("Watch the dashcam")
-  for (tick, held) in [(250, "Slide Gas"), (850, "Slide Gas"), (900, "Gas"), (901, "Brake")] {
+  for (tick, pedals) in [(250, "Slide Gas"), (850, "Slide Gas"), (900, "Gas"), (901, "Brake")] {
     jump(tab, tick)
-    expect tab.texts(css(".held small")).join(" ") == held
+    expect held(tab).join(" ") == pedals
   }
 }
 
@@ -209,26 +193,25 @@ test "nor is one that's taken from the player's own, but a later one from the st
   finish(tab, "G500")
   expect tab.texts(css(".final, .new-best")) == ["62.44 s"] and records(tab) == before
   expect tab.is_visible(no_best_time)
-  expect times_after_reload(tab) == ["★☆☆ 64.02 s", "Your best 64.02 s"]
+  expect record_after_reload(tab) == ["★☆☆ 64.02 s", "Your best 64.02 s"]
 
   tab.click("Watch your best drive")
   take_wheel_at(tab, 0)
   finish(tab, careless_drive)
   expect tab.texts(css(".final, .new-best")) == ["62.44 s", "New best"]
   expect not tab.is_visible(no_best_time)
-  expect times_after_reload(tab) == ["★☆☆ 62.44 s", "Your best 62.44 s"]
+  expect record_after_reload(tab) == ["★☆☆ 62.44 s", "Your best 62.44 s"]
 }
 
 // The first route's best time and kept drive. This ends at its start line.
-fn times_after_reload(tab: BrowserTab) -> List<Text> {
-  tab.reload()
-  best_time = tab.texts(css(".best"))[0]
-  tab.click(css(".routes strong", text: "Ignorance Avenue"))
+fn record_after_reload(tab: BrowserTab) -> List<Text> {
+  best_time = times_after_reload(tab)[0]
+  choose_route(tab, "Ignorance Avenue")
   [best_time, tab.texts(css(".options button"))[0]]
 }
 
 test "the wheel can't be taken at the finish, and at 0.00 s it gives the start line" {
-  tab = lawyers_replay()
+  tab = watch_lawyer()
   uses_button = each(false, true)
   take_wheel_at(tab, 1200)
   expect tab.is_disabled("Take the wheel")
@@ -244,7 +227,7 @@ test "the wheel can't be taken at the finish, and at 0.00 s it gives the start l
 }
 
 test "T does nothing outside a replay" {
-  tab = lawyers_replay()
+  tab = watch_lawyer()
   take_wheel_at(tab, 1190)
   for step in ["wait", "drive", "pause", "ticket", "start line", "menu"] {
     match step {
@@ -278,19 +261,19 @@ test "R tries again from where the wheel was taken, and a second R goes to the s
   expect dials(tab)[0] == "3.70 s" and tab.texts(css(".pile li")) == ["30"]
   tab.press("r")
   tab.press("r")
-  expect is_at_start_line(tab) and ghost_parts(tab) == 3
+  expect is_at_start_line(tab) and ghost_parts(tab) == "car dot gap"
 
   // The start line has forgotten where the wheel was taken.
   drive(tab, "G10")
-  expect ghost_parts(tab) == 3
+  expect ghost_parts(tab) == "car beam dot gap"
   tab.press("r")
   expect is_at_start_line(tab)
 }
 
 test "each way of starting over waits there again, paused or not, and a held R goes no further" {
-  tab = lawyers_replay()
+  tab = watch_lawyer()
   take_wheel_at(tab, 200)
-  waiting = picture(tab)
+  waiting = snapshot(tab)
   drive(tab, "GSR40")
   tab.key_down("left")
   way = each("R", "button", "paused R", "paused button")
@@ -306,14 +289,14 @@ test "each way of starting over waits there again, paused or not, and a held R g
   }
 
   wait(1s)
-  expect picture(tab) == waiting and tab.is_visible(prompt) and tab.count(css("dialog")) == 0
+  expect snapshot(tab) == waiting and tab.is_visible(prompt) and tab.count(css("dialog")) == 0
   expect held(tab) == ["Left"]
   if way.ends_with("R") { tab.press("r") } else { tab.click("Start over") }
   expect is_at_start_line(tab)
 }
 
 test "R goes to where the wheel was last taken, but from a ticket or its dashcam to the start line" {
-  tab = lawyers_replay()
+  tab = watch_lawyer()
   take_wheel_at(tab, 1190)
   finish(tab, "G10")
   tab.click("Watch the dashcam")
@@ -331,10 +314,9 @@ test "R goes to where the wheel was last taken, but from a ticket or its dashcam
 }
 
 test "leaving the route forgets where the wheel was taken" {
-  tab = lawyers_replay()
+  tab = watch_lawyer()
   take_wheel_at(tab, 200)
-  tab.click("All routes")
-  tab.click(css(".routes strong", text: "The Shortcuts"))
+  choose_route(tab, "The Shortcuts")
   drive(tab, "G10")
   tab.press("r")
   expect is_at_start_line(tab) and tab.texts(css("h1")) == ["The Shortcuts"]

@@ -1,14 +1,11 @@
-import test_tabs { css, open_blank_tab, wait }
-import ../player { held, start_line }
+import test_tabs { css, wait }
+import ../player { held, phone, start_line, watch_lawyer }
 
 with test_tabs
 
 test "two fingers hold two pedals, and an interrupted touch lets go" {
   set_time_limit(2m)
-  tab = open_blank_tab()
-  tab.add_touch_screen()
-  tab.visit("/")
-  tab.tap("Drive")
+  tab = phone(390, 844)
   tab.finger_down("Gas", 10.0, 10.0)
   tab.finger_down("Left", 10.0, 10.0, finger: 2)
   expect held(tab) == ["Left", "Gas"]
@@ -30,8 +27,7 @@ test "a pedal is let go even if the mouse has slipped off it" {
 }
 
 test "while the lawyer drives, the pedals show the lawyer's keys" {
-  tab = start_line()
-  tab.click("Watch your lawyer")
+  tab = watch_lawyer()
   tab.key_down("down")
   wait(4s)
   expect held(tab) == ["Slide", "Gas"]

@@ -1,8 +1,11 @@
-import test_tabs { BoundingBox, BrowserTab, css, open_blank_tab, wait }
+import test_tabs { BoundingBox, BrowserTab, css, wait }
 import ../drive/lawyer { recording_of }
 import ../drive/plane { Rectangle, Vector }
 import ../drive/routes { Route }
-import ../player { are_apart, choose_ghost, drive, jump, keep_drive, numbers_in, start_line }
+import ../player {
+  are_apart, choose_ghost, choose_route, drive, jump, keep_drive, numbers_in, phone, start_line,
+  watch_lawyer,
+}
 
 with test_tabs
 
@@ -106,8 +109,7 @@ test "in any window, a fine's notice and the gap are clear of wherever the car c
 
 test "and so is the notice that the lawyer is driving" {
   set_time_limit(3m)
-  tab = start_line()
-  tab.click("Watch your lawyer")
+  tab = watch_lawyer()
   expect crowded_windows(tab, ".notice") == []
 }
 
@@ -122,11 +124,7 @@ fn crowded_replays(tab: BrowserTab) -> List<(Int, Int)> {
 
 // A touch screen has larger pedals.
 fn start_line_with_or_without_touch() -> BrowserTab {
-  tab = open_blank_tab()
-  if each(false, true) { tab.add_touch_screen() }
-  tab.visit("/")
-  tab.click("Drive")
-  tab
+  if each(false, true) { phone(390, 844) } else { start_line() }
 }
 
 test "in any window, a replay's controls are clear of the car and of each other" {
@@ -190,8 +188,7 @@ test "in any window, the prompt to go on is clear of the car and the controls" {
   set_time_limit(5m)
   tab = start_line_with_or_without_touch()
   (tick, recording) = fined_drives[1]
-  tab.click("All routes")
-  tab.click(css(".routes strong", text: "Contempt of Court"))
+  choose_route(tab, "Contempt of Court")
   keep_drive(tab, :courthouse, recording)
   tab.click("Watch your best drive")
   jump(tab, tick)

@@ -1,4 +1,4 @@
-import test_tabs { css, open_tab, wait }
+import test_tabs { css, wait }
 import ../drive/lawyer { recording_of }
 import ../player { are_apart, careless_drive, choose_ghost, drive, finish, start_line }
 

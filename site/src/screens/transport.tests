@@ -1,12 +1,10 @@
-import test_tabs { BrowserTab, css, open_blank_tab, wait }
-import ../player { dials, jump, start_line }
+import test_tabs { BrowserTab, css, wait }
+import ../player { dials, jump, phone, start_line, watch_lawyer }
 
 with test_tabs
 
 test "a jump leaves a replay playing or paused, and the finish holds it" {
-  tab = start_line()
-  tab.set_frame_rate(50)
-  tab.click("Watch your lawyer")
+  tab = watch_lawyer()
   jump(tab, 500)
   wait(1s)
   expect dials(tab)[0] == "11.00 s"
@@ -18,8 +16,7 @@ test "a jump leaves a replay playing or paused, and the finish holds it" {
 
 test "with the timeline in focus, an arrow still steps just one tick" {
   set_time_limit(2m)
-  tab = start_line()
-  tab.click("Watch your lawyer")
+  tab = watch_lawyer()
   tab.point_at("Timeline", tab.bounding_box("Timeline").width / 2.0, 18.0)
   tab.pointer_down()
   tab.pointer_up()
@@ -39,9 +36,7 @@ const lawyers_readings = [401, 1036]
 
 test "the mouse drags the timeline to a mark, and the replay waits until it lets go" {
   set_time_limit(2m)
-  tab = start_line()
-  tab.set_frame_rate(50)
-  tab.click("Watch your lawyer")
+  tab = watch_lawyer()
   marks = marks_of(tab)
   tab.point_at("Timeline", 300.0, 18.0)
   tab.pointer_down()
@@ -60,12 +55,7 @@ test "the mouse drags the timeline to a mark, and the replay waits until it lets
 
 test "a finger drags the timeline, and works every button" {
   set_time_limit(2m)
-  tab = open_blank_tab()
-  tab.add_touch_screen()
-  tab.visit("/")
-  tab.resize(320, 568)
-  tab.set_frame_rate(50)
-  tab.tap("Drive")
+  tab = phone(320, 568)
   tab.tap("Watch your lawyer")
   middle = tab.bounding_box("Timeline").width / 2.0
   tab.finger_down("Timeline", 10.0, 18.0)
