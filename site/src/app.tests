@@ -1,4 +1,4 @@
-import test_tabs { BrowserTab, css, open_tab, wait }
+import test_tabs { css, open_tab, wait }
 import ./player { choose_route, drive, start_line }
 
 with test_tabs
@@ -96,92 +96,6 @@ test "reading a blue sign is fined once the ban on it has been read" {
   wait(4s)
   expect tab.texts(css(".bans")) == ["In force: No reading blue signs"]
   expect tab.texts(css(".toast")) == ["Fined $35: Read “Parking” (No reading blue signs)"]
-}
-
-test "the controls and the dashboard fit a phone either way up" {
-  set_time_limit(2m)
-  (width, height) = each((360, 640), (740, 360))
-  tab = start_line()
-  tab.resize(width, height)
-  for box in tab.bounding_boxes(css("button, .briefing, .dashboard dd, .speedometer")) {
-    expect box.x >= 0.0 and box.x + box.width <= F64(width)
-    expect box.y >= 0.0 and box.y + box.height <= F64(height)
-  }
-}
-
-// Whether there's a match for `inner`, and each one lies inside `outer`, to the nearest pixel.
-fn holds(tab: BrowserTab, outer: Str, inner: Str) -> Bool {
-  (frame, boxes) = (tab.bounding_box(css(outer)), tab.bounding_boxes(css(inner)))
-  not boxes.is_empty() and boxes.all(box => {
-    fits_across = frame.x - 1.0 < box.x and box.x + box.width < frame.x + frame.width + 1.0
-    fits_across and frame.y - 1.0 < box.y and box.y + box.height < frame.y + frame.height + 1.0
-  })
-}
-
-test "the briefing holds its words on a short phone that's upright" {
-  set_time_limit(2m)
-  tab = start_line()
-  tab.resize(360, 510)
-  expect holds(tab, ".briefing", ".briefing p")
-}
-
-test "a small phone's dashboard doesn't cut off the third ban" {
-  set_time_limit(3m)
-  tab = start_line(route: "Contempt of Court")
-  drive(tab, "G654 GR44 G20")
-  tab.resize(320, 568)
-  expect tab.has_text(css(".bans"), "No right turn") and holds(tab, "main", ".bans strong")
-}
-
-// These are small phones either way up, and a window to each side of each of the styles' breaks.
-const windows: List<(Int, Int)> = [
-  (320, 480), (320, 568), (320, 577), (360, 512), (360, 513), (480, 640), (481, 640), (559, 480),
-  (560, 320), (575, 320), (576, 320), (640, 300), (640, 600), (641, 513), (740, 360), (928, 513),
-  (929, 513),
-]
-
-test "in any window, a notice holds its words and covers no button" {
-  set_time_limit(3m)
-  tab = start_line()
-  if each(false, true) { tab.click("Watch your lawyer") }
-  for (width, height) in windows {
-    tab.resize(width, height)
-    expect holds(tab, ".notice", ".notice *") and holds(tab, ".windshield", ".notice")
-
-    notice = tab.bounding_box(css(".notice"))
-    for box in tab.bounding_boxes(css("nav button, .pedals button, .dashboard")) {
-      is_beside = box.x + box.width <= notice.x or notice.x + notice.width <= box.x
-      expect is_beside or box.y + box.height <= notice.y or notice.y + notice.height <= box.y
-    }
-  }
-}
-
-test "in any window, the dashboard shows the whole list of bans" {
-  set_time_limit(5m)
-  tab = start_line(route: "Contempt of Court")
-  drive(tab, "G654 GR44 G99 GR44 G130 GL44 G130 GR44 G10")
-  expect tab.texts(css(".bans strong"))
-    == ["Speed limit 30 · No reading blue signs · No right turn · No sliding"]
-  for (width, height) in windows {
-    tab.resize(width, height)
-    expect holds(tab, ".bans", ".bans strong") and holds(tab, ".dashboard", ".tray")
-    expect holds(tab, "main", ".dashboard")
-  }
-}
-
-test "on a phone that's held sideways, a fine is announced clear of the road" {
-  set_time_limit(3m)
-  tab = start_line()
-  drive(tab, "G280")
-  for (width, height) in windows.filter(size => size.1 <= 360) {
-    tab.resize(width, height)
-
-    // The car and the road ahead of it are always in the square at the middle of the stage.
-    (toast, stage) = (tab.bounding_box(css(".toast")), tab.bounding_box(css(".stage")))
-    expect toast.x + toast.width
-      <= (stage.width - stage.height) / 2.0
-      < tab.bounding_box(css(".stage .car")).x
-  }
 }
 
 test "random clicks and keys never break the page" {

@@ -1,6 +1,6 @@
 // Helpers that play the page as a person would, and read back what it shows.
 import json
-import test_tabs { BoundingBox, BrowserTab, css, open_blank_tab, open_tab, wait }
+import test_tabs { BrowserTab, css, open_blank_tab, open_tab, wait }
 import ./dashcam/footage { Footage }
 import ./dashcam/kept_drive { KeptDrive }
 import ./drive/recording { play_back }
@@ -141,12 +141,3 @@ pub fn times_after_reload(tab: BrowserTab) -> List<Text> {
 
 // Moves a replay's timeline to a tick.
 pub fn jump(tab: BrowserTab, tick: Int) { tab.type("Timeline", "{tick}") }
-
-// Whether each of these is whole in the window, and none covers another.
-pub fn are_apart(boxes: [BoundingBox], width: Int, height: Int) -> Bool {
-  boxes.all(box => {
-    fits_across = 0.0 <= box.x and box.x + box.width <= F64(width)
-    fits_down = 0.0 <= box.y and box.y + box.height <= F64(height)
-    fits_across and fits_down and boxes.count(other => other.overlaps(box)) == 1
-  })
-}

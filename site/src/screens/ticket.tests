@@ -1,8 +1,14 @@
-import test_tabs { css, wait }
+import test_tabs { BrowserTab, css, wait }
+import ../boxes { cover_each_other, fit_in, window_box }
 import ../drive/lawyer { recording_of }
-import ../player { are_apart, careless_drive, choose_ghost, drive, finish, start_line }
+import ../player { careless_drive, choose_ghost, drive, finish, start_line }
 
 with test_tabs
+
+// Whether this is whole on the part of the paper that's in sight, and doesn't touch its edge.
+fn is_in_sight(tab: BrowserTab, target: Str) -> Bool {
+  fit_in(tab.bounding_boxes(target), tab.bounding_box(css(".ticket article")), margin: 0.01)
+}
 
 // The car takes 85 ticks and 19 m to reach 80 km/h, and then goes 0.444 m a tick. So its lamp comes
 // within 38 m of the first sign, which is at (104, 31), in tick 171, and has read it by tick 185.
@@ -37,7 +43,7 @@ test "the ticket cites each offense under its sign, with the moment that it was 
 }
 
 // These are the smallest windows, and one to each side of the ticket's breaks.
-const windows: List<(Int, Int)> = [
+const ticket_windows: List<(Int, Int)> = [
   (1280, 800), (320, 568), (360, 640), (481, 568), (481, 705), (568, 320), (568, 416), (568, 417),
   (1920, 320), (1280, 705),
 ]
@@ -47,12 +53,13 @@ test "the ticket opens with its sums in sight, above the exhibits" {
   tab = start_line()
   choose_ghost(tab, "Lawyer")
   drive(tab, careless_drive)
-  for (width, height) in windows {
+  for (width, height) in ticket_windows {
     tab.resize(width, height)
-    (paper, sums) = (tab.bounding_box(css(".ticket article")), tab.bounding_box(css(".sums")))
-    expect 0.0 <= paper.y < sums.y and sums.y + sums.height < paper.y + paper.height <= F64(height)
+    sums = tab.bounding_box(css(".sums"))
+    expect is_in_sight(tab, css(".sums"))
     expect tab.bounding_boxes(css(".exhibit")).all(exhibit => exhibit.y > sums.y)
-    expect are_apart(tab.bounding_boxes(css(".ticket :is(article, footer button)")), width, height)
+    parts = tab.bounding_boxes(css(".ticket :is(article, footer button)"))
+    expect fit_in(parts, window_box(width, height)) and not cover_each_other(parts)
   }
 }
 
@@ -63,15 +70,13 @@ test "each photograph can be scrolled wholly into view, with its caption" {
   set_time_limit(5m)
   tab = start_line()
   drive(tab, careless_drive)
-  for (width, height) in windows + narrow_windows {
+  for (width, height) in ticket_windows + narrow_windows {
     tab.resize(width, height)
     paper = tab.bounding_box(css(".ticket article"))
     for number in 1..=3 {
       figure = css(".exhibit:nth-of-type({number}) figure")
       tab.scroll_by(css(".ticket article"), 0.0, tab.bounding_box(figure).y - paper.y - 10.0)
-      box = tab.bounding_box(figure)
-      expect paper.y < box.y and box.y + box.height < paper.y + paper.height
-      expect paper.x < box.x and box.x + box.width < paper.x + paper.width
+      expect is_in_sight(tab, figure)
     }
   }
 }
@@ -200,10 +205,7 @@ test "with storage full, the ticket says that the time couldn't be saved, and no
   finish(tab, careless_drive)
   expect tab.texts(css(".new-best, .unkept"))
     == ["New best", unsaved_time, "This browser couldn't keep the drive."]
-  paper = tab.bounding_box(css(".ticket article"))
-  for box in tab.bounding_boxes(css(".sums")) + [tab.bounding_box(css("p", text: unsaved_time))] {
-    expect paper.y < box.y and box.y + box.height < paper.y + paper.height
-  }
+  expect is_in_sight(tab, css(".sums")) and is_in_sight(tab, css("p", text: unsaved_time))
 
   tab.click("Drive again")
   expect tab.texts(css(".options [aria-pressed=true] span")) == ["Lawyer"]

@@ -1,17 +1,102 @@
+// What fits and what covers what, over the road and on the dashboard. The ticket has its own tests.
 import test_tabs { BoundingBox, BrowserTab, css, wait }
+import ../boxes { cover_any, cover_each_other, fit_in, window_box }
 import ../drive/lawyer { recording_of }
 import ../drive/plane { Rectangle, Vector }
 import ../drive/routes { Route }
 import ../player {
-  are_apart, choose_ghost, choose_route, drive, jump, keep_drive, numbers_in, phone, start_line,
-  watch_lawyer,
+  choose_ghost, choose_route, drive, jump, keep_drive, numbers_in, phone, start_line, watch_lawyer,
 }
 
 with test_tabs
 
-fn is_car_clear_of(tab: BrowserTab, notices: Str) -> Bool {
-  car = tab.bounding_box(css(".stage .car"))
-  not tab.bounding_boxes(css(notices)).any(notice => notice.overlaps(car))
+// These are the smallest windows that the page is made for, some of extreme shapes, and one to each
+// side of the styles' breaks.
+const windows: List<(Int, Int)> = [
+  (320, 568), (320, 577), (320, 768), (320, 769), (360, 640), (405, 568), (406, 568), (480, 568),
+  (480, 640), (481, 568), (481, 640), (559, 568), (560, 568), (560, 769), (568, 320), (568, 512),
+  (568, 513), (575, 320), (576, 320), (576, 369), (576, 512), (640, 600), (641, 513), (660, 600),
+  (740, 360), (768, 513), (769, 513), (770, 513), (928, 513), (928, 609), (928, 769), (929, 513),
+  (929, 608), (929, 609), (929, 1301), (1280, 800), (1920, 320), (1920, 1080),
+]
+
+// These are under 320x568 or 568x320. The car may be covered there, but words and buttons may not.
+const undersized_windows: List<(Int, Int)> = [
+  (320, 480), (360, 512), (360, 513), (559, 480), (560, 320), (640, 300),
+]
+
+// Whether there's a match for `inner`, and each one lies inside `outer`, to the nearest pixel.
+fn holds(tab: BrowserTab, outer: Str, inner: Str) -> Bool {
+  fit_in(tab.bounding_boxes(css(inner)), tab.bounding_box(css(outer)), margin: -0.99)
+}
+
+fn covers(tab: BrowserTab, upper: Str, lower: Str) -> Bool {
+  (uppers, lowers) = (tab.bounding_boxes(css(upper)), tab.bounding_boxes(css(lower)))
+  expect not uppers.is_empty() and not lowers.is_empty()
+  cover_any(uppers, lowers)
+}
+
+test "the controls and the dashboard fit a phone either way up" {
+  set_time_limit(2m)
+  (width, height) = each((360, 640), (740, 360))
+  tab = start_line()
+  tab.resize(width, height)
+  boxes = tab.bounding_boxes(css("button, .briefing, .dashboard dd, .speedometer"))
+  expect fit_in(boxes, window_box(width, height))
+}
+
+test "the briefing holds its words on a short phone that's upright" {
+  set_time_limit(2m)
+  tab = start_line()
+  tab.resize(360, 510)
+  expect holds(tab, ".briefing", ".briefing p")
+}
+
+test "in any window, the briefing or the lawyer's prompt holds its words and covers no button" {
+  set_time_limit(3m)
+  tab = start_line()
+  if each(false, true) { tab.click("Watch your lawyer") }
+  for (width, height) in windows + undersized_windows {
+    tab.resize(width, height)
+    expect holds(tab, ".notice", ".notice *") and holds(tab, ".windshield", ".notice")
+    expect not covers(tab, ".notice", "nav button, .pedals button, .dashboard")
+  }
+}
+
+test "a small phone's dashboard doesn't cut off the third ban" {
+  set_time_limit(3m)
+  tab = start_line(route: "Contempt of Court")
+  drive(tab, "G654 GR44 G20")
+  tab.resize(320, 568)
+  expect tab.has_text(css(".bans"), "No right turn") and holds(tab, "main", ".bans strong")
+}
+
+test "in any window, the dashboard shows the whole list of bans" {
+  set_time_limit(5m)
+  tab = start_line(route: "Contempt of Court")
+  drive(tab, "G654 GR44 G99 GR44 G130 GL44 G130 GR44 G10")
+  expect tab.texts(css(".bans strong"))
+    == ["Speed limit 30 · No reading blue signs · No right turn · No sliding"]
+  for (width, height) in windows + undersized_windows {
+    tab.resize(width, height)
+    expect holds(tab, ".bans", ".bans strong") and holds(tab, ".dashboard", ".tray")
+    expect holds(tab, "main", ".dashboard")
+  }
+}
+
+test "on a phone that's held sideways, a fine is announced clear of the road" {
+  set_time_limit(3m)
+  tab = start_line()
+  drive(tab, "G280")
+  for (width, height) in (windows + undersized_windows).filter(size => size.1 <= 360) {
+    tab.resize(width, height)
+
+    // The car and the road ahead of it are always in the square at the middle of the stage.
+    (toast, stage) = (tab.bounding_box(css(".toast")), tab.bounding_box(css(".stage")))
+    expect toast.x + toast.width
+      <= (stage.width - stage.height) / 2.0
+      < tab.bounding_box(css(".stage .car")).x
+  }
 }
 
 test "four fines in a row don't hide the car in a small, square window" {
@@ -19,32 +104,22 @@ test "four fines in a row don't hide the car in a small, square window" {
   tab = start_line(route: "Hearsay Canal")
   tab.resize(660, 600)
   drive(tab, "G380 GSR20 GS70")
-  expect is_car_clear_of(tab, ".toast")
+  expect not covers(tab, ".toast", ".stage .car")
 }
 
 test "the first briefing doesn't hide the car on a phone" {
   set_time_limit(2m)
   tab = start_line()
   tab.resize(360, 640)
-  expect is_car_clear_of(tab, ".briefing")
+  expect not covers(tab, ".briefing", ".stage .car")
 }
-
-// These are the smallest windows, some of extreme shapes, and one to each side of the styles'
-// breaks.
-const windows: List<(Int, Int)> = [
-  (320, 568), (320, 768), (320, 769), (360, 640), (405, 568), (406, 568), (480, 568), (481, 568),
-  (559, 568), (560, 568), (560, 769), (568, 320), (568, 512), (568, 513), (576, 320), (576, 369),
-  (576, 512), (641, 513), (660, 600), (740, 360), (768, 513), (769, 513), (770, 513), (928, 513),
-  (928, 769), (929, 608), (929, 609), (928, 609), (929, 1301), (1280, 800), (1920, 320),
-  (1920, 1080),
-]
 
 test "in any window, no route's briefing covers the car" {
   set_time_limit(5m)
   tab = start_line(route: each(Route.all).title)
   for (width, height) in windows {
     tab.resize(width, height)
-    expect is_car_clear_of(tab, ".briefing")
+    expect not covers(tab, ".briefing", ".stage .car")
   }
 }
 
@@ -88,7 +163,7 @@ fn crowded_windows(tab: BrowserTab, notices: Str) -> List<(Int, Int)> {
     tab.resize(width, height)
     boxes = tab.bounding_boxes(css(notices))
     controls = tab.bounding_boxes(css("nav button, .pedals button, .minimap, .transport, .pile"))
-    is_in_cars_way(tab, boxes) or boxes.any(box => controls.any(it => it.overlaps(box)))
+    is_in_cars_way(tab, boxes) or cover_any(boxes, controls)
   })
 }
 
@@ -107,7 +182,7 @@ test "in any window, a fine's notice and the gap are clear of wherever the car c
   expect crowded_windows(tab, ".toast, .gap") == []
 }
 
-test "and so is the notice that the lawyer is driving" {
+test "in any window, the prompt that the lawyer is driving is clear of the car and the controls" {
   set_time_limit(3m)
   tab = watch_lawyer()
   expect crowded_windows(tab, ".notice") == []
@@ -118,7 +193,9 @@ fn crowded_replays(tab: BrowserTab) -> List<(Int, Int)> {
   windows.filter(((width, height)) => {
     tab.resize(width, height)
     boxes = tab.bounding_boxes(css("button, input, .minimap, .speedometer, .tray, .dashboard dl"))
-    is_in_cars_way(tab, boxes) or not are_apart(boxes, width, height)
+    is_in_cars_way(tab, boxes)
+      or cover_each_other(boxes)
+      or not fit_in(boxes, window_box(width, height))
   })
 }
 
@@ -152,7 +229,7 @@ const fined_drives: List<(Int, Text)> = [
   ),
 ]
 
-test "in any window, a replay's notices are clear of the car and the controls too" {
+test "in any window, a replay's notices are clear of the car and the controls" {
   set_time_limit(5m)
   (tick, recording) = each(fined_drives)
   tab = start_line(route: "Contempt of Court")
@@ -172,12 +249,11 @@ test "in any window, the choice of a ghost holds its buttons, and covers no othe
   expect tab.is_visible("204.00 s")
   crowded = windows.filter(((width, height)) => {
     tab.resize(width, height)
-    panel = tab.bounding_box(css(".rivals"))
-    others =
-      tab.bounding_boxes(css("nav, .pedals button, .briefing, .minimap, .dashboard, .stage .car"))
-    others.any(other => other.overlaps(panel))
+    buttons = tab.bounding_boxes(css(".rivals button"))
+    covers(tab, ".rivals", "nav, .pedals button, .briefing, .minimap, .dashboard, .stage .car")
       or tab.overflows_horizontally(css(".rivals"))
-      or not are_apart(tab.bounding_boxes(css(".rivals button")), width, height)
+      or cover_each_other(buttons)
+      or not fit_in(buttons, window_box(width, height))
   })
 
   expect crowded == []
