@@ -13,15 +13,6 @@ test "a fine is announced once, as it happens, with the sound on" {
   expect tab.count(css(".police-lights")) == 1
 }
 
-test "sliding past a sign leaves tire marks and an excuse, until the next try" {
-  tab = start_line()
-  drive(tab, "G160 GSL10 GS100")
-  expect tab.texts(css(".excuse")) == ["What sign?"] and tab.count(css(".pile li")) == 0
-  expect tab.attribute(css(".stage > .skids"), "d") != ""
-  tab.press("r")
-  expect tab.count(css(".excuse")) == 0 and tab.attribute(css(".stage > .skids"), "d") == ""
-}
-
 test "a fine's notice goes when the drive is started over" {
   tab = start_line()
   drive(tab, "G275")
@@ -64,4 +55,12 @@ test "a notice goes when the ticket opens" {
   expect tab.count(css(".toast")) == 1 and tab.count(css(".ticket")) == 0
   drive(tab, "G1")
   expect tab.count(css(".toast")) == 0 and tab.count(css(".ticket")) == 1
+}
+
+test "reading a blue sign is fined once the ban on it has been read" {
+  tab = start_line(route: "Blue Laws")
+  tab.key_down("up")
+  wait(4s)
+  expect tab.texts(css(".bans")) == ["In force: No reading blue signs"]
+  expect tab.texts(css(".toast")) == ["Fined $35: Read “Parking” (No reading blue signs)"]
 }

@@ -32,7 +32,7 @@ test "the ghost is at first the best drive, and where there's none there's no gh
   expect ghost_parts(tab) == ""
 }
 
-test "the choice holds for every route and after a reload, but the menu has no ghost" {
+test "the choice of ghost holds for every route and after a reload, but the menu has no ghost" {
   tab = start_line()
   choose_ghost(tab, "Lawyer")
   drive(tab, "G10")

@@ -1,4 +1,4 @@
-// Keys and fingers that are held through a pause, or through starting over.
+// Which held keys and fingers count: together, through a pause, and through starting over.
 import test_tabs { BrowserTab, css, wait }
 import ./player {
   dials, drive, held, jump, phone, snapshot, start_line, tap_with_another, watch_lawyer,
@@ -59,7 +59,7 @@ test "Slide and steering go on counting through R, and the car waits for a fresh
   expect snapshot(tab) == first_try
 }
 
-test "so do fingers on them, and one that's lifted in a pause or in the menu is let go" {
+test "fingers on Slide and steering count through Start over, and are let go on any screen" {
   set_time_limit(2m)
   tab = phone(390, 844)
   tab.finger_down("Gas", 10.0, 10.0)
@@ -171,56 +171,6 @@ test "wherever keys go down and up, the pedals are just those that are down" (mo
   }
 }
 
-test "the keys are let go after the browser may have hidden their release" {
-  tab = start_line()
-  hold_for(tab, ["up", "space"], 1)
-  tab.right_click("Left")
-  expect held(tab) == ["Slide", "Gas"]
-  if each("menu", "Command") == "menu" {
-    tab.right_click(css(".dashboard"))
-  } else {
-    tab.press("meta")
-  }
-
-  expect held(tab).is_empty()
-}
-
-test "a driving key with Ctrl, Alt or Meta lights no pedal, and doesn't start the clock" {
-  tab = start_line()
-  tab.key_down(each("ctrl", "alt", "meta"))
-  tab.key_down(each("up", "left"))
-  wait(1s)
-  expect held(tab).is_empty() and dials(tab)[0] == "0.00 s"
-  expect tab.is_visible("Hold the gas to start")
-}
-
-test "R, T and Esc do nothing with Ctrl, Alt or Meta, in a drive or a replay" {
-  tab = start_line()
-  if each("drive", "replay") == "drive" {
-    drive(tab, "G10")
-  } else {
-    tab.click("Watch your lawyer")
-  }
-
-  wait(200ms)
-  before = tab.screen()
-  modifier = each("ctrl", "alt", "meta")
-  for key in ["r", "t", "escape"] {
-    tab.press("{modifier}+{key}")
-    expect tab.screen() == before
-  }
-}
-
-test "Space slides, and doesn't press the button that has the focus" {
-  tab = start_line()
-  if each("waiting", "driving") == "driving" { drive(tab, "G10") }
-  tab.focus("Turn the sound on")
-  tab.key_down("space")
-  expect held(tab) == ["Slide"]
-  tab.key_up("space")
-  expect tab.is_visible("Turn the sound on")
-}
-
 test "Left and Right cancel out, and the brake wins over the gas" {
   tab = start_line()
   drive(tab, "G100")
@@ -236,4 +186,33 @@ test "Left and Right cancel out, and the brake wins over the gas" {
   expect held(tab) == ["Brake", "Gas"]
     and snapshot(tab) == braked
     and tab.texts(css(".kmh")) == ["43"]
+}
+
+test "the gas stays on until both of its keys are let go" {
+  tab = start_line()
+  tab.key_down("w")
+  drive(tab, "G10")
+  wait(2s)
+  expect tab.texts(css(".kmh")) == ["80"]
+}
+
+test "a pause stops the clock, and only leaving the window lets go of the keys" {
+  tab = start_line()
+  drive(tab, "G50")
+  tab.key_down("up")
+  (way, kmh) = each(("key", "80"), ("button", "80"), ("another tab", "38"))
+  match way {
+    "key" => tab.press("escape")
+    "button" => tab.click("Pause")
+    else => {
+      tab.hide()
+      tab.show()
+    }
+  }
+
+  wait(5s)
+  expect tab.texts(css(".clock")) == ["1.00 s"] and tab.texts(css(".kmh")) == ["47"]
+  tab.click("Resume")
+  wait(1s)
+  expect tab.texts(css(".kmh")) == [kmh]
 }

@@ -1,6 +1,7 @@
 // Helpers that play the page as a person would, and read back what it shows.
 import json
 import test_tabs { BrowserTab, css, open_blank_tab, open_tab, wait }
+import ./boxes { fit_in }
 import ./dashcam/footage { Footage }
 import ./dashcam/kept_drive { KeptDrive }
 import ./drive/recording { play_back }
@@ -131,6 +132,11 @@ pub fn ghost_parts(tab: BrowserTab) -> Text {
   ghost_selectors
     .flat_map(((part, selector)) => List.filled(tab.count(css(selector)), Text(part)))
     .join(" ")
+}
+
+// Whether this is whole on the part of the ticket's paper that's in sight.
+pub fn is_in_sight(tab: BrowserTab, target: Str) -> Bool {
+  fit_in(tab.bounding_boxes(target), tab.bounding_box(css(".ticket article")), margin: 0.01)
 }
 
 // The menu's best time for each route.

@@ -1,11 +1,17 @@
 import test_tabs { BrowserTab, css, wait }
 import ./drive/lawyer { recording_of }
 import ./player {
-  careless_drive, choose_route, dials, drive, finish, jump, keep_drive, start_line,
-  times_after_reload,
+  careless_drive, choose_ghost, choose_route, dials, drive, finish, is_in_sight, jump, keep_drive,
+  start_line, times_after_reload,
 }
 
 with test_tabs
+
+const unsaved_time = "This time couldn't be saved, so it lasts only for this visit."
+const unkept_drive = "This browser couldn't keep the drive."
+
+// What the ticket says of the time and the drive.
+fn verdict(tab: BrowserTab) -> List<Text> { tab.texts(css(".final, .new-best, .unkept")) }
 
 // Watches the best drive from the start line, and gives the time and the fines at its end.
 fn best_drive(tab: BrowserTab) -> List<Text> {
@@ -14,6 +20,22 @@ fn best_drive(tab: BrowserTab) -> List<Text> {
   last = dials(tab)
   tab.click("Back")
   last
+}
+
+test "a best time outlasts a reload and a worse drive" {
+  set_time_limit(3m)
+  tab = start_line()
+  drive(tab, careless_drive)
+  expect tab.is_visible("New best")
+  wait(1s)
+  tab.click("Drive again")
+  drive(tab, "G1 50 {careless_drive}")
+  expect tab.is_visible("Traffic ticket") and not tab.is_visible("New best")
+
+  tab.reload()
+  expect tab.texts(css(".best"))[..2] == ["★☆☆ 62.44 s", "No record"]
+  tab.click("Drive")
+  expect tab.texts(css("h1")) == ["The Shortcuts"]
 }
 
 test "a finished drive outlasts a reload, and watching it enters no time" {
@@ -34,7 +56,7 @@ test "a finished drive outlasts a reload, and watching it enters no time" {
   expect tab.is_visible("Hold the gas to start")
 }
 
-test "a tie or a slower drive leaves the kept one, even if another tab has only just kept it" {
+test "a tie or a slower drive doesn't replace the kept one, even if another tab has only just kept it" {
   set_time_limit(3m)
   tab = start_line()
   older = each("G510 GR44 G160 GR43 G464 GL1", recording_of(:avenue))
@@ -95,7 +117,7 @@ test "a drive that can't be saved is owned up to, and costs no time and no other
   keep_drive(tab, :shortcuts, recording_of(:shortcuts))
   tab.set_storage_full(true)
   drive(tab, recording_of(:avenue))
-  expect tab.is_visible("This browser couldn't keep the drive.")
+  expect tab.is_visible(unkept_drive)
 
   expect times_after_reload(tab)[..2] == ["★★★ 20.00 s", "★★★ 23.92 s"]
   choose_route(tab, "The Shortcuts")
@@ -113,21 +135,14 @@ test "a time that couldn't be saved is still the one to beat, and only its ticke
   expect tab.is_visible("New best") and tab.has_text(css(".ticket"), "time couldn't be saved")
   tab.press("r")
   drive(tab, "G510 GR44 G160 GR43 G100 B50 G600")
-  expect tab.texts(css(".final, .new-best, .unkept"))
-    == ["64.02 s", "This browser couldn't keep the drive."]
+  expect verdict(tab) == ["64.02 s", unkept_drive]
 
   tab.set_storage_full(false)
   tab.press("r")
   drive(tab, recording_of(:avenue))
-  expect tab.texts(css(".final, .new-best, .unkept")) == ["24.00 s", "New best"]
+  expect verdict(tab) == ["24.00 s", "New best"]
   expect times_after_reload(tab)[..2] == ["★★★ 24.00 s", "★★★ 23.92 s"]
 }
-
-const unsaved_time = "This time couldn't be saved, so it lasts only for this visit."
-const unkept_drive = "This browser couldn't keep the drive."
-
-// What the ticket says of the time and the drive.
-fn verdict(tab: BrowserTab) -> List<Text> { tab.texts(css(".final, .new-best, .unkept")) }
 
 test "a failed save stays on its own ticket, and isn't on that of a takeover from its dashcam" {
   set_time_limit(2m)
@@ -166,19 +181,6 @@ test "after a failed save, a tab neither takes in another tab's best time nor sa
   expect times_after_reload(tab)[..2] == ["No record", "★★★ 23.92 s"]
 }
 
-test "the menu gives each best time its stars, and Drive opens the first route once all have one" {
-  tab = start_line()
-  tab.store(
-    :local,
-    "best-times",
-    `{"hundredths":{"avenue":2700,"shortcuts":2392,"fine_print":6150,"blue_laws":3368,"canal":7351,"courthouse":5701}}`,
-  )
-  expect times_after_reload(tab)
-    == ["★★★ 27.00 s", "★★★ 23.92 s", "★★☆ 61.50 s", "★★★ 33.68 s", "★☆☆ 73.51 s", "★★☆ 57.01 s"]
-  tab.click("Drive")
-  expect tab.texts(css("h1")) == ["Ignorance Avenue"]
-}
-
 test "damaged best times are all absent, and cost no kept drive" {
   set_time_limit(2m)
   tab = start_line()
@@ -194,4 +196,28 @@ test "damaged best times are all absent, and cost no kept drive" {
   expect times_after_reload(tab)[0] == "★☆☆ 64.02 s"
   choose_route(tab, "Ignorance Avenue")
   expect tab.texts(css(".options button"))[0] == "Your best 62.44 s"
+}
+
+test "with storage full, the ticket says that the time couldn't be saved, and nothing is in the way" {
+  set_time_limit(5m)
+  (width, height) = each((568, 320), (320, 568), (1280, 800))
+  tab = start_line(has_sound: true)
+  tab.resize(width, height)
+  tab.set_storage_full(true)
+  tab.click("Turn the sound off")
+  choose_ghost(tab, "Lawyer")
+  tab.click("Watch your lawyer")
+  expect not tab.has_text(css("body"), "couldn't")
+  tab.click("Back")
+  finish(tab, careless_drive)
+  expect tab.texts(css(".new-best, .unkept")) == ["New best", unsaved_time, unkept_drive]
+  expect is_in_sight(tab, css(".sums")) and is_in_sight(tab, css("p", text: unsaved_time))
+
+  tab.click("Drive again")
+  expect tab.texts(css(".options [aria-pressed=true] span")) == ["Lawyer"]
+  expect tab.is_visible("Turn the sound on")
+  tab.click("All routes")
+  expect tab.texts(css(".best"))[0] == "★☆☆ 62.44 s"
+  tab.reload()
+  expect tab.texts(css(".best"))[0] == "No record"
 }

@@ -28,7 +28,7 @@ test "a replay opens playing, and its buttons and keys pause it and step it" {
   expect tab.count(css("dialog")) == 0
 }
 
-test "Space pauses whichever button has the focus, and only an arrow repeats" {
+test "Space pauses a replay whichever button has the focus, and only an arrow repeats" {
   tab = watch_lawyer()
   tab.click("Step forward")
   tab.key_down("space")
@@ -52,7 +52,7 @@ test "at quarter speed, four seconds of watching move the clock by one" {
   expect clock(tab) == "2.00 s"
 }
 
-test "a step stops at either end, and Play at the finish begins again" {
+test "a replay's step stops at either end, and Play at the finish begins again" {
   set_time_limit(2m)
   tab = watch_lawyer()
   tab.press("left")
@@ -185,7 +185,7 @@ test "an exhibit's replay never begins before the start" {
 }
 
 // The first drive reads a sign twice and is fined, and the second slides past one.
-test "however a tick is reached, it shows what it did in the drive" {
+test "however a replay's tick is reached, it shows what it did in the drive" {
   set_time_limit(3m)
   (watched, rest) = each(
     ("G180 G6 GSL10 GSR10 G100 G204 GR44", "G160 GR43 G500"),
@@ -244,4 +244,22 @@ test "a replay never pauses for idleness, and has none of the drive's pauses" {
   tab.set_frame_rate(10)
   wait(22s)
   expect clock(tab) == "22.00 s" and tab.is_visible("Pause")
+}
+
+test "the lawyer waits at the finish, until it's the player's turn" {
+  set_time_limit(2m)
+  tab = start_line()
+  tab.set_frame_rate(10)
+  tab.click("Watch your lawyer")
+  wait(23s)
+  expect tab.is_visible("Your lawyer is driving.") and tab.texts(css(".kmh")) == ["80"]
+  wait(2s)
+  expect tab.is_visible("Play") and tab.texts(css(".clock")) == ["24.00 s"]
+  expect tab.count(css(".ticket")) == 0
+  tab.click("My turn")
+  expect tab.is_visible("Hold the gas to start") and tab.texts(css(".clock")) == ["0.00 s"]
+
+  // The lawyer's time isn't the player's.
+  tab.click("All routes")
+  expect tab.texts(css(".best"))[0] == "No record"
 }

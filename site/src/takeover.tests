@@ -37,7 +37,7 @@ fn records(tab: BrowserTab) -> List<Text?> {
   [tab.stored(:local, "best-times"), tab.stored(:local, "best-drive/avenue")]
 }
 
-test "the car waits as long as it's left, and then goes on with its count of speeding" {
+test "after a takeover the car waits as long as it's left, and keeps its count of speeding" {
   set_time_limit(3m)
   tab = careless_dashcam()
   take_wheel_at(tab, 259)
@@ -73,7 +73,7 @@ test "a look that was under way reads nothing while the car waits, and goes on f
   expect dials(tab)[0] == "3.70 s" and tab.texts(css(".pile li")) == ["30"]
 }
 
-test "the car stands just as the replay showed it, and doesn't hop back as the clock starts" {
+test "at a takeover the car stands as the replay showed it, and doesn't hop back as the clock starts" {
   tab = watch_lawyer()
   jump(tab, 240)
   wait(200ms)
@@ -86,7 +86,7 @@ test "the car stands just as the replay showed it, and doesn't hop back as the c
   expect snapshot(tab) == shown and not tab.is_visible(prompt)
 }
 
-test "Slide and steering that are held beforehand count from the first tick" {
+test "Slide and steering that are held at a takeover count from its first tick" {
   tab = watch_lawyer()
   jump(tab, 179)
   tab.press("right")
@@ -102,7 +102,7 @@ test "Slide and steering that are held beforehand count from the first tick" {
   expect snapshot(tab).places == expected.places
 }
 
-test "the ticket and the dashcam cover the whole way, with no ghost and no old notice" {
+test "a takeover's ticket and dashcam cover the whole way, with no ghost and no old notice" {
   set_time_limit(3m)
   tab = careless_dashcam()
   tab.click("Back")
@@ -155,7 +155,7 @@ test "a drive that's taken from the lawyer has the lawyer's keys, and then the p
 
 const no_best_time = "You took the wheel in a replay, so this sets no best time."
 
-test "no drive with a tick of the lawyer's is entered or kept, however often it's taken over" {
+test "no takeover sets a best time or is kept, from the lawyer's replay or an earlier takeover's" {
   set_time_limit(3m)
   tab = start_line()
   finish(tab, careless_drive)
@@ -180,7 +180,7 @@ test "no drive with a tick of the lawyer's is entered or kept, however often it'
   expect tab.is_visible("New best") and not tab.is_visible(no_best_time)
 }
 
-test "nor is one that's taken from the player's own, but a later one from the start line is" {
+test "a takeover of the player's own drive sets no record, but a later drive from the start does" {
   set_time_limit(3m)
   tab = start_line()
   finish(tab, "G510 GR44 G160 GR43 G100 B50 G600")
@@ -270,7 +270,7 @@ test "R tries again from where the wheel was taken, and a second R goes to the s
   expect is_at_start_line(tab)
 }
 
-test "each way of starting over waits there again, paused or not, and a held R goes no further" {
+test "each way of starting over waits where the wheel was taken, and a held R goes no further" {
   tab = watch_lawyer()
   take_wheel_at(tab, 200)
   waiting = snapshot(tab)

@@ -36,14 +36,14 @@ test "a drive that doesn't replay to the finish in its saved time is absent" {
   expect damaged.footage_on(:avenue) is none
 }
 
-test "so is one with a wrong key, even if it would finish in the same time" {
+test "a drive with a wrong key is absent, even if it would finish in the same time" {
   kept = KeptDrive.of(filmed(careless_drive))
   keys = "{kept.keys[..1221]}u"
   expect kept.with_keys(keys).footage_on(:avenue) is not none
   expect KeptDrive { ..kept, keys }.footage_on(:avenue) is none
 }
 
-test "nonsense is no drive" (saved: Text, kept: KeptDrive) {
+test "saved nonsense restores no drive" (saved: Text, kept: KeptDrive) {
   expect restore(saved, :avenue) is none
   expect kept.with_keys(kept.keys).footage_on(:avenue) is none
 }

@@ -22,13 +22,13 @@ test "a ghost's fines count against it" {
 }
 
 // The slide costs the lawyer a little speed, and so the player is a tick ahead at 192 m.
-test "and so do the player's, along with the time lost on the road" {
+test "the player's fines count against them, along with the time lost on the road" {
   changes = gaps(:avenue, careless_drive, recording_of(:avenue))
   expect changes[..4] == [(277, 600), (349, 1200), (457, 1198), (552, 1226)]
   expect changes.last()?.1 == 3844
 }
 
-test "going back to a tile changes nothing, and a fine waits for the next new one" {
+test "going back to a tile doesn't change the gap, and a fine waits for the next new one" {
   expect gaps(:avenue, "G100 B250 G300", recording_of(:avenue))[..2] == [(477, 688), (621, 1288)]
 }
 
@@ -36,7 +36,7 @@ test "a ghost that went back is timed from its first arrival" {
   expect gaps(:avenue, "G200", "G100 B250 G300")[0].1 == -688
 }
 
-test "a tile that the ghost never reaches changes nothing" {
+test "a tile that the ghost never reaches doesn't change the gap" {
   expect gaps(:shortcuts, "G450", recording_of(:shortcuts)).last() == (241, -4)
 }
 

@@ -58,7 +58,7 @@ test "reading the same sign again doesn't put off a fine" {
   expect trip.times() == [(185, []), (221, [260, 335])]
 }
 
-test "nor does reading another sign with the same limit" {
+test "reading another sign with the same limit doesn't put off a fine" {
   town = Town("S....ab..F", [:sign('a', :middle, :limit_30), :sign('b', :middle, :limit_30)])
   expect replay(town, "G300").times() == [(147, []), (183, [222, 297])]
 }

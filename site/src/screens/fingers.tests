@@ -98,7 +98,7 @@ test "a finger that slides off a button, or onto one, or is interrupted, presses
   expect dials(tab)[0] == "1.00 s"
 }
 
-test "a finger still scrolls the menu, and picks no route by doing so" {
+test "a finger scrolls the menu, and picks no route by doing so" {
   set_time_limit(2m)
   tab = phone(568, 320)
   tab.tap("All routes")

@@ -1,14 +1,9 @@
-import test_tabs { BrowserTab, css, wait }
+import test_tabs { css, wait }
 import ../boxes { cover_each_other, fit_in, window_box }
 import ../drive/lawyer { recording_of }
-import ../player { careless_drive, choose_ghost, drive, finish, start_line }
+import ../player { careless_drive, choose_ghost, drive, is_in_sight, start_line }
 
 with test_tabs
-
-// Whether this is whole on the part of the paper that's in sight, and doesn't touch its edge.
-fn is_in_sight(tab: BrowserTab, target: Str) -> Bool {
-  fit_in(tab.bounding_boxes(target), tab.bounding_box(css(".ticket article")), margin: 0.01)
-}
 
 // The car takes 85 ticks and 19 m to reach 80 km/h, and then goes 0.444 m a tick. So its lamp comes
 // within 38 m of the first sign, which is at (104, 31), in tick 171, and has read it by tick 185.
@@ -133,7 +128,7 @@ test "sliding over the finish line with Space held doesn't dismiss the ticket" {
 // The careless drive, up to a fifth of a second past the line.
 const just_finished = "G510 GR44 G160 GR43 G475"
 
-test "nor does a tap of Space that comes just too late for a slide" {
+test "a tap of Space that comes just too late for a slide doesn't dismiss the ticket" {
   set_time_limit(2m)
   tab = start_line()
   drive(tab, just_finished)
@@ -171,49 +166,6 @@ test "no driving key or touch dismisses a ticket in its first second, and after 
   }
 
   expect tab.is_visible("Hold the gas to start")
-}
-
-test "a best time outlasts a reload and a worse drive" {
-  set_time_limit(3m)
-  tab = start_line()
-  drive(tab, careless_drive)
-  expect tab.is_visible("New best")
-  wait(1s)
-  tab.click("Drive again")
-  drive(tab, "G1 50 {careless_drive}")
-  expect tab.is_visible("Traffic ticket") and not tab.is_visible("New best")
-
-  tab.reload()
-  expect tab.texts(css(".best"))[..2] == ["★☆☆ 62.44 s", "No record"]
-  tab.click("Drive")
-  expect tab.texts(css("h1")) == ["The Shortcuts"]
-}
-
-const unsaved_time = "This time couldn't be saved, so it lasts only for this visit."
-
-test "with storage full, the ticket says that the time couldn't be saved, and nothing is in the way" {
-  set_time_limit(5m)
-  (width, height) = each((568, 320), (320, 568), (1280, 800))
-  tab = start_line(has_sound: true)
-  tab.resize(width, height)
-  tab.set_storage_full(true)
-  tab.click("Turn the sound off")
-  choose_ghost(tab, "Lawyer")
-  tab.click("Watch your lawyer")
-  expect not tab.has_text(css("body"), "couldn't")
-  tab.click("Back")
-  finish(tab, careless_drive)
-  expect tab.texts(css(".new-best, .unkept"))
-    == ["New best", unsaved_time, "This browser couldn't keep the drive."]
-  expect is_in_sight(tab, css(".sums")) and is_in_sight(tab, css("p", text: unsaved_time))
-
-  tab.click("Drive again")
-  expect tab.texts(css(".options [aria-pressed=true] span")) == ["Lawyer"]
-  expect tab.is_visible("Turn the sound on")
-  tab.click("All routes")
-  expect tab.texts(css(".best"))[0] == "★☆☆ 62.44 s"
-  tab.reload()
-  expect tab.texts(css(".best"))[0] == "No record"
 }
 
 test "the last route's ticket cites the sign that said not to read it" {
