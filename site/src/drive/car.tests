@@ -1,3 +1,7 @@
+import ../law/signs { Kind, speed_limit }
+import ./routes { Route }
+import ./trials { Degrees, Kmh, Swerves, moving_car, offenses, trip_after }
+
 fn car_at(kmh: F64) -> Car {
   Car { pose: Pose { position: Vector {}, heading: 0.0 }, velocity: Vector { x: kmh / 3.6 } }
 }
@@ -68,4 +72,31 @@ test "the beam starts at the nose, and goes where that points" {
   pose = Pose { position: Vector { x: 40.0, y: 10.0 }, heading: F64(90).to_radians() }
   beam = pose.beam()
   expect (beam.lamp.x, beam.lamp.y, beam.aim.x, beam.aim.y) == (4000, 1180, 0, 10_000)
+}
+
+test "the brake slows a car that has spun round" {
+  trip = trip_after(Route.avenue.town(), "G100 SR49 S5 B300")
+  expect trip.car.kmh() <= 30 and offenses(trip).is_empty()
+}
+
+// The proof gives a driver 1.5 seconds to obey a limit, and this checks that the car can.
+test "however the car is moving, the brake has it under every limit in a second, and keeps it so" (
+  kmh: Kmh,
+  course: Degrees,
+  nose: Degrees,
+  swerves: Swerves,
+) {
+  var plan = List<Controls>()
+  for (steering, has_gas, slide, ticks) in swerves {
+    plan.grow_by(ticks % 64, Controls { steering, gas: has_gas, brake: true, slide })
+  }
+
+  plan.grow_by(150, Controls { brake: true })
+
+  lowest_limit = Kind.all.filter_map(speed_limit).min() else panic("there are no limits")
+  var car = moving_car(Vector {}, kmh, course, nose)
+  for tick, controls in plan {
+    expect car.kmh() <= if tick < 50 { max(kmh, lowest_limit) } else { lowest_limit }
+    car.drive(controls)
+  }
 }

@@ -1,9 +1,8 @@
 import ../law/sight { Beam }
 import ../law/signs { Kind }
 import ./plane { Rectangle, Vector }
-import ./recording { play_back }
 import ./town { Tile }
-import ./trip { Trip }
+import ./trials { trip_after }
 
 test "every kind of sign stands somewhere" {
   kind = each(Kind.all)
@@ -58,9 +57,7 @@ test "every street is one tile wide" {
 }
 
 fn signs_read(route: Route, recording: Str) -> List<Kind> {
-  var trip = Trip(route.town())
-  for controls in play_back(recording) { trip.step(controls) }
-  trip.court.docket.readings.map(reading => reading.sign.kind)
+  trip_after(route.town(), recording).court.docket.readings.map(reading => reading.sign.kind)
 }
 
 test "as the advice says, hugging a bus shades the sign" {
