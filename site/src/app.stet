@@ -1,6 +1,5 @@
 // A driving game in which a road sign binds you only once your headlights have read it.
 import storage
-import widgets/toasts
 import ./game
 import ./ghost
 import ./picture/scene { Paints }
@@ -9,6 +8,7 @@ import ./screens/dashboard { Dashboard }
 import ./screens/fingers
 import ./screens/keyboard
 import ./screens/menu { Menu }
+import ./screens/notices { Notices }
 import ./screens/overlay { Overlay }
 import ./screens/pedals
 import ./screens/stage { Stage }
@@ -48,6 +48,6 @@ view Page() {
       if game.screen == :replay { <Transport/> }
     </div>
     if game.screen == :ticket { <Ticket/> }
-    <toasts.ToastList/>
+    <Notices/>
   </main>
 }

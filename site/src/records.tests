@@ -11,7 +11,7 @@ const unsaved_time = "This time couldn't be saved, so it lasts only for this vis
 const unkept_drive = "This browser couldn't keep the drive."
 
 // What the ticket says of the time and the drive.
-fn verdict(tab: BrowserTab) -> List<Text> { tab.texts(css(".final, .new-best, .unkept")) }
+fn verdict(tab: BrowserTab) -> List<Text> { tab.texts(css(".final, .new-best, .remark")) }
 
 // Watches the best drive from the start line, and gives the time and the fines at its end.
 fn best_drive(tab: BrowserTab) -> List<Text> {
@@ -210,7 +210,7 @@ test "with storage full, the ticket says that the time couldn't be saved, and no
   expect not tab.has_text(css("body"), "couldn't")
   tab.click("Back")
   finish(tab, careless_drive)
-  expect tab.texts(css(".new-best, .unkept")) == ["New best", unsaved_time, unkept_drive]
+  expect tab.texts(css(".new-best, .remark")) == ["New best", unsaved_time, unkept_drive]
   expect is_in_sight(tab, css(".sums")) and is_in_sight(tab, css("p", text: unsaved_time))
 
   tab.click("Drive again")

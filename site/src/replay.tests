@@ -86,7 +86,7 @@ test "no key or pedal drives the car behind a replay, and each way out leads to 
   if way_out is "escape" | "r" { tab.press(way_out) } else { tab.click(way_out) }
   wait(1s)
   expect tab.is_visible("Hold the gas to start") and dials(tab) == ["0.00 s", "$0"]
-  expect tab.count(css(".transport, .brief, .held, .beam")) == 0
+  expect tab.count(css(".transport, .prompt, .held, .beam")) == 0
 }
 
 fn careless_ticket() -> BrowserTab {
@@ -99,7 +99,7 @@ test "the dashcam marks each reading and fine, and any tick shows what was known
   set_time_limit(2m)
   tab = careless_ticket()
   tab.click("Watch the dashcam")
-  expect dials(tab) == ["0.00 s", "$0"] and tab.count(css(".ticket, .brief")) == 0
+  expect dials(tab) == ["0.00 s", "$0"] and tab.count(css(".ticket, .prompt")) == 0
   expect tab.count(css(".marks .reading")) == 5 and tab.count(css(".marks .fine")) == 7
 
   jump(tab, 184)

@@ -45,7 +45,7 @@ test "after a takeover the car waits as long as it's left, and keeps its count o
     wait(pause)
     expect dials(tab) == ["5.18 s", "$0"] and tab.texts(css(".kmh")) == ["80"]
     expect tab.texts(css(".bans")) == ["In force: Speed limit 30"]
-    expect tab.texts(css(".notice")) == [prompt]
+    expect tab.texts(css(".prompt, .briefing")) == [prompt]
     expect tab.count(css("dialog, .transport, .rivals, .held")) == 0
   }
 

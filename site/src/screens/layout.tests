@@ -55,11 +55,12 @@ test "the briefing holds its words on a short phone that's upright" {
 test "in any window, the briefing or the lawyer's prompt holds its words and covers no button" {
   set_time_limit(3m)
   tab = start_line()
-  if each(false, true) { tab.click("Watch your lawyer") }
+  box = each(".briefing", ".prompt")
+  if box == ".prompt" { tab.click("Watch your lawyer") }
   for (width, height) in windows + undersized_windows {
     tab.resize(width, height)
-    expect holds(tab, ".notice", ".notice *") and holds(tab, ".windshield", ".notice")
-    expect not covers(tab, ".notice", "nav button, .pedals button, .dashboard")
+    expect holds(tab, box, "{box} *") and holds(tab, ".windshield", box)
+    expect not covers(tab, box, "nav button, .pedals button, .dashboard")
   }
 }
 
@@ -185,7 +186,7 @@ test "in any window, a fine's notice and the gap are clear of wherever the car c
 test "in any window, the prompt that the lawyer is driving is clear of the car and the controls" {
   set_time_limit(3m)
   tab = watch_lawyer()
-  expect crowded_windows(tab, ".notice") == []
+  expect crowded_windows(tab, ".prompt") == []
 }
 
 // The windows in which one of a replay's controls is cut off, or covers another or the car.
@@ -269,6 +270,6 @@ test "in any window, the prompt to go on is clear of the car and the controls" {
   tab.click("Watch your best drive")
   jump(tab, tick)
   tab.click("Take the wheel")
-  expect tab.texts(css(".notice")) == ["Hold the gas to go on"]
-  expect crowded_windows(tab, ".notice") == []
+  expect tab.texts(css(".prompt")) == ["Hold the gas to go on"]
+  expect crowded_windows(tab, ".prompt") == []
 }

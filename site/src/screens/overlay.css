@@ -3,15 +3,16 @@ nav { position: absolute; top: 0.75rem; left: 0.75rem; display: flex; gap: 0.4re
 /* The look enlarges these for a touch screen, where they'd then run under the notices and the map. */
 nav button { width: 2rem; min-width: 0; height: 2rem; min-height: 0; padding: 0 }
 
-.minimap, .notice { position: absolute; border: 1px solid var(--edge); border-radius: 0.8rem; background: #0d0e20e8 }
+.minimap, .prompt, .briefing { position: absolute; border: 1px solid var(--edge); border-radius: 0.8rem; background: #0d0e20e8 }
 .minimap { top: 0.75rem; right: 0.75rem; width: var(--map-width); aspect-ratio: 1.7; padding: 0.3rem }
 .ghost-here { fill: var(--ghost); fill-opacity: 0.3; stroke: var(--ghost); stroke-width: 3 }
 .here { fill: #ff8a4c; stroke: white; stroke-width: 3 }
 
-.notice :is(h1, p) { margin: 0 }
+:is(.prompt, .briefing) :is(h1, p) { margin: 0 }
+:is(.prompt, .briefing) strong { color: var(--beam) }
 
-/* Neither the lawyer nor a waiting car is ever fined, so this takes the place of a fine's notice. */
-.brief {
+/* Neither the lawyer nor a waiting car is ever fined, so a prompt takes the place of a notice. */
+.prompt {
   inset: var(--notice-inset);
   display: flex;
   flex-wrap: wrap;
@@ -23,7 +24,7 @@ nav button { width: 2rem; min-width: 0; height: 2rem; min-height: 0; padding: 0 
   line-height: 1.15;
 }
 
-.brief button { min-height: 2em; padding: 0 0.5em; font-size: inherit }
+.prompt button { min-height: 2em; padding: 0 0.5em; font-size: inherit }
 
 /* The car starts halfway down the stage, so the briefing has to end above that. */
 .briefing {
@@ -38,8 +39,7 @@ nav button { width: 2rem; min-width: 0; height: 2rem; min-height: 0; padding: 0 
 }
 
 .briefing small { color: var(--dim) }
-.prompt { display: flex; justify-content: space-between; align-items: center; gap: 0.5rem }
-.prompt strong { color: var(--beam) }
+.ways-to-start { display: flex; justify-content: space-between; align-items: center; gap: 0.5rem }
 
 .recess { display: grid; gap: 0.6rem; width: 20rem }
 .recess :global(> :not(dialog)) { margin: 0 }
@@ -55,7 +55,7 @@ nav button { width: 2rem; min-width: 0; height: 2rem; min-height: 0; padding: 0 
   .briefing button { min-height: 1.5rem; padding: 0 0.5rem; font-size: inherit }
 }
 
-/* A short window that's wide enough has room for it between the buttons and the map. */
+/* A short window that's as wide as a sideways phone has room for it between the buttons and the map. */
 @media (max-height: 38rem) and (min-width: 35rem) {
   .briefing { inset: 0.25rem var(--before-map) auto var(--after-buttons) }
 }

@@ -53,7 +53,7 @@ pub view Overlay() {
   <Pedals/>
   match game.screen {
     :start_line => <Briefing route={current.route}/>
-    :takeover => <div class="notice brief prompt"><strong>"Hold the gas to go on"</strong></div>
+    :takeover => <div class="prompt"><strong>"Hold the gas to go on"</strong></div>
     :paused => <Recess/>
     :replay if replay.is_lawyers => <LawyersPrompt/>
     else => {}
@@ -61,20 +61,20 @@ pub view Overlay() {
 }
 
 view LawyersPrompt() {
-  <div class="notice brief">
+  <div class="prompt">
     <p>"Your lawyer is driving."</p>
     <button class="primary" on.click={game.play(current.route)}>"My turn"</button>
   </div>
 }
 
 view Briefing(route: Route) {
-  <div class="notice briefing">
+  <div class="briefing">
     <small>
       "Route {Int(route) + 1} of {Route.all.size} · ★★★ in {seconds(time_for_three_stars(route))}"
     </small>
     <h1>{route.title}</h1>
     <p>{advice(route)}</p>
-    <div class="prompt">
+    <div class="ways-to-start">
       <strong>"Hold the gas to start"</strong>
       <button on.click={game.watch_lawyer()}>"Watch your lawyer"</button>
     </div>

@@ -44,7 +44,10 @@ button.held { background: var(--beam); color: var(--night) }
   .for-fingers { display: flex }
 }
 
+/* On any sideways phone but the smallest, the pedals move down beside the dials, and the dashboard
+   makes room for them. style.css says why this is 36rem and not 35. */
 @media (max-height: 32rem) and (min-width: 36rem) {
+  :global(main):has(.pedals:not(.replayed)) { --room-for-pedals: 9.75rem }
   .pedals { --size: 4rem; position: fixed; bottom: 0.5rem; z-index: 1 }
 }
 

@@ -67,7 +67,7 @@ article .stamp {
 .rating { display: flex; flex-wrap: wrap; justify-content: center; align-items: center; gap: 0 1rem }
 .final { font-size: 1.8rem; font-weight: 700 }
 .new-best { padding: 0 0.4rem; border: 2px solid; color: var(--red-ink); font-weight: 700; text-transform: uppercase; rotate: -6deg }
-.unkept { padding-bottom: 0.4rem; color: var(--red-ink); font-size: 0.8rem; text-align: center }
+.remark { padding-bottom: 0.4rem; color: var(--red-ink); font-size: 0.8rem; text-align: center }
 .targets, .race { width: 100%; font-size: 0.8rem }
 .race span { white-space: nowrap }
 .stars { color: #b87700; font-size: 2.75rem; line-height: 1.1 }
@@ -93,6 +93,7 @@ footer { display: flex; flex-wrap: wrap; justify-content: center; gap: 0.5rem; m
   footer button { padding-inline: 0.6rem; font-size: 0.85rem }
 }
 
+/* On a phone that's held sideways, the rating and the sums stand side by side. */
 @media (max-height: 26rem) and (min-width: 35rem) {
   .ticket { gap: 0.4rem; max-height: calc(100dvh - 0.5rem) }
   article { display: grid; grid-template-columns: 2fr 3fr; column-gap: 1rem }

@@ -57,15 +57,15 @@ pub view Ticket() {
 
 view Remarks(outcome: Outcome) {
   match outcome {
-    :taken_over => <p class="unkept">
+    :taken_over => <p class="remark">
       "You took the wheel in a replay, so this sets no best time."
     </p>
     :entered(time, drive) => {
       if time == :refused {
-        <p class="unkept">"This time couldn't be saved, so it lasts only for this visit."</p>
+        <p class="remark">"This time couldn't be saved, so it lasts only for this visit."</p>
       }
       if drive == :refused {
-        <p class="unkept">"This browser couldn't keep the drive."</p>
+        <p class="remark">"This browser couldn't keep the drive."</p>
       }
     }
   }

@@ -1,3 +1,6 @@
+/* The stage needs this height too, so it's set on the whole page. */
+:global(main):has(.transport) { --transport-height: 2.75rem }
+
 .transport {
   display: flex;
   flex: none;
@@ -36,8 +39,15 @@ input { display: block; width: 100%; height: 2.25rem; margin: 0; touch-action: n
   .wheel { width: 4rem; padding: 0; font-size: 0.75rem; line-height: 1.1; white-space: normal }
 }
 
+/* On a phone that's upright, the controls take two rows. */
 @media (max-width: 30rem) {
+  :global(main):has(.transport) { --transport-height: 5rem }
   .transport { flex-wrap: wrap; align-content: center; row-gap: 0.2rem }
   .wheel, .timeline { order: -1 }
   .timeline { flex-basis: calc(100% - 5rem) }
+}
+
+/* In a short window, a replay's pedals would reach a larger map. */
+@media (max-height: 32rem) {
+  :global(main):has(.transport) { --map-width: min(clamp(7rem, 17vw, 15rem), 40vh) }
 }
