@@ -30,9 +30,9 @@ fn play_car(car: Car) {
 
 fn play_court(frame: Frame) {
   // A rising chirp warns that a sign is being read.
-  for rest in frame.rests {
-    if rest < reading_ticks and rest % 3 == 1 {
-      play_note(500.0 + F64(rest) * 40.0, volume: 0.08, seconds: 0.06)
+  for look_length in frame.look_lengths {
+    if look_length < reading_ticks and look_length % 3 == 1 {
+      play_note(500.0 + F64(look_length) * 40.0, volume: 0.08, seconds: 0.06)
     }
   }
 

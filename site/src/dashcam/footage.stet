@@ -15,7 +15,7 @@ const longest_skid = 150
 pub data Frame {
   controls: Controls,
   car: Car,
-  rests: List<Int>,
+  look_lengths: List<Int>,
   docket: Docket,
   is_finished: Bool,
   traces: Traces,
@@ -25,7 +25,7 @@ fn Frame.of(trip: Trip, controls: Controls, traces: Traces) -> Frame {
   Frame {
     controls,
     car: trip.car,
-    rests: trip.court.gaze.rests,
+    look_lengths: trip.court.gaze.look_lengths,
     docket: trip.court.docket,
     is_finished: trip.is_finished,
     traces,
@@ -68,7 +68,7 @@ fn moved_on(trip: Trip, controls: Controls) -> Trip? { stepped(trip, controls) }
 
 pub spec fn Frame.shows(self, trip: Trip) -> Bool {
   identical(@car, trip.car)
-    and @rests == trip.court.gaze.rests
+    and @look_lengths == trip.court.gaze.look_lengths
     and identical(@docket, trip.court.docket)
     and @is_finished == trip.is_finished
 }
@@ -125,7 +125,7 @@ pub proof fn the_same_controls_film_the_same_drive(first: Footage, second: Foota
   claim every tick, frame in first.frames {
     again = second.frames[tick]
     identical(again.car, frame.car)
-      and again.rests == frame.rests
+      and again.look_lengths == frame.look_lengths
       and identical(again.docket, frame.docket)
   }
 }

@@ -13,7 +13,8 @@ test "each frame shows the trip as it stood after that tick, and the finish is t
   var trip = Trip(route.town())
   for tick, frame in footage.frames {
     expect frame.car == trip.car and frame.docket == trip.court.docket
-    expect frame.rests == trip.court.gaze.rests and frame.is_finished == trip.is_finished
+    expect frame.look_lengths == trip.court.gaze.look_lengths
+      and frame.is_finished == trip.is_finished
     expect frame.docket.now == tick and frame.controls == (ticks.get(tick - 1) else Controls {})
     if ticks.get(tick) is some(controls) { trip.step(controls) }
   }

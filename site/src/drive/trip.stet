@@ -58,7 +58,7 @@ pub fn Trip.step(edit self, controls: Controls) {
   // Until then the court hears one beam a tick, cast from where the car has just got to.
   claim if not old @is_finished {
     @court.gaze.beams == old @court.gaze.beams + [@car.pose.beam()]
-      and @court.docket.adds_readings(old @court.docket, @court.gaze.signs_lit_for(15))
+      and @court.docket.adds_readings(old @court.docket, @court.gaze.signs_looked_at_for(15))
       and @is_finished == (Tile.under(@car.pose.position) == @town.finish())
   }
 

@@ -1,12 +1,12 @@
 // Hears a drive one tick at a time. This is the only way for a sign to get onto a drive's docket.
 import ./docket { Docket, Fine, Reading, begins_with }
-import ./gaze { Gaze, is_whole_rest, was_lit }
+import ./gaze { Gaze, was_lit_throughout }
 import ./sight { Beam, Blocker }
 import ./signs { Deed, Sign }
 
 pub const ticks_per_second = 50
 
-// A sign is read once the beam has rested on it for 0.3 seconds.
+// A sign is read once a look at it has lasted for 0.3 seconds.
 pub const reading_ticks = 15
 
 // Nobody can know what "Do not read this sign" says without reading it, so the first reading is
@@ -15,15 +15,21 @@ pub const reading_ticks = 15
 const staring_ticks = 2 * reading_ticks
 
 pub type Court { pub readonly gaze: Gaze, pub readonly docket: Docket = Docket() }
-  // A sign applies only after the beam has rested on it with nothing in between.
+  // A sign applies only after a long enough look at it, with nothing in between.
   claim every reading in @docket.readings {
-    was_lit(@gaze.beams, @gaze.blockers, reading.sign.at, reading_ticks, reading.tick)
+    was_lit_throughout(@gaze.beams, @gaze.blockers, reading.sign.at, reading_ticks, reading.tick)
   }
   claim @docket.now == @gaze.beams.size
   // Each reading is of one of the court's own signs, and its look began just 15 ticks before.
   claim every reading in @docket.readings {
     @gaze.signs.has(reading.sign)
-      and not was_lit(@gaze.beams, @gaze.blockers, reading.sign.at, 1, reading.tick - reading_ticks)
+      and not was_lit_throughout(
+        @gaze.beams,
+        @gaze.blockers,
+        reading.sign.at,
+        1,
+        reading.tick - reading_ticks,
+      )
   }
   claim every tick in 0..=@docket.now {
     if @docket.has_fine(:read_it_anyway, tick) { was_read_anyway(@gaze, @docket, tick) }
@@ -34,8 +40,8 @@ pub type Court { pub readonly gaze: Gaze, pub readonly docket: Docket = Docket()
 spec fn was_read_anyway(gaze: Gaze, docket: Docket, tick: Int) -> Bool {
   any sign in gaze.signs {
     is_unfined_stare =
-      gaze.was_lit_for(sign, 30, tick) and not docket.has_fine(:read_it_anyway, tick - 15)
-    sign.kind == :do_not_read and (gaze.was_lit_for(sign, 15, tick) or is_unfined_stare)
+      gaze.look_had_lasted(sign, 30, tick) and not docket.has_fine(:read_it_anyway, tick - 15)
+    sign.kind == :do_not_read and (gaze.look_had_lasted(sign, 15, tick) or is_unfined_stare)
   }
 }
 
@@ -54,7 +60,7 @@ pub fn Court.hear(edit self, beam: Beam, deeds: [Deed]) {
   claim @gaze.signs == old @gaze.signs and @gaze.blockers == old @gaze.blockers
 
   // A sign is read in the 15th tick of a look, and a tie goes to the sign that's listed later.
-  claim @docket.adds_readings(old @docket, @gaze.signs_lit_for(15))
+  claim @docket.adds_readings(old @docket, @gaze.signs_looked_at_for(15))
 
   // What's reported and what's read are judged by the signs that were in force before this tick.
   claim @docket.adds_fines(old @docket, deeds + reading_deeds(@gaze, old @docket))
@@ -71,17 +77,10 @@ pub fn Court.hear(edit self, beam: Beam, deeds: [Deed]) {
   // Nothing that's been read or fined is ever forgotten.
   claim begins_with(@docket.readings, old @docket.readings)
 
-  // Once the beam has rested on a sign, there's no pleading ignorance of it.
-  claim every sign in @gaze.signs {
-    if is_whole_rest(@gaze.beams, @gaze.blockers, sign.at, reading_ticks) {
-      @docket.readings.has(Reading { sign, tick: @docket.now })
-    }
-  }
-
   @gaze.shine(beam)
-  read = @gaze.lit_for(reading_ticks)
+  read = @gaze.find_signs_looked_at_for(reading_ticks)
   proof the_ban_fines_each_blue_sign(@docket, deeds, @gaze, @docket.now + 1)
-  @docket.record(deeds + deeds_of_reading(@gaze, @docket, read), read)
+  @docket.record(deeds + find_reading_deeds(@gaze, @docket, read), read)
 
   // The past is as it was, so only this tick's fine needs a look to account for it.
   prove every tick in 0..@docket.now {
@@ -102,14 +101,14 @@ pub fn Court.hear(edit self, beam: Beam, deeds: [Deed]) {
 }
 
 pub spec fn blue_signs_read(gaze: Gaze) -> [Sign] {
-  gaze.signs_lit_for(15).filter(sign => sign.kind.color == :blue)
+  gaze.signs_looked_at_for(15).filter(sign => sign.kind.color == :blue)
 }
 
 // What the beam did in the latest tick that a sign could forbid.
 // A look's 30th tick doesn't count if its 15th was fined.
 pub spec fn reading_deeds(gaze: Gaze, docket: Docket) -> [Deed] {
-  is_read = any sign in gaze.signs_lit_for(15) { sign.kind == :do_not_read }
-  is_stared_at = any sign in gaze.signs_lit_for(30) { sign.kind == :do_not_read }
+  is_read = any sign in gaze.signs_looked_at_for(15) { sign.kind == :do_not_read }
+  is_stared_at = any sign in gaze.signs_looked_at_for(30) { sign.kind == :do_not_read }
   is_read_anyway =
     is_read or (is_stared_at and not docket.has_fine(:read_it_anyway, gaze.beams.size - 15))
 
@@ -117,8 +116,10 @@ pub spec fn reading_deeds(gaze: Gaze, docket: Docket) -> [Deed] {
     + if is_read_anyway { [Deed.read_it_anyway] } else { [] }
 }
 
-fn deeds_of_reading(gaze: Gaze, docket: Docket, read: [Sign]) -> List<Deed> {
-  proved require read == gaze.signs_lit_for(15)
+// This is the code that runs. It's kept apart from the spec function, so that one slip can't change
+// both.
+fn find_reading_deeds(gaze: Gaze, docket: Docket, read: [Sign]) -> List<Deed> {
+  proved require read == gaze.signs_looked_at_for(15)
   claim result == reading_deeds(gaze, docket)
 
   var deeds = List<Deed>()
@@ -127,7 +128,7 @@ fn deeds_of_reading(gaze: Gaze, docket: Docket, read: [Sign]) -> List<Deed> {
   }
 
   was_fined = docket.has_fine(:read_it_anyway, gaze.beams.size - (staring_ticks - reading_ticks))
-  stared_at = if was_fined { List<Sign>() } else { gaze.lit_for(staring_ticks) }
+  stared_at = if was_fined { List<Sign>() } else { gaze.find_signs_looked_at_for(staring_ticks) }
   if (read + stared_at).any(sign => sign.kind == :do_not_read) { deeds.push(:read_it_anyway) }
   deeds
 }

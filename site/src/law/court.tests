@@ -16,7 +16,7 @@ fn court_of(signs: [(Kind, Point)], blockers: [Blocker] = []) -> Court {
 
 fn Court.reading_times(self) -> List<Int> { @docket.readings.map(reading => reading.tick) }
 
-test "a sign is read once, when the beam has rested on it for 15 ticks" {
+test "a sign is read once, when a look at it has lasted for 15 ticks" {
   var court = court_of([(:limit_30, east), (:no_left, west)])
   court.look(east, 100)
   expect court.reading_times() == [15]

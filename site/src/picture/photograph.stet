@@ -24,6 +24,6 @@ pub view Photograph(route: Route, beam: Beam, sign: Sign) {
     aria-label="Your headlights on “{sign.kind.title}”"
   >
     <Scene route={route} pose={pose}/>
-    <Signpost sign={sign} rest={reading_ticks}/>
+    <Signpost sign={sign} look_length={reading_ticks}/>
   </svg>
 }

@@ -12,26 +12,26 @@ pub view GlareGradient() {
   </radialGradient>
 }
 
-// `rest` is how many ticks the beam has been on the sign. A ring closes round it as it's read.
-pub view Signpost(sign: Sign, rest: Int, is_read: Bool = false, is_passed: Bool = false) {
+// `look_length` is how many ticks the beam has been on the sign. A ring closes as it's read.
+pub view Signpost(sign: Sign, look_length: Int, is_read: Bool = false, is_passed: Bool = false) {
   <g
     class="signpost {sign.kind.color.name}"
-    class.lit={rest > 0}
+    class.lit={look_length > 0}
     transform="translate({coordinates(Vector.from_point(sign.at))}) scale(0.062)"
   >
     <circle class="glare" r="125" fill="url(#glare)"/>
     <circle cx="7" cy="10" r="52" fill="#00000055"/>
     <SignFace kind={sign.kind}/>
-    if 0 < rest < reading_ticks {
+    if 0 < look_length < reading_ticks {
       <circle
         class="ring"
         r="70"
         transform="rotate(-90)"
         pathLength={reading_ticks}
-        stroke-dasharray="{rest} {reading_ticks}"
+        stroke-dasharray="{look_length} {reading_ticks}"
       />
     }
-    if rest >= reading_ticks { <circle class="burst" r="70"/> }
+    if look_length >= reading_ticks { <circle class="burst" r="70"/> }
     if is_read {
       <g class="tag" transform="translate(0 64) rotate(-8)">
         <rect x="-48" y="-17" width="96" height="34" rx="6"/>

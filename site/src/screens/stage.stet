@@ -28,7 +28,7 @@ pub view Stage() {
     for index, sign in current.route.town().signs key index {
       <Signpost
         sign={sign}
-        rest={min(shown.frame.rests[index], reading_ticks)}
+        look_length={min(shown.frame.look_lengths[index], reading_ticks)}
         is_read={@read_signs.has(sign)}
         is_passed={shown.frame.traces.passed.has(sign)}
       />
