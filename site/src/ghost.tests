@@ -2,7 +2,10 @@ import test_tabs { BrowserTab, css, wait }
 import ./drive/lawyer { recording_of }
 import ./drive/recording { play_back }
 import ./picture/paths { coordinates }
-import ./player { careless_drive, choose_ghost, choose_route, dials, drive, finish, ghost_parts, jump, keep_drive, start_line }
+import ./player {
+  careless_drive, choose_ghost, choose_route, dials, drive, finish, ghost_parts, jump, keep_drive,
+  start_line,
+}
 
 with test_tabs
 

@@ -1,6 +1,8 @@
 // Which held keys and fingers count: together, through a pause, and through starting over.
 import test_tabs { BrowserTab, css, wait }
-import ./player { dials, drive, held, jump, phone, snapshot, start_line, tap_with_another, watch_lawyer }
+import ./player {
+  dials, drive, held, jump, phone, snapshot, start_line, tap_with_another, watch_lawyer,
+}
 
 with test_tabs
 

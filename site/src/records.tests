@@ -1,6 +1,9 @@
 import test_tabs { BrowserTab, css, wait }
 import ./drive/lawyer { recording_of }
-import ./player { careless_drive, choose_ghost, choose_route, dials, drive, finish, is_in_sight, jump, keep_drive, start_line, times_after_reload }
+import ./player {
+  careless_drive, choose_ghost, choose_route, dials, drive, finish, is_in_sight, jump, keep_drive,
+  start_line, times_after_reload,
+}
 
 with test_tabs
 

@@ -1,7 +1,10 @@
 import test_tabs { BrowserTab, css, wait }
 import ./drive/lawyer { recording_of }
 import ./drive/recording { play_back }
-import ./player { Snapshot, careless_drive, dials, drive, finish, held, jump, keys_for, snapshot, start_line, watch_lawyer }
+import ./player {
+  Snapshot, careless_drive, dials, drive, finish, held, jump, keys_for, snapshot, start_line,
+  watch_lawyer,
+}
 
 with test_tabs
 

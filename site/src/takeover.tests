@@ -1,7 +1,10 @@
 // Taking the wheel in a replay.
 import test_tabs { BrowserTab, css, wait }
 import ./drive/lawyer { recording_of }
-import ./player { careless_drive, choose_route, dials, drive, finish, ghost_parts, held, jump, keep_drive, phone, snapshot, start_line, times_after_reload, watch_lawyer }
+import ./player {
+  careless_drive, choose_route, dials, drive, finish, ghost_parts, held, jump, keep_drive, phone,
+  snapshot, start_line, times_after_reload, watch_lawyer,
+}
 
 with test_tabs
 

@@ -4,7 +4,9 @@ import ../boxes { cover_any, cover_each_other, fit_in, window_box }
 import ../drive/lawyer { recording_of }
 import ../drive/plane { Rectangle, Vector }
 import ../drive/routes { Route }
-import ../player { choose_ghost, choose_route, drive, jump, keep_drive, numbers_in, phone, start_line, watch_lawyer }
+import ../player {
+  choose_ghost, choose_route, drive, jump, keep_drive, numbers_in, phone, start_line, watch_lawyer,
+}
 
 with test_tabs
 
